@@ -1,0 +1,3 @@
+# zeckendorf
+
+A Stet package for arithmetic on numbers that are written as sums of Fibonacci numbers.
