@@ -1,0 +1,27 @@
+// Strings of Fibonacci digits, kept 64 to a word with the lowest word first.
+
+// Returns a word of the string, which is thought of as having zeros beyond both of its ends.
+pub inline fn at(words: [u64], index: Int) -> u64 { words.get(index) else 0 }
+
+// Whether no two ones are neighbors, within a word or across two.
+pub fn is_spaced(words: [u64]) -> Bool {
+  claim result == every i in 0..words.size { neighbors(words[i], at(words, i - 1)) == 0 }
+
+  var found: u64 = 0, below: u64 = 0
+  for word in words {
+    found |= neighbors(word, below)
+    below = word
+  }
+
+  found == 0
+}
+
+// Marks each one in a word that has a one just below it.
+inline fn neighbors(word: u64, word_below: u64) -> u64 {
+  word & ((word <<% 1) | (word_below >> 63))
+}
+
+// Drops the words of zeros at the top.
+pub fn trim(edit words: List<u64>) {
+  while words.last() == 0 { _ = words.pop() }
+}

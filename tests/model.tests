@@ -1,0 +1,39 @@
+// What Fibonacci digits mean, worked out a digit at a time in ordinary integers. Nothing here calls
+// the package.
+import big { Nat }
+
+// Adds up the Fibonacci numbers that a text of digits uses.
+pub fn value_of(digits: Str) -> Nat {
+  var total = Nat.zero(), weight = Nat.from_u64(1), next = Nat.from_u64(2)
+  for digit in reverse digits.bytes {
+    if digit == '1' { total = total.add(weight) }
+    weight = weight.add(next)
+    swap(edit weight, edit next)
+  }
+
+  total
+}
+
+// Writes a number by always taking the largest Fibonacci number that fits.
+pub fn digits_of(value: Nat) -> Text {
+  var weights: List<Nat> = [Nat.from_u64(1)], next = Nat.from_u64(2)
+  while next.compare(value) <= 0 {
+    weights.push(next)
+    next = next.add(weights[weights.size - 2])
+  }
+
+  var digits = "", left = copy value
+  for weight in reverse weights {
+    if left.checked_sub(weight) is some(rest) {
+      left = rest
+      digits.push('1')
+    } else {
+      digits.push('0')
+    }
+  }
+
+  digits
+}
+
+expect digits_of(Nat.from_u64(100)) == "1000010100"  // 89 + 8 + 3
+expect value_of("1000010100") == Nat.from_u64(100)
