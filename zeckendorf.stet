@@ -5,6 +5,7 @@
 
 pub module
 
+import ./digits/word
 import ./digits/words
 
 // A whole number of any size, which is zero or more. Digit i is worth F(i + 2), and is bit i % 64
@@ -29,6 +30,17 @@ pub fn Number.fibonacci(index: Size) -> Number {
   var digits = List.filled(place / 64, u64(0))
   digits.push(u64(1) << (place % 64))
   Number { words: digits }
+}
+
+pub fn Number.from_u64(value: u64) -> Number {
+  (high, low) = word.digits_of(value)
+  trimmed([low, high])
+}
+
+// Returns none if the number doesn't fit.
+pub fn Number.to_u64(self) -> u64? {
+  if @words.size > 2 { return none }
+  word.wide_value(words.at(@words, 1), words.at(@words, 0))
 }
 
 // Returns the number that has these words, the lowest first, or none if two ones are neighbors.
