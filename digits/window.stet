@@ -1,0 +1,47 @@
+// The tables that repair a sum eight digits at a time, from the top down.
+//
+// Two rules rewrite digits without changing their value:
+//
+//     011 -> 100      a carry to the left
+//     0200 -> 1001    a carry both ways
+//
+// A step adds a byte of each number into a window of 15 digits, and looks up what the rules would
+// make of that window in the end.
+//
+//     |  1  |      8      |    4    |   2   |
+//       up      finished     held      down
+//                    |  the two bytes |
+//
+// The bytes' last four places are held back, since carries from the next bytes may still change
+// them. They go on to the next step, along with the two digits that were carried down. The digit
+// that was carried up belongs in the last place that the step before finished, which is always
+// free.
+//
+// The rules always end at the window's Zeckendorf form, so the result depends only on the window's
+// value. That's the table's index, and is why it takes only 6 KB.
+import arrays
+import ./word
+
+// The six digits that a step passes on, as what they're worth in the next window. The most is that
+// of 101010.
+pub type Pending = u16 where it <= 932
+
+// `digits` has the eight finished digits, with the carry up above them.
+pub data Step { digits: u16, pending: Pending }
+
+// What each byte is worth in the window.
+const byte_values: [u8; 256] = arrays.filled_by(byte => u8(word.value(u64(byte) << 2)))
+
+// There's an entry for any Pending and two u8s, so that an index needs no test.
+const steps: [Step; 932 + 2 * 255 + 1] = arrays.filled_by(value => repaired(u64(value)))
+
+fn repaired(value: u64) -> Step {
+  (_, window) = word.digits_of(value)
+  Step { digits: u16(window >> 6), pending: Pending(word.value((window & 0b11_1111) << 8)) }
+}
+
+// Adds the next two bytes. The first has no neighboring ones, and the second may have any digits.
+pub inline fn step(pending: Pending, first: u8, second: u8) -> Step {
+  // The bytes are added first, since they don't have to wait for the step before.
+  steps[Int(byte_values[first]) + Int(byte_values[second]) + Int(pending)]
+}
