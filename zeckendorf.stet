@@ -5,6 +5,8 @@
 
 pub module
 
+import cost
+import ./digits/carry
 import ./digits/word
 import ./digits/words
 
@@ -100,3 +102,14 @@ pub fn Number.compare(self, other: Number) -> Int {
 
   0
 }
+
+pub fn Number.add(self, other: Number) -> Number {
+  tested claim result.value() == @value() + other.value()
+  claim cost.steps() <= 16 * max(@words.size, other.words.size) + 16
+
+  if @words.size < other.words.size { return trimmed(carry.sum(other.words, @words)) }
+  trimmed(carry.sum(@words, other.words))
+}
+
+// The number as an ordinary integer, for use in claims.
+pub spec fn Number.value(self) -> Int { words.value(@words) }

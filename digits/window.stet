@@ -45,3 +45,21 @@ pub inline fn step(pending: Pending, first: u8, second: u8) -> Step {
   // The bytes are added first, since they don't have to wait for the step before.
   steps[Int(byte_values[first]) + Int(byte_values[second]) + Int(pending)]
 }
+
+// Returns the four digits that the last step held back, plus `extra`, with a carry up above them.
+pub inline fn finish(pending: Pending, extra: Int) -> u64 {
+  require 0 <= extra <= 2
+
+  // A step that adds nothing moves the six pending digits into the finished ones.
+  endings[extra][step(pending, 0, 0).digits >> 2]
+}
+
+const endings: [[u8; 64]; 3] =
+  arrays.filled_by(extra => arrays.filled_by(digits => ending(u64(digits), u64(extra))))
+
+fn ending(pending_digits: u64, extra: u64) -> u8 {
+  // The two places below a number's end are worth F(1) = 1 and F(0) = 0.
+  carried_down = (pending_digits >> 1) & 1
+  (_, digits) = word.digits_of(word.value(pending_digits >> 2) + carried_down + extra)
+  u8(digits)
+}

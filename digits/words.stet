@@ -25,3 +25,16 @@ inline fn neighbors(word: u64, word_below: u64) -> u64 {
 pub fn trim(edit words: List<u64>) {
   while words.last() == 0 { _ = words.pop() }
 }
+
+// The sum of the Fibonacci numbers that the digits stand for.
+pub spec fn value(words: [u64]) -> Int {
+  var total = 0, weight = 1, next = 2
+  for word in words {
+    for bit in 0..64 {
+      if (word >> bit) & 1 == 1 { total += weight }
+      (weight, next) = (next, weight + next)
+    }
+  }
+
+  total
+}

@@ -1,0 +1,59 @@
+// Addition, in two passes over the words.
+//
+// The first goes from the top down, by the tables in window.stet. It settles every carry to the
+// right, and every carry to the left that stays in its window. What's left is only zeros and ones,
+// with a 11 wherever a carry met digits that were already finished. Each 11 ends a stretch such as
+// 0011, 001011 or 00101011, so the carry from one can't reach another.
+//
+// The second goes from the bottom up, and settles all of a word's 11s by one binary addition.
+import ./window { Pending }
+import ./words
+
+// Both numbers have no neighboring ones, and nor does the sum. It may have zeros at the top.
+pub fn sum(longer: [u64], shorter: [u64]) -> List<u64> {
+  require shorter.size <= longer.size
+
+  var total = List.filled(longer.size + 1, u64(0)), pending: Pending = 0
+  for i in reverse 0..longer.size {
+    add_word(edit total, i, edit pending, longer[i], words.at(shorter, i))
+  }
+
+  total[0] |= window.finish(pending, 0)
+  carry_up(edit total)
+  total
+}
+
+// Finished digits are four places behind the ones that are being added. So this completes
+// total[index + 1], and leaves the end of total[index] to the next call.
+inline fn add_word(edit total: [u64], index: Size, edit pending: Pending, first: u64, second: u64) {
+  require index + 1 < total.size
+
+  var step = window.step(pending, u8(first >> 56), u8(second >> 56))
+  total[index + 1] |= u64(step.digits) >> 4
+  var digits = u64(step.digits)
+  for byte in reverse 0..7 {
+    step = window.step(step.pending, u8.wrap(first >> (8 * byte)), u8.wrap(second >> (8 * byte)))
+    digits = (digits <<% 8) | u64(step.digits)
+  }
+
+  total[index] = digits <<% 4
+  pending = step.pending
+}
+
+// Applies 011 -> 100 until no ones are neighbors. No carry may reach another 11.
+fn carry_up(edit digits: [u64]) {
+  var carry: u64 = 0
+  for i in 0..digits.size {
+    (digits[i], carry) = carry_through(digits[i], words.at(digits, i + 1), carry)
+  }
+}
+
+// A carry that starts at a 11 goes on for as long as every second digit is a one, as in
+// 00101011 -> 01000000. With the zeros between those ones filled in, a binary carry does the same.
+// Returns the new word, and the carry out of it.
+inline fn carry_through(word: u64, word_above: u64, carry: u64) -> (u64, u64) {
+  below_a_one = (word >> 1) | (word_above <<% 63)
+  filled = word | below_a_one
+  carried = filled +% (word & below_a_one) +% carry
+  (carried & (word | ~filled), u64(carried < filled))
+}

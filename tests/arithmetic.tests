@@ -1,0 +1,52 @@
+import random
+import zeckendorf { Number }
+import ./samples { drawn, number_of, patterns, value_of, written }
+
+fn check_pair(a: Number, b: Number) {
+  (x, y) = (value_of(a), value_of(b))
+  expect a.add(b) == number_of(x.add(y))
+}
+
+test "all small numbers match ordinary arithmetic" {
+  for x in u64(0)..150 {
+    for y in u64(0)..150 {
+      (a, b) = (Number.from_u64(x), Number.from_u64(y))
+      expect a.add(b).to_u64() == x + y
+    }
+  }
+}
+
+test "long numbers match ordinary arithmetic" (seed: u64) {
+  var rng = random.new(seed)
+  for max_digits in [70, 200, 900] {
+    check_pair(drawn(edit rng, max_digits), drawn(edit rng, max_digits))
+  }
+}
+
+test "carries travel both ways through every pattern, at every offset" {
+  for first in patterns {
+    for second in patterns {
+      for first_size in 127..=130 {
+        for second_size in 123..=129 {
+          check_pair(
+            written(first.repeat(130)[..first_size]),
+            written(second.repeat(130)[..second_size]),
+          )
+        }
+      }
+    }
+  }
+}
+
+test "all short digits match ordinary arithmetic where two words meet" {
+  numbers = List.filled_by(55, n => written(Number.from_u64(u64(n)).digits() + "0".repeat(61)))
+  for a in numbers {
+    for b in numbers { check_pair(a, b) }
+  }
+}
+
+test "one carry can cross a whole number, in either direction" {
+  full = written("10".repeat(500))
+  expect full.add(written("1")).digits() == "1" + "0".repeat(1000)
+  expect full.add(written("1" + "0".repeat(999))).digits() == "10".repeat(500) + "1"
+}
