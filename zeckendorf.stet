@@ -111,5 +111,23 @@ pub fn Number.add(self, other: Number) -> Number {
   trimmed(carry.sum(@words, other.words))
 }
 
+// Returns this number minus the other, or none if the other is larger.
+pub fn Number.checked_sub(self, other: Number) -> Number? {
+  tested claim (result is none) == (@value() < other.value())
+  tested claim if result is some(rest) { rest.value() == @value() - other.value() }
+  claim cost.steps() <= 16 * max(@words.size, other.words.size) + 16
+
+  if @compare(other) < 0 { return none }
+  trimmed(carry.difference(@words, other.words))
+}
+
+// Returns the larger number minus the smaller.
+pub fn Number.abs_diff(self, other: Number) -> Number {
+  tested claim result.value() == (@value() - other.value()).abs()
+
+  if @compare(other) < 0 { return trimmed(carry.difference(other.words, @words)) }
+  trimmed(carry.difference(@words, other.words))
+}
+
 // The number as an ordinary integer, for use in claims.
 pub spec fn Number.value(self) -> Int { words.value(@words) }

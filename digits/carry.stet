@@ -1,4 +1,4 @@
-// Addition, in two passes over the words.
+// Addition and subtraction, in two passes over the words.
 //
 // The first goes from the top down, by the tables in window.stet. It settles every carry to the
 // right, and every carry to the left that stays in its window. What's left is only zeros and ones,
@@ -10,15 +10,30 @@ import ./window { Pending }
 import ./words
 
 // Both numbers have no neighboring ones, and nor does the sum. It may have zeros at the top.
-pub fn sum(longer: [u64], shorter: [u64]) -> List<u64> {
-  require shorter.size <= longer.size
+pub fn sum(longer: [u64], shorter: [u64]) -> List<u64> { add(longer, shorter, flip: 0, extra: 0) }
 
-  var total = List.filled(longer.size + 1, u64(0)), pending: Pending = 0
-  for i in reverse 0..longer.size {
-    add_word(edit total, i, edit pending, longer[i], words.at(shorter, i))
+// Like sum, for a first number that's at least as large as the second.
+pub fn difference(larger: [u64], smaller: [u64]) -> List<u64> {
+  // This works as two's complement does. A row of n ones is worth F(n + 3) - 2, so flipping the
+  // smaller number's digits and adding 2 gives F(n + 3) minus that number.
+  var total = add(larger, smaller, flip: u64.max_value(), extra: 2)
+
+  // That F(n + 3) ends up alone in the top word.
+  if total.pop() != 0b10 { panic("a larger number was taken from a smaller one") }
+  total
+}
+
+// Adds the first number, the second with each word's `flip` bits flipped, and `extra`. The result
+// has one more word than the first.
+fn add(first: [u64], second: [u64], flip: u64, extra: Int) -> List<u64> {
+  require second.size <= first.size, 0 <= extra <= 2
+
+  var total = List.filled(first.size + 1, u64(0)), pending: Pending = 0
+  for i in reverse 0..first.size {
+    add_word(edit total, i, edit pending, first[i], words.at(second, i) ^ flip)
   }
 
-  total[0] |= window.finish(pending, 0)
+  total[0] |= window.finish(pending, extra)
   carry_up(edit total)
   total
 }

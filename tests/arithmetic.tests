@@ -5,6 +5,9 @@ import ./samples { drawn, number_of, patterns, value_of, written }
 fn check_pair(a: Number, b: Number) {
   (x, y) = (value_of(a), value_of(b))
   expect a.add(b) == number_of(x.add(y))
+  expect a.add(b).checked_sub(b) == a
+  expect a.checked_sub(b) == x.checked_sub(y).map(number_of)
+  expect some(a.abs_diff(b)) == (x.checked_sub(y) else y.checked_sub(x)).map(number_of)
 }
 
 test "all small numbers match ordinary arithmetic" {
@@ -12,6 +15,7 @@ test "all small numbers match ordinary arithmetic" {
     for y in u64(0)..150 {
       (a, b) = (Number.from_u64(x), Number.from_u64(y))
       expect a.add(b).to_u64() == x + y
+      expect a.checked_sub(b) == x.checked_sub(y).map(Number.from_u64)
     }
   }
 }
@@ -49,4 +53,11 @@ test "one carry can cross a whole number, in either direction" {
   full = written("10".repeat(500))
   expect full.add(written("1")).digits() == "1" + "0".repeat(1000)
   expect full.add(written("1" + "0".repeat(999))).digits() == "10".repeat(500) + "1"
+}
+
+test "one borrow can cross a whole number" {
+  for zeros in 0..260 {
+    rest = written("1" + "0".repeat(zeros)).checked_sub(written("1"))
+    expect rest == written("0" + "10".repeat(zeros)[..zeros])
+  }
 }
