@@ -5,7 +5,9 @@
 
 pub module
 
+import big { Nat }
 import cost
+import ./digits/binary
 import ./digits/carry
 import ./digits/word
 import ./digits/words
@@ -15,6 +17,11 @@ import ./digits/words
 pub type Number { pub readonly words: List<u64> } where is_normal(words)
 
 Number is Equal
+
+// A number prints in decimal. Call `digits` for its Fibonacci digits.
+pub Number is Shown {
+  fn text(self) -> Text { @to_big().decimal() }
+}
 
 fn is_normal(digits: [u64]) -> Bool { digits.last() != 0 and words.is_spaced(digits) }
 
@@ -35,14 +42,38 @@ pub fn Number.fibonacci(index: Size) -> Number {
 }
 
 pub fn Number.from_u64(value: u64) -> Number {
+  tested claim result.value() == value
+
   (high, low) = word.digits_of(value)
   trimmed([low, high])
 }
 
 // Returns none if the number doesn't fit.
 pub fn Number.to_u64(self) -> u64? {
+  tested claim if result is some(small) { small == @value() } else { @value() > u64.max_value() }
+
   if @words.size > 2 { return none }
   word.wide_value(words.at(@words, 1), words.at(@words, 0))
+}
+
+pub fn Number.from_big(value: Nat) -> Number {
+  tested claim result.value() == value.value()
+
+  if value.to_u64() is some(small) { return Number.from_u64(small) }
+  trimmed(binary.digits_of(value))
+}
+
+pub fn Number.to_big(self) -> Nat {
+  tested claim result.value() == @value()
+
+  if @to_u64() is some(small) { return Nat.from_u64(small) }
+  binary.value_of(@words)
+}
+
+// Reads decimal digits, however many there are. Returns none if the text is empty or has anything
+// else in it, such as a sign.
+pub fn Number.parse_decimal(text: Str) -> Number? {
+  Number.from_big(try Nat.parse_decimal(text, max_digits: text.size))
 }
 
 // Returns the number that has these words, the lowest first, or none if two ones are neighbors.

@@ -23,6 +23,15 @@ pub fn difference(larger: [u64], smaller: [u64]) -> List<u64> {
   total
 }
 
+// Adds one to a number that has no neighboring ones. The result has to fit in the same words.
+pub fn increment(edit digits: [u64]) {
+  require digits.size > 0
+
+  // The last two digits are worth 2 and 1, as they are in binary.
+  digits[0] += 1
+  carry_up(edit digits)
+}
+
 // Adds the first number, the second with each word's `flip` bits flipped, and `extra`. The result
 // has one more word than the first.
 fn add(first: [u64], second: [u64], flip: u64, extra: Int) -> List<u64> {
@@ -61,6 +70,8 @@ fn carry_up(edit digits: [u64]) {
   for i in 0..digits.size {
     (digits[i], carry) = carry_through(digits[i], words.at(digits, i + 1), carry)
   }
+
+  if carry != 0 { panic("there's no room for a carry") }
 }
 
 // A carry that starts at a 11 goes on for as long as every second digit is a one, as in

@@ -1,7 +1,7 @@
 import big { Nat }
 import random
 import zeckendorf { Number }
-import ./samples { drawn, number_of, value_of }
+import ./samples { drawn, number_of, patterns, value_of, written }
 
 fn check_u64(value: u64) {
   number = Number.from_u64(value)
@@ -28,4 +28,40 @@ test "a number that's too large for a u64 isn't cut down to one" (seed: u64) {
   number = drawn(edit rng, 200)
   expect number.to_u64() == value_of(number).to_u64()
   expect number_of(Nat.from_u64(1).shl(64)).to_u64() is none
+}
+
+fn check_big(number: Number) {
+  value = value_of(number)
+  expect number.to_big() == value
+  expect Number.from_big(value) == number
+}
+
+test "long numbers convert both ways" (seed: u64) {
+  var rng = random.new(seed)
+  for max_digits in [100, 300, 3000] { check_big(drawn(edit rng, max_digits)) }
+}
+
+test "so do the smallest and the largest of each length, and other patterns" {
+  for size in 1..600 {
+    check_big(Number.fibonacci(size))
+    for pattern in patterns { check_big(written(pattern.repeat(size)[..size])) }
+  }
+}
+
+test "there's room for the largest binary number of each length" {
+  for bits in 0..500 {
+    value = Nat.from_limbs([u64.max_value(); 8]).low_bits(bits)
+    expect Number.from_big(value) == number_of(value)
+  }
+}
+
+test "a number is printed and read in decimal" {
+  expect "{Number.fibonacci(100)}" == "354224848179261915075" and "{Number.zero()}" == "0"
+  expect Number.parse_decimal("354224848179261915075") == Number.fibonacci(100)
+  expect Number.parse_decimal(each("", "-1", "+1", "1.0", "12 ", "0x1")) is none
+}
+
+test "decimal text has no limit on its length" {
+  text = "1234567890".repeat(600)
+  expect Number.parse_decimal(text).map(number => "{number}") == text
 }
