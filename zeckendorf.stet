@@ -160,5 +160,32 @@ pub fn Number.abs_diff(self, other: Number) -> Number {
   trimmed(carry.difference(@words, other.words))
 }
 
+// Up to this many digits in the shorter factor, additions are faster than going through binary.
+const max_short_factor = 48
+
+pub fn Number.mul(self, other: Number) -> Number {
+  tested claim result.value() == @value() * other.value()
+
+  if small_product(self, other) is some(product) { return Number.from_u64(product) }
+  if other.digit_count() <= max_short_factor { return product_by_sums(self, other) }
+  if @digit_count() <= max_short_factor { return product_by_sums(other, self) }
+  Number.from_big(@to_big().mul(other.to_big()))
+}
+
+fn small_product(a: Number, b: Number) -> u64? { (try a.to_u64()).checked_mul(try b.to_u64()) }
+
+// This is Horner's rule. `product` is the long factor times the short one's digits so far, and
+// `lowered` is the same with those digits one place lower. Their sum has them one place higher.
+fn product_by_sums(long: Number, short: Number) -> Number {
+  var product = Number.zero(), lowered = Number.zero()
+  for place in reverse 0..short.digit_count() {
+    if short.has_digit(place) { product = product.add(long) }
+    lowered = lowered.add(product)
+    swap(edit product, edit lowered)
+  }
+
+  product
+}
+
 // The number as an ordinary integer, for use in claims.
 pub spec fn Number.value(self) -> Int { words.value(@words) }

@@ -8,6 +8,7 @@ fn check_pair(a: Number, b: Number) {
   expect a.add(b).checked_sub(b) == a
   expect a.checked_sub(b) == x.checked_sub(y).map(number_of)
   expect some(a.abs_diff(b)) == (x.checked_sub(y) else y.checked_sub(x)).map(number_of)
+  expect a.mul(b) == number_of(x.mul(y))
 }
 
 test "all small numbers match ordinary arithmetic" {
@@ -16,6 +17,7 @@ test "all small numbers match ordinary arithmetic" {
       (a, b) = (Number.from_u64(x), Number.from_u64(y))
       expect a.add(b).to_u64() == x + y
       expect a.checked_sub(b) == x.checked_sub(y).map(Number.from_u64)
+      expect a.mul(b).to_u64() == x * y
     }
   }
 }
@@ -60,4 +62,20 @@ test "one borrow can cross a whole number" {
     rest = written("1" + "0".repeat(zeros)).checked_sub(written("1"))
     expect rest == written("0" + "10".repeat(zeros)[..zeros])
   }
+}
+
+test "a factor of any length works, on either side" {
+  for size in 0..140 {
+    factor = written("0" + "10100".repeat(size)[..size])
+    for other in [written("100".repeat(15)), written("100".repeat(100))] {
+      check_pair(factor, other)
+      check_pair(other, factor)
+    }
+  }
+}
+
+test "Cassini's identity holds for long numbers" {
+  square = Number.fibonacci(20_000).mul(Number.fibonacci(20_000))
+  product = Number.fibonacci(19_999).mul(Number.fibonacci(20_001))
+  expect product.checked_sub(square) == Number.from_u64(1)
 }
