@@ -187,5 +187,41 @@ fn product_by_sums(long: Number, short: Number) -> Number {
   product
 }
 
+// Appends a zero, so that each Fibonacci number in the sum becomes the next one.
+pub fn Number.shift_up(self) -> Number { trimmed(words.raised(@words)) }
+
+// Drops the last digit, which undoes shift_up.
+pub fn Number.shift_down(self) -> Number { trimmed(words.lowered(@words)) }
+
+// Returns this number times the golden ratio, phi = (1 + sqrt 5) / 2, rounded down.
+pub fn Number.mul_phi(self) -> Number {
+  tested claim is_floor_of_phi_times(@value(), result.value())
+
+  // F(k + 1) is a little above phi F(k) if k is even, and a little below if it's odd. The errors
+  // add up to less than 1, and the lowest digit's outweighs all the others.
+  var digits = words.raised(@words)
+  if @trailing_zeros() is some(zeros) and zeros % 2 == 0 { carry.decrement(edit digits) }
+  trimmed(digits)
+}
+
+// Returns this number times phi^2 = phi + 1, rounded down.
+pub fn Number.mul_phi_squared(self) -> Number {
+  tested claim is_floor_of_phi_times(@value(), result.value() - @value())
+
+  @mul_phi().shift_up()
+}
+
+// Returns this number times 1 / phi = phi - 1, rounded down.
+pub fn Number.div_phi(self) -> Number {
+  tested claim is_floor_of_phi_times(@value(), result.value() + @value())
+
+  @mul_phi().abs_diff(self)
+}
+
 // The number as an ordinary integer, for use in claims.
 pub spec fn Number.value(self) -> Int { words.value(@words) }
+
+// Whether m <= n phi < m + 1. A ratio x that isn't negative is at most phi just if x^2 <= x + 1.
+pub spec fn is_floor_of_phi_times(n: Int, m: Int) -> Bool {
+  m >= 0 and m * m <= m * n + n * n and (m + 1) * (m + 1) > (m + 1) * n + n * n
+}

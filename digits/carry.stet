@@ -32,6 +32,17 @@ pub fn increment(edit digits: [u64]) {
   carry_up(edit digits)
 }
 
+// Takes one from a number that has no neighboring ones, and isn't zero.
+pub fn decrement(edit digits: [u64]) {
+  // The lowest one is replaced by every second digit below it, as in 100000 -> 010101.
+  index = digits.find_where(word => word != 0) else panic("there's nothing to take one from")
+  place = digits[index].trailing_zeros()
+  lowest_one = u64(1) << place
+  pattern: u64 = if place % 2 == 0 { 0xaaaa_aaaa_aaaa_aaaa } else { 0x5555_5555_5555_5555 }
+  digits[index] = (digits[index] ^ lowest_one) | (pattern & (lowest_one - 1))
+  digits[..index].fill(pattern)
+}
+
 // Adds the first number, the second with each word's `flip` bits flipped, and `extra`. The result
 // has one more word than the first.
 fn add(first: [u64], second: [u64], flip: u64, extra: Int) -> List<u64> {

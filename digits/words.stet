@@ -26,6 +26,16 @@ pub fn trim(edit words: List<u64>) {
   while words.last() == 0 { _ = words.pop() }
 }
 
+// Moves every digit up by one place. The result may have zeros at the top.
+pub fn raised(words: [u64]) -> List<u64> {
+  List.filled_by(words.size + 1, i => (at(words, i) <<% 1) | (at(words, i - 1) >> 63))
+}
+
+// Moves every digit down by one place, and drops the last. The result may have zeros at the top.
+pub fn lowered(words: [u64]) -> List<u64> {
+  List.filled_by(words.size, i => (words[i] >> 1) | (at(words, i + 1) <<% 63))
+}
+
 // The sum of the Fibonacci numbers that the digits stand for.
 pub spec fn value(words: [u64]) -> Int {
   var total = 0, weight = 1, next = 2

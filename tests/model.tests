@@ -37,3 +37,8 @@ pub fn digits_of(value: Nat) -> Text {
 
 expect digits_of(Nat.from_u64(100)) == "1000010100"  // 89 + 8 + 3
 expect value_of("1000010100") == Nat.from_u64(100)
+
+// n phi rounded down, as (n + sqrt(5 n^2)) / 2.
+pub fn times_phi(n: Nat) -> Nat { n.add(n.mul(n).mul(Nat.from_u64(5)).sqrt()).shr(1) }
+
+expect times_phi(Nat.from_u64(1_000_000)) == Nat.from_u64(1_618_033)
