@@ -1,0 +1,90 @@
+import big { Nat }
+import random
+import zeckendorf { Number }
+import ../wythoff { Move, Piles, Position }
+import ./model
+import ./samples { drawn, number_of, value_of }
+
+fn position(first: Int, second: Int) -> Position {
+  Position { first: Number.from_u64(u64(first)), second: Number.from_u64(u64(second)) }
+}
+
+fn taking(count: Int, from: Piles) -> Move { Move { from, count: Number.from_u64(u64(count)) } }
+
+// This solves the game from its rules alone, working up from the empty position.
+test "for small piles, the winning moves are just those that a full search finds" {
+  var is_losing = [[false; 100]; 100]
+  for x in 0..100 {
+    for y in 0..100 {
+      var wins = List<Move>()
+      for n in 1..=x {
+        if is_losing[x - n][y] { wins.push(taking(n, :first)) }
+      }
+
+      for n in 1..=y {
+        if is_losing[x][y - n] { wins.push(taking(n, :second)) }
+      }
+
+      for n in 1..=min(x, y) {
+        if is_losing[x - n][y - n] { wins.push(taking(n, :both)) }
+      }
+
+      is_losing[x][y] = wins.is_empty()
+      expect position(x, y).is_losing() == wins.is_empty()
+      expect position(x, y).winning_moves() == wins
+      expect position(x, y).winning_move() == wins.first()
+    }
+  }
+}
+
+test "a move takes from the piles that it names" {
+  expect position(5, 3).after(taking(5, :first)) == position(0, 3)
+  expect position(5, 3).after(taking(2, :second)) == position(5, 1)
+  expect position(5, 3).after(taking(3, :both)) == position(2, 0)
+}
+
+test "a move can't take nothing, or more than there is" {
+  expect position(5, 3).after(taking(0, each(Piles.all))) is none
+  expect position(3, 5).after(taking(4, each(:first, :both))) is none
+  expect position(5, 3).after(taking(4, each(:second, :both))) is none
+}
+
+// Wythoff's theorem, in ordinary integers.
+fn loses(x: Nat, y: Nat) -> Bool {
+  difference = y.checked_sub(x) else return loses(y, x)
+  x == model.times_phi(difference)
+}
+
+fn check_advice(x: Nat, y: Nat) {
+  start = Position { first: number_of(x), second: number_of(y) }
+  moves = start.winning_moves()
+  expect start.is_losing() == loses(x, y) and moves.is_empty() == loses(x, y)
+  expect start.winning_move() == moves.first()
+  for move in moves {
+    count = value_of(move.count)
+    first = x.checked_sub(if move.from is :second { Nat.zero() } else { count })
+    second = y.checked_sub(if move.from is :first { Nat.zero() } else { count })
+    expect not count.is_zero()
+    expect first is some(a) and second is some(b) and loses(a, b)
+  }
+}
+
+test "for large piles, each suggested move is legal and wins" (seed: u64) {
+  var rng = random.new(seed)
+  check_advice(value_of(drawn(edit rng, 300)), value_of(drawn(edit rng, 300)))
+}
+
+// Random piles are almost never losing ones, and seldom call for taking from both.
+test "so is each one from a position that's built on a losing one" (seed: u64) {
+  var rng = random.new(seed)
+  n = value_of(drawn(edit rng, 300))
+  extra = value_of(drawn(edit rng, 300))
+  smaller = model.times_phi(n)
+  larger = smaller.add(n)
+  for x in [smaller, smaller.add(extra)] {
+    for y in [larger, larger.add(extra)] {
+      check_advice(x, y)
+      check_advice(y, x)
+    }
+  }
+}
