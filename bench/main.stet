@@ -1,0 +1,47 @@
+// Times each operation at several sizes. Build it first, since an unoptimized run is far slower.
+import random
+import zeckendorf { Number }
+import extra/timing
+import ../wythoff { Position }
+
+fn random_number(edit rng: random.Rng, size: Size) -> Number {
+  var digits = "10"
+  while digits.size < size {
+    digits.add(if rng.chance(0.382) { "10" } else { "0" })
+  }
+
+  written(digits[..size])
+}
+
+fn written(digits: Str) -> Number { Number.parse_digits(digits) else panic("not a number") }
+
+fn time_operations(edit rng: random.Rng, size: Size) -> timing.Report {
+  numbers = List.filled_by(8, _ => (random_number(edit rng, size), random_number(edit rng, size)))
+  pairs = timing.inputs(numbers)
+  values = timing.inputs(numbers.map(((a, _)) => a.to_big()))
+  positions = timing.inputs(numbers.map(((first, second)) => Position { first, second }))
+  ten = Number.from_u64(10)
+
+  // In this sum, one carry runs from the top digit to the last.
+  long_carry = timing.inputs([(written("10".repeat(size / 2)), Number.fibonacci(size + 1))])
+
+  timing.run(timing.Options { time_per_case: 200ms, rounds: 9 }, (edit bench) => {
+    bench.time("add", pairs, ((a, b)) => a.add(b))
+    bench.time("add, long carry", long_carry, ((a, b)) => a.add(b))
+    bench.time("abs_diff", pairs, ((a, b)) => a.abs_diff(b))
+    bench.time("mul by 10", pairs, ((a, _)) => a.mul(ten))
+    bench.time("mul", pairs, ((a, b)) => a.mul(b))
+    bench.time("to_big", pairs, ((a, _)) => a.to_big())
+    bench.time("from_big", values, value => Number.from_big(value))
+    bench.time("mul_phi", pairs, ((a, _)) => a.mul_phi())
+    bench.time("winning_move", positions, position => position.winning_move())
+  })
+}
+
+fn main() {
+  var rng = random.new(1)
+  for size in [40, 200, 1_000, 30_000, 1_000_000] {
+    Console.print("{size.with_commas()} digits")
+    Console.print(time_operations(edit rng, size).text())
+  }
+}
