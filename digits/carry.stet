@@ -48,14 +48,53 @@ pub fn decrement(edit digits: [u64]) {
 fn add(first: [u64], second: [u64], flip: u64, extra: Int) -> List<u64> {
   require second.size <= first.size, 0 <= extra <= 2
 
-  var total = List.filled(first.size + 1, u64(0)), pending: Pending = 0
-  for i in reverse 0..first.size {
-    add_word(edit total, i, edit pending, first[i], words.at(second, i) ^ flip)
-  }
-
+  var total = List.filled(first.size + 1, u64(0))
+  pending = carry_down(edit total, first, i => words.at(second, i) ^ flip)
   total[0] |= window.finish(pending, extra)
   carry_up(edit total)
   total
+}
+
+// Below this size, making a guess in carry_down takes more time than it saves.
+const min_words_to_split = 8
+
+// The first pass. Each table lookup has to wait for the one before, so the words above the middle
+// one and those below it are done side by side.
+//
+// The low half starts from a guess at what will be passed to it, made from the middle word alone.
+// That's right unless a carry runs down through the whole of that word. If it's wrong, the low half
+// is done once more.
+inline fn carry_down(edit total: [u64], first: [u64], second: fn(Int) -> u64) -> Pending {
+  require total.size == first.size + 1
+
+  var pending: Pending = 0, words_left = first.size
+  if first.size >= min_words_to_split {
+    middle = first.size / 2
+    var guess: Pending = 0, discarded = [u64(0); 2]
+    add_word(edit discarded, 0, edit guess, first[middle], second(middle))
+
+    var low_pending: Pending = guess
+    for low in reverse 0..middle {
+      high = middle + 1 + low
+      if high < first.size {
+        add_word(edit total, high, edit pending, first[high], second(high))
+      }
+
+      add_word(edit total, low, edit low_pending, first[low], second(low))
+    }
+
+    from_low_half = total[middle]
+    add_word(edit total, middle, edit pending, first[middle], second(middle))
+    if pending == guess {
+      total[middle] |= from_low_half
+      return low_pending
+    }
+
+    words_left = middle
+  }
+
+  for i in reverse 0..words_left { add_word(edit total, i, edit pending, first[i], second(i)) }
+  pending
 }
 
 // Finished digits are four places behind the ones that are being added. So this completes

@@ -51,6 +51,17 @@ test "all short digits match ordinary arithmetic where two words meet" {
   }
 }
 
+// A long sum is done in two halves, and the low one starts from a guess. These carries start above,
+// in and below the middle word, so some guesses are right and some are wrong.
+test "a carry or a borrow can start anywhere in a long number" {
+  size = each(64 * 8, 64 * 9)
+  number = written(each("10", "1000").repeat(size)[..size])
+  for index in 2..size by 7 {
+    check_pair(number, Number.fibonacci(index))
+    check_pair(Number.fibonacci(size), Number.fibonacci(index))
+  }
+}
+
 test "one carry can cross a whole number, in either direction" {
   full = written("10".repeat(500))
   expect full.add(written("1")).digits() == "1" + "0".repeat(1000)
