@@ -160,19 +160,22 @@ pub fn Number.abs_diff(self, other: Number) -> Number {
   trimmed(carry.difference(@words, other.words))
 }
 
-// Up to this many digits in the shorter factor, additions are faster than going through binary.
-const max_short_factor = 48
-
+// The time grows as it does for big.Nat, or in step with the length if one factor is short.
 pub fn Number.mul(self, other: Number) -> Number {
   tested claim result.value() == @value() * other.value()
 
   if small_product(self, other) is some(product) { return Number.from_u64(product) }
-  if other.digit_count() <= max_short_factor { return product_by_sums(self, other) }
-  if @digit_count() <= max_short_factor { return product_by_sums(other, self) }
+  if is_short_beside(other, self) { return product_by_sums(self, other) }
+  if is_short_beside(self, other) { return product_by_sums(other, self) }
   Number.from_big(@to_big().mul(other.to_big()))
 }
 
 fn small_product(a: Number, b: Number) -> u64? { (try a.to_u64()).checked_mul(try b.to_u64()) }
+
+// Whether additions are faster than going through binary. The 7 comes from timing both.
+fn is_short_beside(short: Number, long: Number) -> Bool {
+  short.digit_count() <= 7 * u64(long.words.size).bit_width()
+}
 
 // This is Horner's rule. `product` is the long factor times the short one's digits so far, and
 // `lowered` is the same with those digits one place lower. Their sum has them one place higher.
