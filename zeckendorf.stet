@@ -23,7 +23,12 @@ pub Number is Shown {
   fn text(self) -> Text { @to_big().decimal() }
 }
 
-fn is_normal(digits: [u64]) -> Bool { digits.last() != 0 and words.is_spaced(digits) }
+// This runs on each result, so a fault in the arithmetic can't hand out neighboring ones.
+fn is_normal(digits: [u64]) -> Bool {
+  claim if result { words.has_no_neighbors(digits) }
+
+  digits.last() != 0 and words.is_spaced(digits)
+}
 
 fn trimmed(take digits: List<u64>) -> Number {
   words.trim(edit digits)
@@ -79,6 +84,8 @@ pub fn Number.parse_decimal(text: Str) -> Number? {
 // Returns the number that has these words, the lowest first, or none if two ones are neighbors.
 // There may be zeros at the top.
 pub fn Number.from_words(digits: [u64]) -> Number? {
+  claim (result is not none) == words.has_no_neighbors(digits)
+
   if words.is_spaced(digits) { trimmed(digits) } else { none }
 }
 
@@ -124,6 +131,8 @@ pub fn Number.trailing_zeros(self) -> Int? {
 
 // Returns -1, 0 or 1, as this number is less than, equal to or greater than the other.
 pub fn Number.compare(self, other: Number) -> Int {
+  tested claim result == (@value() - other.value()).sign()
+
   if @words.size != other.words.size { return (@words.size - other.words.size).sign() }
   for i in reverse 0..@words.size {
     if @words[i] != other.words[i] {

@@ -42,7 +42,12 @@ fn Shift.apply(self, worth: Worth) -> Worth {
 }
 
 // Two or more words are split so that the low part has 2^level of them, and the high part no more.
-fn split_level(word_count: Int) -> Int { u64(word_count - 1).bit_width() - 1 }
+fn split_level(word_count: Size) -> Int {
+  require word_count >= 2
+  claim result >= 0 and 1 << result < word_count
+
+  u64(word_count - 1).bit_width() - 1
+}
 
 // Returns the shifts by 1, 2, 4 and more words, as many as it takes to split this many words.
 fn shifts_for(word_count: Int) -> List<Shift> {
@@ -60,6 +65,9 @@ pub fn value_of(digits: [u64]) -> Nat {
 }
 
 fn worth_of(digits: [u64], shifts: [Shift]) -> Worth {
+  require digits.size > 0
+  claim terminates
+
   if digits is [only] {
     return Worth {
       value: Nat.from_u64(word.value(only)),
@@ -68,6 +76,8 @@ fn worth_of(digits: [u64], shifts: [Shift]) -> Worth {
   }
 
   level = split_level(digits.size)
+
+  // allow(deep-input): each call is a level lower, and there are fewer than 64 levels.
   low = worth_of(digits[..1 << level], shifts)
   high = shifts[level].apply(worth_of(digits[1 << level..], shifts))
   Worth { value: high.value.add(low.value), lowered: high.lowered.add(low.lowered) }
@@ -85,6 +95,9 @@ pub fn digits_of(value: Nat) -> List<u64> {
 // Writes a value's digits over zeros, which have to be enough. Returns what they're worth one place
 // lower.
 fn write(value: Nat, edit digits: [u64], shifts: [Shift]) -> Nat {
+  require digits.size > 0
+  claim terminates
+
   if digits.size == 1 {
     (0, only) =
       word.digits_of(value.to_u64() else panic("too few words")) else panic("too few words")
@@ -95,6 +108,8 @@ fn write(value: Nat, edit digits: [u64], shifts: [Shift]) -> Nat {
   level = split_level(digits.size)
   half = 1 << level
   shift = shifts[level]
+
+  // allow(deep-input): each call is a level lower, and there are fewer than 64 levels.
   if value.compare(shift.f_plus_2) < 0 { return write(value, edit digits[..half], shifts) }
 
   // Moving digits up multiplies their value by phi^n, give or take less than F(n). So this is the

@@ -5,7 +5,7 @@ pub inline fn at(words: [u64], index: Int) -> u64 { words.get(index) else 0 }
 
 // Whether no two ones are neighbors, within a word or across two.
 pub fn is_spaced(words: [u64]) -> Bool {
-  claim result == every i in 0..words.size { neighbors(words[i], at(words, i - 1)) == 0 }
+  claim result == has_no_neighbors(words)
 
   var found: u64 = 0, below: u64 = 0
   for word in words {
@@ -18,6 +18,8 @@ pub fn is_spaced(words: [u64]) -> Bool {
 
 // Marks each one in a word that has a one just below it.
 inline fn neighbors(word: u64, word_below: u64) -> u64 {
+  claim (result == 0) == is_spaced_above(word, word_below) by bits
+
   word & ((word <<% 1) | (word_below >> 63))
 }
 
@@ -36,12 +38,26 @@ pub fn lowered(words: [u64]) -> List<u64> {
   List.filled_by(words.size, i => (words[i] >> 1) | (at(words, i + 1) <<% 63))
 }
 
+// The rule that no two ones are neighbors, stated a digit at a time.
+pub spec fn has_no_neighbors(words: [u64]) -> Bool {
+  every i in 0..words.size {
+    is_spaced_above(words[i], if i == 0 { 0 } else { words[i - 1] })
+  }
+}
+
+spec fn is_spaced_above(word: u64, word_below: u64) -> Bool {
+  not (has_one(word, 0) and has_one(word_below, 63))
+    and every bit in 1..64 { not (has_one(word, bit) and has_one(word, bit - 1)) }
+}
+
+spec fn has_one(word: u64, bit: Int) -> Bool { 0 <= bit < 64 and (word >> bit) & 1 == 1 }
+
 // The sum of the Fibonacci numbers that the digits stand for.
 pub spec fn value(words: [u64]) -> Int {
   var total = 0, weight = 1, next = 2
   for word in words {
     for bit in 0..64 {
-      if (word >> bit) & 1 == 1 { total += weight }
+      if has_one(word, bit) { total += weight }
       (weight, next) = (next, weight + next)
     }
   }
