@@ -1,0 +1,72 @@
+// Runs each operation on numbers of a million digits. That's too many for the tests' model, so the
+// results are checked by their remainders modulo a prime.
+import big { Nat }
+import random
+import zeckendorf { Number }
+import ../wythoff { Position }
+
+const size = 1_000_000
+const prime = 2_147_483_647
+
+fn check(holds: Bool, operation: Str) {
+  if not holds { panic("{operation} gave a wrong result") }
+}
+
+fn remainder(number: Number) -> Int {
+  var total = 0, weight = 1, next = 2
+  for digit in reverse number.digits().bytes {
+    if digit == '1' { total = (total + weight) % prime }
+    (weight, next) = (next, (weight + next) % prime)
+  }
+
+  total
+}
+
+fn check_arithmetic(a: Number, b: Number) {
+  (x, y) = (remainder(a), remainder(b))
+  check(remainder(a.add(b)) == (x + y) % prime, "add")
+  check(remainder(a.abs_diff(b)) == (a.compare(b) * (x - y)).floor_mod(prime), "abs_diff")
+  check(a.add(b).checked_sub(b) == a, "checked_sub")
+  check(remainder(a.mul(b)) == x * y % prime, "mul")
+
+  value = a.to_big()
+  check(value.div_rem(Nat.from_u64(prime))?.remainder == Nat.from_u64(u64(x)), "to_big")
+  check(Number.parse_decimal("{a}") == a, "parse_decimal")
+}
+
+fn times_phi(n: Nat) -> Nat { n.add(n.mul(n).mul(Nat.from_u64(5)).sqrt()).shr(1) }
+
+fn check_game(a: Number, b: Number) {
+  check(a.mul_phi().to_big() == times_phi(a.to_big()), "mul_phi")
+
+  start = Position { first: a, second: b }
+  move = start.winning_move() else panic("no move was suggested")
+  end = start.after(move) else panic("the move isn't legal")
+  (x, y) = (end.first.to_big(), end.second.to_big())
+  difference = x.to_integer().sub(y.to_integer())
+  check(times_phi(difference.magnitude) == if difference.negative { x } else { y }, "winning_move")
+}
+
+fn written(digits: Str) -> Number { Number.parse_digits(digits) else panic("not a number") }
+
+fn random_number(seed: u64) -> Number {
+  var rng = random.new(seed), digits = ""
+  while digits.size < size {
+    digits.add(if rng.chance(0.4) { "10" } else { "0" })
+  }
+
+  written(digits)
+}
+
+fn main() {
+  pairs = [
+    (random_number(1), random_number(2)),
+    (written("10".repeat(size / 2)), Number.fibonacci(size + 1)),
+    (Number.fibonacci(size), Number.from_u64(u64.max_value())),
+  ]
+
+  for (a, b) in pairs {
+    check_arithmetic(a, b)
+    check_game(a, b)
+  }
+}
