@@ -19,8 +19,8 @@ pub data Move { from: Piles, count: Number }
 pub fn Position.after(self, move: Move) -> Position? {
   if move.count.is_zero() { return none }
   Position {
-    first: if move.from is :second { @first } else { try @first.checked_sub(move.count) },
-    second: if move.from is :first { @second } else { try @second.checked_sub(move.count) },
+    first: if move.from is :second { copy @first } else { try @first.checked_sub(move.count) },
+    second: if move.from is :first { copy @second } else { try @second.checked_sub(move.count) },
   }
 }
 

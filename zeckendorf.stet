@@ -6,7 +6,6 @@
 pub module
 
 import big { Nat }
-import cost
 import ./digits/binary
 import ./digits/carry
 import ./digits/word
@@ -145,7 +144,7 @@ pub fn Number.compare(self, other: Number) -> Int {
 
 pub fn Number.add(self, other: Number) -> Number {
   tested claim result.value() == @value() + other.value()
-  claim cost.steps() <= 16 * max(@words.size, other.words.size) + 16
+  claim carry.sum.calls.size == 1
 
   if @words.size < other.words.size { return trimmed(carry.sum(other.words, @words)) }
   trimmed(carry.sum(@words, other.words))
@@ -155,7 +154,7 @@ pub fn Number.add(self, other: Number) -> Number {
 pub fn Number.checked_sub(self, other: Number) -> Number? {
   tested claim (result is none) == (@value() < other.value())
   tested claim if result is some(rest) { rest.value() == @value() - other.value() }
-  claim cost.steps() <= 16 * max(@words.size, other.words.size) + 16
+  claim carry.difference.calls.size <= 1
 
   if @compare(other) < 0 { return none }
   trimmed(carry.difference(@words, other.words))

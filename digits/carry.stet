@@ -10,10 +10,16 @@ import ./window { Pending }
 import ./words
 
 // Both numbers have no neighboring ones, and nor does the sum. It may have zeros at the top.
-pub fn sum(longer: [u64], shorter: [u64]) -> List<u64> { add(longer, shorter, flip: 0, extra: 0) }
+pub fn sum(longer: [u64], shorter: [u64]) -> List<u64> {
+  claim passes_are_few(longer.size)
+
+  add(longer, shorter, flip: 0, extra: 0)
+}
 
 // Like sum, for a first number that's at least as large as the second.
 pub fn difference(larger: [u64], smaller: [u64]) -> List<u64> {
+  claim passes_are_few(larger.size)
+
   // This works as two's complement does. A row of n ones is worth F(n + 3) - 2, so flipping the
   // smaller number's digits and adding 2 gives F(n + 3) minus that number.
   var total = add(larger, smaller, flip: u64.max_value(), extra: 2)
@@ -21,6 +27,11 @@ pub fn difference(larger: [u64], smaller: [u64]) -> List<u64> {
   // That F(n + 3) ends up alone in the top word.
   if total.pop() != 0b10 { panic("a larger number was taken from a smaller one") }
   total
+}
+
+// There's at most a pass and a half down the words, plus one word, and then one pass up.
+spec fn passes_are_few(size: Int) -> Bool {
+  add_word.calls.size <= size + size / 2 + 1 and carry_up.calls.size == 1
 }
 
 // Adds one to a number that has no neighboring ones. The result has to fit in the same words.
@@ -75,6 +86,8 @@ inline fn carry_down(edit total: [u64], first: [u64], second: fn(Int) -> u64) ->
 
     var low_pending: Pending = guess
     for low in reverse 0..middle {
+      invariant add_word.calls.size == 1 + (middle - low) + max(first.size - middle - 1 - low, 0)
+
       high = middle + 1 + low
       if high < first.size {
         add_word(edit total, high, edit pending, first[high], second(high))
@@ -93,7 +106,12 @@ inline fn carry_down(edit total: [u64], first: [u64], second: fn(Int) -> u64) ->
     words_left = middle
   }
 
-  for i in reverse 0..words_left { add_word(edit total, i, edit pending, first[i], second(i)) }
+  for i in reverse 0..words_left {
+    invariant add_word.calls.size + i <= first.size + first.size / 2 + 1
+
+    add_word(edit total, i, edit pending, first[i], second(i))
+  }
+
   pending
 }
 

@@ -19,7 +19,6 @@
 //
 // The rules always end at the window's Zeckendorf form, so the result depends only on the window's
 // value. That's the table's index, and is why it takes only 6 KB.
-import arrays
 import ./word
 
 // The six digits that a step passes on, as what they're worth in the next window. The most is that
@@ -30,10 +29,10 @@ pub type Pending = u16 where it <= 932
 pub data Step { digits: u16, pending: Pending }
 
 // What each byte is worth in the window.
-const byte_values: [u8; 256] = arrays.filled_by(byte => u8(word.value(u64(byte) << 2)))
+const byte_values: List<u8> = List.filled_by(256, byte => u8(word.value(u64(byte) << 2)))
 
 // There's an entry for any Pending and two u8s, so that an index needs no test.
-const steps: [Step; 932 + 2 * 255 + 1] = arrays.filled_by(value => repaired(u64(value)))
+const steps: List<Step> = List.filled_by(932 + 2 * 255 + 1, value => repaired(u64(value)))
 
 fn repaired(value: u64) -> Step {
   (_, window) = word.digits_of(value)
@@ -51,11 +50,10 @@ pub inline fn finish(pending: Pending, extra: Int) -> u64 {
   require 0 <= extra <= 2
 
   // A step that adds nothing moves the six pending digits into the finished ones.
-  endings[extra][step(pending, 0, 0).digits >> 2]
+  endings[64 * extra + Int(step(pending, 0, 0).digits >> 2)]
 }
 
-const endings: [[u8; 64]; 3] =
-  arrays.filled_by(extra => arrays.filled_by(digits => ending(u64(digits), u64(extra))))
+const endings: List<u8> = List.filled_by(3 * 64, i => ending(u64(i % 64), u64(i / 64)))
 
 fn ending(pending_digits: u64, extra: u64) -> u8 {
   // The two places below a number's end are worth F(1) = 1 and F(0) = 0.

@@ -1,6 +1,5 @@
 // One machine word of Fibonacci digits. Bit i stands for F(i + 2), so from the lowest up the bits
 // are worth 1, 2, 3, 5, 8 and so on.
-import arrays
 
 // F(0) to F(93), which are all the Fibonacci numbers that fit in a u64.
 pub const fibonacci: [u64; 94] = fibonacci_numbers()
@@ -13,8 +12,8 @@ fn fibonacci_numbers() -> [u64; 94] {
 }
 
 // What a byte is worth if its lowest digit stands for F(0), and if it stands for F(1).
-const byte_values: [(u8, u8); 256] =
-  arrays.filled_by(byte => (weigh_byte(byte, 0), weigh_byte(byte, 1)))
+const byte_values: List<(u8, u8)> =
+  List.filled_by(256, byte => (weigh_byte(byte, 0), weigh_byte(byte, 1)))
 
 fn weigh_byte(byte: Int, lowest: Int) -> u8 {
   var total: u64 = 0
