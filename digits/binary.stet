@@ -54,7 +54,7 @@ fn shifts_for(word_count: Int) -> List<Shift> {
   var shifts: List<Shift> = [
     Shift(Nat.from_u64(word.fibonacci[63]), Nat.from_u64(word.fibonacci[64])),
   ]
-  while 1 << shifts.size < word_count { shifts.push(shifts[shifts.size - 1].doubled()) }
+  for level in 1..u64(word_count - 1).bit_width() { shifts.push(shifts[level - 1].doubled()) }
   shifts
 }
 
