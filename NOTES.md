@@ -18,3 +18,9 @@
 7. If I can win, I'm given a move.
 
 ## Other rules
+- Digits that are read may begin with zeros. Empty text, spaces and signs are refused.
+- Digits with neighboring ones are refused, and not repaired.
+- Zero's digits are `0`, though its digit count is 0.
+- `fibonacci` counts from F(0) = 0, and digit places count from 0 at the right.
+- If several moves win, the one from the first pile is suggested, then the second, then both.
+- Two empty piles are a losing position.
