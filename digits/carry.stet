@@ -1,24 +1,27 @@
 // Addition and subtraction, in two passes over the words.
 //
-// The first goes from the top down, by the tables in window.stet. It settles every carry to the
-// right, and every carry to the left that stays in its window. What's left is only zeros and ones,
-// with a 11 wherever a carry met digits that were already finished. Each 11 ends a stretch such as
-// 0011, 001011 or 00101011, so the carry from one can't reach another.
+// The first goes from the top down, by the tables in window.stet, or for a long number those in
+// lanes.stet. It settles every carry to the right, and every carry to the left that stays in its
+// window. What's left is only zeros and ones, with a 11 wherever a carry met digits that were
+// already finished. Each 11 ends a stretch such as 0011, 001011 or 00101011, so the carry from one
+// can't reach another.
 //
 // The second goes from the bottom up, and settles all of a word's 11s by one binary addition.
+import ./block { Block }
+import ./lanes { Descent }
 import ./window { Pending }
 import ./words
 
 // Both numbers have no neighboring ones, and nor does the sum. It may have zeros at the top.
 pub fn sum(longer: [u64], shorter: [u64]) -> List<u64> {
-  claim passes_are_few(longer.size)
+  tested claim passes_are_few(longer.size)
 
   add(longer, shorter, flip: 0, extra: 0)
 }
 
 // Like sum, for a first number that's at least as large as the second.
 pub fn difference(larger: [u64], smaller: [u64]) -> List<u64> {
-  claim passes_are_few(larger.size)
+  tested claim passes_are_few(larger.size)
 
   // This works as two's complement does. A row of n ones is worth F(n + 3) - 2, so flipping the
   // smaller number's digits and adding 2 gives F(n + 3) minus that number.
@@ -29,9 +32,10 @@ pub fn difference(larger: [u64], smaller: [u64]) -> List<u64> {
   total
 }
 
-// There's at most a pass and a half down the words, plus one word, and then one pass up.
+// There's one pass down and one pass up, which take either a word or a block at a time.
 spec fn passes_are_few(size: Int) -> Bool {
-  add_word.calls.size <= size + size / 2 + 1 and carry_up.calls.size == 1
+  add_word.calls.size + 8 * Descent.add.calls.size <= size + 7
+    and (size + 1) * carry_up.calls.size + 8 * Ascent.settle.calls.size <= size + 8
 }
 
 // Adds one to a number that has no neighboring ones. The result has to fit in the same words.
@@ -54,65 +58,97 @@ pub fn decrement(edit digits: [u64]) {
   digits[..index].fill(pattern)
 }
 
+// Below this size, a word at a time is faster than a block at a time.
+const min_words_for_blocks = 3
+
 // Adds the first number, the second with each word's `flip` bits flipped, and `extra`. The result
 // has one more word than the first.
 fn add(first: [u64], second: [u64], flip: u64, extra: Int) -> List<u64> {
   require second.size <= first.size, 0 <= extra <= 2
 
   var total = List.filled(first.size + 1, u64(0))
-  pending = carry_down(edit total, first, i => words.at(second, i) ^ flip)
-  total[0] |= window.finish(pending, extra)
+  if first.size >= min_words_for_blocks {
+    add_by_blocks(edit total, first, second, flip, extra)
+    return total
+  }
+
+  var pending: Pending = 0
+  for i in reverse 0..first.size {
+    add_word(edit total, i, edit pending, first[i], words.at(second, i) ^ flip)
+  }
+
+  total[0] |= window.finish(window.pending_digits(pending), extra)
   carry_up(edit total)
   total
 }
 
-// Below this size, making a guess in carry_down takes more time than it saves.
-const min_words_to_split = 8
+simd fn add_by_blocks(edit total: [u64], first: [u64], second: [u64], flip: u64, extra: Int) {
+  require total.size == first.size + 1, 0 <= extra <= 2
 
-// The first pass. Each table lookup has to wait for the one before, so the words above the middle
-// one and those below it are done side by side.
-//
-// The low half starts from a guess at what will be passed to it, made from the middle word alone.
-// That's right unless a carry runs down through the whole of that word. If it's wrong, the low half
-// is done once more.
-inline fn carry_down(edit total: [u64], first: [u64], second: fn(Int) -> u64) -> Pending {
-  require total.size == first.size + 1
-
-  var pending: Pending = 0, words_left = first.size
-  if first.size >= min_words_to_split {
-    middle = first.size / 2
-    var guess: Pending = 0, discarded = [u64(0); 2]
-    add_word(edit discarded, 0, edit guess, first[middle], second(middle))
-
-    var low_pending: Pending = guess
-    for low in reverse 0..middle {
-      invariant add_word.calls.size == 1 + (middle - low) + max(first.size - middle - 1 - low, 0)
-
-      high = middle + 1 + low
-      if high < first.size {
-        add_word(edit total, high, edit pending, first[high], second(high))
-      }
-
-      add_word(edit total, low, edit low_pending, first[low], second(low))
+  // The top block is only partly there, so it's kept aside between the passes.
+  top_start = first.size / 8 * 8
+  var descent = Descent.new(), top: Block = [0; 8]
+  if top_start < first.size {
+    var added = block.load_padded(second, top_start)
+    for k in 0..8 {
+      added[k] ^= if top_start + k < first.size { flip } else { 0 }
     }
 
-    from_low_half = total[middle]
-    add_word(edit total, middle, edit pending, first[middle], second(middle))
-    if pending == guess {
-      total[middle] |= from_low_half
-      return low_pending
-    }
-
-    words_left = middle
+    top = descent.add(block.load_padded(first, top_start), added)
   }
 
-  for i in reverse 0..words_left {
-    invariant add_word.calls.size + i <= first.size + first.size / 2 + 1
-
-    add_word(edit total, i, edit pending, first[i], second(i))
+  for start in reverse 0..top_start by 8 {
+    var added = block.load_padded(second, start)
+    for k in 0..8 { added[k] ^= flip }
+    block.store(edit total, start, descent.add(block.load(first, start), added))
   }
 
-  pending
+  var ascent = Ascent { spills: [window.finish(descent.pending(), extra); 8], carry: 0 }
+  for start in 0..top_start by 8 {
+    block.store(edit total, start, ascent.settle(block.load(total, start)))
+  }
+
+  top = ascent.settle(top)
+  for i in top_start..total.size { total[i] = top[i - top_start] }
+}
+
+// What the second pass brings up from the block below: the digits that each of its words hands to
+// the next, and the carry out of the last.
+type Ascent { spills: Block, carry: u64 }
+
+// Moves the first pass's digits to their places, and does what carry_through does to all the words.
+inline fn Ascent.settle(edit self, finished: Block) -> Block {
+  var kept: Block = [0; 8], spills: Block = [0; 8]
+  for k in 0..8 {
+    // Adding 1 to an aligned 11 makes the 100 that it stands for.
+    elevens = finished[k] & (finished[k] >> 1) & 0x5555_5555_5555_5555
+    low_64 = finished[k] +% elevens
+    kept[k] = low_64 <<% 4
+    spills[k] = (low_64 >> 60) | ((elevens >> 58) & 0b1_0000)
+  }
+
+  from_below = block.words_below(spills, @spills)
+  @spills = spills
+
+  var digits: Block = [0; 8], filled: Block = [0; 8], carried: Block = [0; 8]
+  for k in 0..8 {
+    digits[k] = kept[k] | from_below[k]
+    below_a_one = (digits[k] >> 1) | (spills[k] <<% 63)
+    filled[k] = digits[k] | below_a_one
+    carried[k] = filled[k] +% (digits[k] & below_a_one)
+  }
+
+  // With a bit for each word, one more addition takes the carries from word to word.
+  var starts: u64 = 0, passes: u64 = 0
+  for k in 0..8 { starts |= u64(carried[k] < filled[k]) << k }
+  for k in 0..8 { passes |= u64(carried[k] == u64.max_value()) << k }
+  carries = (passes + 2 * starts + @carry) ^ passes
+  @carry = carries >> 8
+  for k in 0..8 {
+    digits[k] = (carried[k] +% ((carries >> k) & 1)) & (digits[k] | ~filled[k])
+  }
+
+  digits
 }
 
 // Finished digits are four places behind the ones that are being added. So this completes

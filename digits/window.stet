@@ -45,19 +45,21 @@ pub inline fn step(pending: Pending, first: u8, second: u8) -> Step {
   steps[Int(byte_values[first]) + Int(byte_values[second]) + Int(pending)]
 }
 
+// A step that adds nothing moves the six pending digits into the finished ones.
+pub inline fn pending_digits(pending: Pending) -> u8 { u8(step(pending, 0, 0).digits >> 2) }
+
 // Returns the four digits that the last step held back, plus `extra`, with a carry up above them.
-pub inline fn finish(pending: Pending, extra: Int) -> u64 {
+pub inline fn finish(pending: u8, extra: Int) -> u64 {
   require 0 <= extra <= 2
 
-  // A step that adds nothing moves the six pending digits into the finished ones.
-  endings[64 * extra + Int(step(pending, 0, 0).digits >> 2)]
+  endings[64 * extra + pending]
 }
 
 const endings: List<u8> = List.filled_by(3 * 64, i => ending(u64(i % 64), u64(i / 64)))
 
-fn ending(pending_digits: u64, extra: u64) -> u8 {
+fn ending(pending: u64, extra: u64) -> u8 {
   // The two places below a number's end are worth F(1) = 1 and F(0) = 0.
-  carried_down = (pending_digits >> 1) & 1
-  (_, digits) = word.digits_of(word.value(pending_digits >> 2) + carried_down + extra)
+  carried_down = (pending >> 1) & 1
+  (_, digits) = word.digits_of(word.value(pending >> 2) + carried_down + extra)
   u8(digits)
 }

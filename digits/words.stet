@@ -4,7 +4,7 @@
 pub inline fn at(words: [u64], index: Int) -> u64 { words.get(index) else 0 }
 
 // Whether no two ones are neighbors, within a word or across two.
-pub fn is_spaced(words: [u64]) -> Bool {
+pub simd fn is_spaced(words: [u64]) -> Bool {
   claim result == has_no_neighbors(words)
 
   var found: u64 = 0, below: u64 = 0

@@ -3,12 +3,20 @@ import zeckendorf { Number }
 import ./samples { drawn, number_of, patterns, value_of, written }
 
 fn check_pair(a: Number, b: Number) {
+  check_sums(a, b)
+  check_product(a, b)
+}
+
+fn check_sums(a: Number, b: Number) {
   (x, y) = (value_of(a), value_of(b))
   expect a.add(b) == number_of(x.add(y))
   expect a.add(b).checked_sub(b) == a
   expect a.checked_sub(b) == x.checked_sub(y).map(number_of)
   expect some(a.abs_diff(b)) == (x.checked_sub(y) else y.checked_sub(x)).map(number_of)
-  expect a.mul(b) == number_of(x.mul(y))
+}
+
+fn check_product(a: Number, b: Number) {
+  expect a.mul(b) == number_of(value_of(a).mul(value_of(b)))
 }
 
 test "all small numbers match ordinary arithmetic" {
@@ -51,14 +59,25 @@ test "all short digits match ordinary arithmetic where two words meet" {
   }
 }
 
-// A long sum is done in two halves, and the low one starts from a guess. These carries start above,
-// in and below the middle word, so some guesses are right and some are wrong.
+// A long sum is done in blocks of eight words, and the top block may be only partly there.
 test "a carry or a borrow can start anywhere in a long number" {
   size = each(64 * 8, 64 * 9)
   number = written(each("10", "1000").repeat(size)[..size])
   for index in 2..size by 7 {
     check_pair(number, Number.fibonacci(index))
     check_pair(Number.fibonacci(size), Number.fibonacci(index))
+  }
+}
+
+test "carries cross from block to block, in numbers of every length" {
+  var rng = random.new(1)
+  for words in 1..=26 {
+    for pattern in patterns {
+      a = written(pattern.repeat(64 * words)[..64 * words])
+      b = drawn(edit rng, 64 * words)
+      check_sums(a, b)
+      check_sums(a.add(b), b)
+    }
   }
 }
 

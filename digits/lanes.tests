@@ -1,0 +1,94 @@
+import ./rules { rewritten, spare }
+import ./window
+
+// The two digits of each number that a step can add. The first number's aren't 11.
+const pairs: List<Int> = List.filled_by(16, n => n).filter(n => n & 3 != 3)
+
+fn after(state: u8, pair: Int) -> u8 { steps[(state & 63) + pair_values[pair]] }
+
+fn place_in_order(state: u8) -> Int {
+  pending_order.find(pending_digits[state & 63]) else panic("this state shouldn't occur")
+}
+
+// Returns the two finished digits, with the carry up above them.
+fn finished_by(state: u8) -> Int {
+  if state >> 6 == 0b11 { 0b100 } else { state >> 6 }
+}
+
+test "every possible step gives what the two rules give" {
+  for held in pending_order {
+    for pair in pairs {
+      var columns = [0; 24]
+      for i in 0..6 { columns[spare + 2 + i] += Int((held >> i) & 1) }
+      for i in 0..4 { columns[spare + 2 + i % 2] += (pair >> i) & 1 }
+
+      state = after(state_of(held), pair)
+      pending = Int(pending_order[place_in_order(state)])
+      expect rewritten(columns) == ((finished_by(state) << 6) | pending) << spare
+    }
+  }
+}
+
+test "a step keeps the states in order" {
+  for place in 0..15 {
+    low = state_of(pending_order[place])
+    expect place_in_order(successors[low]) == place + 1
+    for pair in pairs {
+      expect place_in_order(after(low, pair)) <= place_in_order(after(successors[low], pair))
+    }
+  }
+}
+
+test "any byte brings the first and last states to within one place" {
+  var ends = Set.of([(first_state, state_of(pending_order[15]))])
+  for _ in 0..4 {
+    ends = Set.of(ends.keys()
+      .flat_map(((low, high)) => { pairs.map(pair => (after(low, pair), after(high, pair))) }))
+  }
+
+  for (low, high) in ends { expect place_in_order(high) - place_in_order(low) <= 1 }
+}
+
+// How the finished digits end. A carry into `under_11` digits would run up into a 11.
+type Ending = zero | one | under_11 | zero_under_11 | clash
+
+table followed(ending: Ending, is_one: Bool) -> Ending {
+  :zero                  | true  => :one
+  :one or :zero_under_11 | true  => :under_11
+  :under_11              | false => :zero_under_11
+  :under_11              | true  => :clash
+  :clash                 | _     => :clash
+  _                      | false => :zero
+}
+
+// Appends some digits, whose carry goes into the last one so far, and returns the new last one.
+fn append(edit ending: Ending, last: Bool, digits: Int, count: Int) -> Bool {
+  has_carry = digits >> count == 1
+  expect not (last and has_carry)
+  ending = followed(ending, last or has_carry)
+  for place in reverse 1..count { ending = followed(ending, (digits >> place) & 1 == 1) }
+  digits & 1 == 1
+}
+
+// This goes through every situation that the first pass can get into, on numbers of any length.
+test "a carry up always finds a free place, and no carry from a 11 can reach another" {
+  var seen = Set.of([(u8(0), Ending.zero, false)])
+  var unexplored = [(u8(0), Ending.zero, false)][..].list()
+  while unexplored.pop() is some((state, ending, last)) {
+    for extra in 0..=2 {
+      var end = copy ending
+      is_one = append(edit end, last, Int(window.finish(pending_digits[state], extra)), 4)
+      expect followed(end, is_one) != :clash
+    }
+
+    for pair in pairs {
+      var end = copy ending
+      next = after(state, pair)
+      is_one = append(edit end, last, finished_by(next), 2)
+      if not seen.has((next & 63, end, is_one)) {
+        seen.add((next & 63, end, is_one))
+        unexplored.push((next & 63, end, is_one))
+      }
+    }
+  }
+}
