@@ -23,7 +23,7 @@ pub Number is Shown {
 }
 
 // This runs on each result, so a fault in the arithmetic can't hand out neighboring ones.
-fn is_normal(digits: [u64]) -> Bool {
+inline fn is_normal(digits: [u64]) -> Bool {
   claim if result { words.has_no_neighbors(digits) }
 
   digits.last() != 0 and words.is_spaced(digits)
@@ -32,6 +32,12 @@ fn is_normal(digits: [u64]) -> Bool {
 fn trimmed(take digits: List<u64>) -> Number {
   words.trim(edit digits)
   Number { words: digits }
+}
+
+// Most numbers that callers use are this short, and this makes one without any loop.
+internal inline fn of_words(high: u64, low: u64) -> Number {
+  if high != 0 { return Number { words: [low, high] } }
+  if low != 0 { Number { words: [low] } } else { Number.zero() }
 }
 
 pub fn Number.zero() -> Number { Number { words: [] } }
@@ -49,7 +55,7 @@ pub fn Number.from_u64(value: u64) -> Number {
   tested claim result.value() == value
 
   (high, low) = word.digits_of(value)
-  trimmed([low, high])
+  of_words(high, low)
 }
 
 // Returns none if the number doesn't fit.

@@ -41,31 +41,70 @@ pub inline fn weigh(digits: u64, lowest: Int) -> u64 {
 
 pub fn value(digits: u64) -> u64 { weigh(digits, 2) }
 
-// Returns the high and low words of a number's digits. The largest u64 has 92 of them.
-pub fn digits_of(number: u64) -> (u64, u64) {
-  var left = number
+// The digits of each number that has at most 18 of them.
+const short_digits: List<u32> = list_short_digits()
 
-  // A digit holds more than two thirds of a bit.
-  places = min(number.bit_width() * 3 / 2, 92)
-  high = take_greedily(edit left, 64, places)
-  (high, take_greedily(edit left, 0, min(places, 64)))
-}
-
-// Takes each Fibonacci number that fits from what's left, and returns the digits at places
-// from..to.
-inline fn take_greedily(edit left: u64, from: Int, to: Int) -> u64 {
-  require 0 <= from, to <= 92
-
-  var digits: u64 = 0
-  for place in reverse from..to {
-    // Whether it fits can't be predicted, so there's no branch. If it doesn't, rest wraps.
-    rest = left -% fibonacci[place + 2]
-    digits = (digits <<% 1) | u64(rest < left)
-    left = min(left, rest)
+fn list_short_digits() -> List<u32> {
+  var numbers: List<u32> = [0]
+  for place in 0..18 {
+    for rest in 0..Int(fibonacci[place + 1]) { numbers.push(numbers[rest] | (u32(1) << place)) }
   }
 
+  numbers
+}
+
+// Returns the high and low words of a number's digits. The largest u64 has 92 of them.
+pub inline fn digits_of(number: u64) -> (u64, u64) {
+  if number >= fibonacci[38] { return long_digits_of(number) }
+  (0, last_36_digits(number))
+}
+
+fn long_digits_of(number: u64) -> (u64, u64) {
+  var left = number, high: u64 = 0
+
+  // take_digits would overflow on the largest numbers.
+  if left >= fibonacci[84] {
+    for place in reverse 82..92 {
+      fits = left >= fibonacci[place + 2]
+      left -= if fits { fibonacci[place + 2] } else { 0 }
+      high |= u64(fits) << (place - 64)
+    }
+  }
+
+  if left >= fibonacci[66] { high |= take_digits(edit left, 64) }
+  upper = take_digits(edit left, 50)
+  middle = take_digits(edit left, 36)
+  (high, (upper << 50) | (middle << 36) | last_36_digits(left))
+}
+
+inline fn last_36_digits(number: u64) -> u64 {
+  var left = number
+  upper = take_digits(edit left, 18)
+  (upper << 18) | u64(short_digits[left])
+}
+
+// Returns the digits from an even `place` up, of which there may be 18, and takes their worth from
+// `left`.
+inline fn take_digits(edit left: u64, place: Int) -> u64 {
+  require 18 <= place <= 64
+
+  // Moving digits up multiplies their value by phi^place, which is nearly this Lucas number, give
+  // or take less than a third of that. So the guess is their value, or one more.
+  lucas = fibonacci[place - 1] + fibonacci[place + 1]
+  guess = (left + lucas / 3) / lucas
+  guess_lowered = ((guess + 1) * inverse_phi) >> 32
+  worth = fibonacci[place + 1] * guess + fibonacci[place] * guess_lowered
+
+  // Whether it's too high can't be predicted, so there's no branch.
+  is_high = u64(worth > left)
+  digits = u64(short_digits[guess - is_high])
+  last_step = fibonacci[place + 2] - fibonacci[place] * (digits & 1)
+  left = left + (last_step & (0 -% is_high)) - worth
   digits
 }
+
+// 2^32 / phi. Digits that are worth n are worth (n + 1) / phi, rounded down, one place lower.
+const inverse_phi: u64 = 0x9e37_79b9
 
 // Returns the number that has these high and low words, or none if it doesn't fit.
 pub fn wide_value(high: u64, low: u64) -> u64? {

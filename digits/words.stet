@@ -4,15 +4,23 @@
 pub inline fn at(words: [u64], index: Int) -> u64 { words.get(index) else 0 }
 
 // Whether no two ones are neighbors, within a word or across two.
-pub simd fn is_spaced(words: [u64]) -> Bool {
-  claim result == has_no_neighbors(words)
+pub inline fn is_spaced(words: [u64]) -> Bool {
+  tested claim result == has_no_neighbors(words)
 
-  var found: u64 = 0, below: u64 = 0
-  for word in words {
-    found |= neighbors(word, below)
-    below = word
+  match words {
+    [] => true
+    [only] => neighbors(only, 0) == 0
+    [low, high] => neighbors(low, 0) | neighbors(high, low) == 0
+    else => are_all_spaced(words)
   }
+}
 
+simd fn are_all_spaced(words: [u64]) -> Bool {
+  require words.size > 0
+  tested claim result == has_no_neighbors(words)
+
+  var found = neighbors(words[0], 0)
+  for i in 1..words.size { found |= neighbors(words[i], words[i - 1]) }
   found == 0
 }
 
