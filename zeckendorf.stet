@@ -205,34 +205,58 @@ fn product_by_sums(long: Number, short: Number) -> Number {
 }
 
 // Appends a zero, so that each Fibonacci number in the sum becomes the next one.
-pub fn Number.shift_up(self) -> Number { trimmed(words.raised(@words)) }
+pub fn Number.shift_up(self) -> Number {
+  if @short() is some(digits) { return of_words(0, digits << 1) }
+  trimmed(words.raised(@words, 1))
+}
 
 // Drops the last digit, which undoes shift_up.
-pub fn Number.shift_down(self) -> Number { trimmed(words.lowered(@words)) }
+pub fn Number.shift_down(self) -> Number {
+  if @short() is some(digits) { return of_words(0, digits >> 1) }
+  trimmed(words.lowered(@words))
+}
 
 // Returns this number times the golden ratio, phi = (1 + sqrt 5) / 2, rounded down.
-pub fn Number.mul_phi(self) -> Number {
+pub inline fn Number.mul_phi(self) -> Number {
   tested claim is_floor_of_phi_times(@value(), result.value())
 
-  // F(k + 1) is a little above phi F(k) if k is even, and a little below if it's odd. The errors
-  // add up to less than 1, and the lowest digit's outweighs all the others.
-  var digits = words.raised(@words)
-  if @trailing_zeros() is some(zeros) and zeros % 2 == 0 { carry.decrement(edit digits) }
-  trimmed(digits)
+  if @short() is some(digits) { return of_words(0, word.times_phi(digits)) }
+  @golden_multiple(1)
 }
 
 // Returns this number times phi^2 = phi + 1, rounded down.
-pub fn Number.mul_phi_squared(self) -> Number {
+pub inline fn Number.mul_phi_squared(self) -> Number {
   tested claim is_floor_of_phi_times(@value(), result.value() - @value())
 
-  @mul_phi().shift_up()
+  if @short() is some(digits) { return of_words(0, word.times_phi(digits) << 1) }
+  @golden_multiple(2)
 }
 
 // Returns this number times 1 / phi = phi - 1, rounded down.
-pub fn Number.div_phi(self) -> Number {
+pub inline fn Number.div_phi(self) -> Number {
   tested claim is_floor_of_phi_times(@value(), result.value() + @value())
 
-  @mul_phi().abs_diff(self)
+  if @short() is some(digits) { return of_words(0, word.times_phi(digits) >> 2) }
+  @golden_multiple(-1)
+}
+
+// Returns this number times phi^power, rounded down, for a power of -1, 1 or 2.
+fn Number.golden_multiple(self, power: Int) -> Number {
+  var digits = if power < 0 { words.lowered(@words) } else { words.raised(@words, power) }
+
+  // F(k + power) is a little above phi^power F(k) if k is even, and a little below if it's odd. The
+  // errors add up to less than 1, and the lowest digit's outweighs all the others. If the shift
+  // dropped that digit, the one has been taken already.
+  if @trailing_zeros() is some(zeros) and zeros % 2 == 0 and zeros + power >= 0 {
+    carry.decrement(edit digits)
+  }
+
+  trimmed(digits)
+}
+
+// Returns the digits as one word, if they'd still fit in it after moving up two places.
+internal inline fn Number.short(self) -> u64? {
+  if @words is [only] and only < 1 << 62 { only } else { none }
 }
 
 // The number as an ordinary integer, for use in claims.

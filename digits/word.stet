@@ -112,3 +112,16 @@ pub fn wide_value(high: u64, low: u64) -> u64? {
   raised = i128(fibonacci[64]) * weigh(high, 1) + i128(fibonacci[65]) * value(high)
   u64.of(raised + value(low))
 }
+
+// Whether the lowest one has an even number of zeros below it. That's false for zero.
+pub inline fn ends_evenly(digits: u64) -> Bool { digits & (0 -% digits) & even_places != 0 }
+
+pub const even_places: u64 = 0x5555_5555_5555_5555
+
+// Does what Number.mul_phi does, for digits that have room to move up.
+pub inline fn times_phi(digits: u64) -> u64 {
+  // Taking one from the raised digits turns their end from 1000 to 0101, which flips these bits.
+  lowest_one = digits & (0 -% digits)
+  flips = (lowest_one << 1) | (even_places & (digits ^ (digits -% 1)))
+  (digits << 1) ^ (flips & (0 -% u64(ends_evenly(digits))))
+}

@@ -36,14 +36,28 @@ pub fn trim(edit words: List<u64>) {
   while words.last() == 0 { _ = words.pop() }
 }
 
-// Moves every digit up by one place. The result may have zeros at the top.
-pub fn raised(words: [u64]) -> List<u64> {
-  List.filled_by(words.size + 1, i => (at(words, i) <<% 1) | (at(words, i - 1) >> 63))
+// Moves every digit up by one or two places. The result may have zeros at the top.
+pub simd fn raised(words: [u64], places: Int) -> List<u64> {
+  require 1 <= places <= 2
+
+  var moved = List<u64>()
+  moved.reserve_exact(words.size + 1)
+  moved.push(at(words, 0) <<% places)
+  for i in 1..words.size {
+    moved.push((words[i] <<% places) | (words[i - 1] >> (64 - places)))
+  }
+
+  moved.push(at(words, words.size - 1) >> (64 - places))
+  moved
 }
 
 // Moves every digit down by one place, and drops the last. The result may have zeros at the top.
-pub fn lowered(words: [u64]) -> List<u64> {
-  List.filled_by(words.size, i => (words[i] >> 1) | (at(words, i + 1) <<% 63))
+pub simd fn lowered(words: [u64]) -> List<u64> {
+  var moved = List<u64>()
+  moved.reserve_exact(words.size)
+  for i in 1..words.size { moved.push((words[i - 1] >> 1) | (words[i] <<% 63)) }
+  moved.push(at(words, words.size - 1) >> 1)
+  moved
 }
 
 // The rule that no two ones are neighbors, stated a digit at a time.
