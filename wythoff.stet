@@ -6,6 +6,9 @@
 
 pub module
 
+import ./digits/carry
+import ./digits/word
+import ./digits/words
 import ./zeckendorf { Number }
 
 pub data Position { first: Number, second: Number }
@@ -39,7 +42,35 @@ pub fn Position.winning_move(self) -> Move? {
   tested claim (result is none) == @is_losing()
   tested claim if result is some(move) { @after(move) is some(next) and next.is_losing() }
 
+  if @first.short() is some(first) and @second.short() is some(second) {
+    return short_winning_move(first, second)
+  }
+
   @winning_move_from(:first) else @winning_move_from(:second) else @winning_move_from(:both)
+}
+
+// Does the same for piles of one word, whose digits compare as plain words do. Which move wins
+// can't be predicted, so it's chosen without a branch, and then there's a single subtraction.
+inline fn short_winning_move(first: u64, second: u64) -> Move? {
+  (first_target, second_target) = (short_partner(second), short_partner(first))
+  if first == first_target { return none }
+
+  (is_first, is_second) = (first > first_target, second > second_target)
+  is_both = not (is_first | is_second)
+  (smaller, larger) = (min(first, second), max(first, second))
+  pile = choose(is_first, first, choose(is_second, second, smaller << 2))
+  target = choose(is_first, first_target, choose(is_second, second_target, larger << 1))
+  bonus = Int(is_both & rounds_up(smaller, larger))
+  Move {
+    from: Piles.all[Int(not is_first) + Int(is_both)],
+    count: zeckendorf.of_words(0, carry.short_difference(pile, target, bonus)),
+  }
+}
+
+inline fn short_partner(pile: u64) -> u64 { choose(word.ends_evenly(pile), pile << 1, pile >> 1) }
+
+inline fn choose(is_so: Bool, if_so: u64, if_not: u64) -> u64 {
+  if_not ^ ((if_so ^ if_not) & (0 -% u64(is_so)))
 }
 
 // Returns every move that leaves the opponent in a losing position. There's at most one from the
@@ -50,19 +81,46 @@ pub fn Position.winning_moves(self) -> List<Move> {
 
 fn Position.winning_move_from(self, from: Piles) -> Move? {
   count = try match from {
-    :first => excess(@first, partner(@second))
-    :second => excess(@second, partner(@first))
-    :both => {
-      // This move keeps the piles' difference, and the losing piles for n differ by n.
-      smaller = if @first.compare(@second) < 0 { @first } else { @second }
-      excess(smaller, @first.abs_diff(@second).mul_phi())
+    :first => excess_over_partner(@first, @second)
+    :second => excess_over_partner(@second, @first)
+    :both => if @first.compare(@second) < 0 {
+      excess_of_both(@first, @second)
+    } else {
+      excess_of_both(@second, @first)
     }
   }
 
-  Move { from, count }
+  if count.is_zero() { none } else { Move { from, count } }
 }
 
-// Returns how many counters to take to leave `target`, or none if the pile isn't larger than that.
-fn excess(pile: Number, target: Number) -> Number? {
-  if pile == target { none } else { pile.checked_sub(target) }
+// Returns how many counters to take to leave the other pile's partner, or none if there are too
+// few.
+fn excess_over_partner(pile: Number, other: Number) -> Number? {
+  partner_is_longer = is_smaller_partner(other) and other.digit_count() >= pile.digit_count()
+  if partner_is_longer { none } else { pile.checked_sub(partner(other)) }
+}
+
+fn is_smaller_partner(pile: Number) -> Bool {
+  pile.trailing_zeros() is some(zeros) and zeros % 2 == 0
+}
+
+// A move from both piles keeps their difference, and the losing piles for n differ by n. So the
+// count is smaller - (larger - smaller) phi, rounded up. That's the smaller pile's digits moved up
+// two places, less the larger's moved up one, and perhaps one more. Returns none if it's negative.
+fn excess_of_both(smaller: Number, larger: Number) -> Number? {
+  pile = zeckendorf.trimmed(words.raised(smaller.words, 2))
+  target = larger.shift_up()
+  if pile.compare(target) < 0 { return none }
+
+  at = smaller.words.common_prefix(larger.words).size
+  bonus = Int(rounds_up(words.at(smaller.words, at), words.at(larger.words, at)))
+  zeckendorf.trimmed(carry.difference(pile.words, target.words, bonus))
+}
+
+// Whether that count needs the one more, given the lowest words in which the piles differ. A digit
+// in an even place gains a little on phi when it's moved up, and one in an odd place loses. The
+// lowest digit that differs outweighs all the others.
+inline fn rounds_up(smaller: u64, larger: u64) -> Bool {
+  differences = smaller ^ larger
+  (smaller ^ word.even_places) & differences & (0 -% differences) != 0
 }

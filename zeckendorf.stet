@@ -29,7 +29,7 @@ inline fn is_normal(digits: [u64]) -> Bool {
   digits.last() != 0 and words.is_spaced(digits)
 }
 
-fn trimmed(take digits: List<u64>) -> Number {
+internal fn trimmed(take digits: List<u64>) -> Number {
   words.trim(edit digits)
   Number { words: digits }
 }
@@ -150,28 +150,46 @@ pub fn Number.compare(self, other: Number) -> Int {
 
 pub fn Number.add(self, other: Number) -> Number {
   tested claim result.value() == @value() + other.value()
-  claim carry.sum.calls.size == 1
+  tested claim carry.sum.calls.size + carry.short_sum.calls.size == 1
 
-  if @words.size < other.words.size { return trimmed(carry.sum(other.words, @words)) }
-  trimmed(carry.sum(@words, other.words))
+  longer = if @words.size < other.words.size { other } else { self }
+  shorter = if @words.size < other.words.size { self } else { other }
+  top = words.at(longer.words, 1)
+  if shorter.short() is some(added) and longer.words.size <= 2 and top < carry.short_limit {
+    (high, low) = carry.short_sum(top, longer.words[0], added)
+    return of_words(high, low)
+  }
+
+  trimmed(carry.sum(longer.words, shorter.words))
 }
 
 // Returns this number minus the other, or none if the other is larger.
 pub fn Number.checked_sub(self, other: Number) -> Number? {
   tested claim (result is none) == (@value() < other.value())
   tested claim if result is some(rest) { rest.value() == @value() - other.value() }
-  claim carry.difference.calls.size <= 1
+  tested claim carry.difference.calls.size + carry.short_difference.calls.size <= 1
 
   if @compare(other) < 0 { return none }
-  trimmed(carry.difference(@words, other.words))
+  difference(self, other)
 }
 
 // Returns the larger number minus the smaller.
 pub fn Number.abs_diff(self, other: Number) -> Number {
   tested claim result.value() == (@value() - other.value()).abs()
 
-  if @compare(other) < 0 { return trimmed(carry.difference(other.words, @words)) }
-  trimmed(carry.difference(@words, other.words))
+  if @short() is some(a) and other.short() is some(b) {
+    return of_words(0, carry.short_difference(max(a, b), min(a, b)))
+  }
+
+  if @compare(other) < 0 { difference(other, self) } else { difference(self, other) }
+}
+
+fn difference(larger: Number, smaller: Number) -> Number {
+  if larger.short() is some(a) and smaller.short() is some(b) {
+    return of_words(0, carry.short_difference(a, b))
+  }
+
+  trimmed(carry.difference(larger.words, smaller.words))
 }
 
 // The time grows as it does for big.Nat, or in step with the length if one factor is short.
@@ -254,9 +272,9 @@ fn Number.golden_multiple(self, power: Int) -> Number {
   trimmed(digits)
 }
 
-// Returns the digits as one word, if they'd still fit in it after moving up two places.
+// Returns the digits as one word, if they'd still be short after moving up two places.
 internal inline fn Number.short(self) -> u64? {
-  if @words is [only] and only < 1 << 62 { only } else { none }
+  if @words is [only] and only < carry.short_limit >> 2 { only } else { none }
 }
 
 // The number as an ordinary integer, for use in claims.

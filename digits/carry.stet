@@ -19,17 +19,64 @@ pub fn sum(longer: [u64], shorter: [u64]) -> List<u64> {
   add(longer, shorter, flip: 0, extra: 0)
 }
 
-// Like sum, for a first number that's at least as large as the second.
-pub fn difference(larger: [u64], smaller: [u64]) -> List<u64> {
+// Like sum, for a first number that's at least as large as the second. It adds `bonus` as well.
+pub fn difference(larger: [u64], smaller: [u64], bonus: Int = 0) -> List<u64> {
+  require 0 <= bonus <= 1
   tested claim passes_are_few(larger.size)
 
   // This works as two's complement does. A row of n ones is worth F(n + 3) - 2, so flipping the
   // smaller number's digits and adding 2 gives F(n + 3) minus that number.
-  var total = add(larger, smaller, flip: u64.max_value(), extra: 2)
+  var total = add(larger, smaller, flip: u64.max_value(), extra: 2 + bonus)
 
   // That F(n + 3) ends up alone in the top word.
   if total.pop() != 0b10 { panic("a larger number was taken from a smaller one") }
   total
+}
+
+// A short number has at most this many digits, so that its sums fit in a word.
+pub const short_limit: u64 = 1 << 56
+
+// Like sum, for a first number of two words, with room at the top, and a short second one.
+pub inline fn short_sum(high: u64, low: u64, second: u64) -> (u64, u64) {
+  require high < short_limit, second < short_limit
+
+  finished = if second < 1 << 40 {
+    add_bytes(low, second, 5, 0)
+  } else {
+    add_bytes(low, second, 7, 0)
+  }
+
+  (new_low, carry) = carry_through(finished, high, 0)
+  (carry_through(high, 0, carry).0, new_low)
+}
+
+// Like difference, for short numbers. It adds `bonus` as well.
+pub inline fn short_difference(larger: u64, smaller: u64, bonus: Int = 0) -> u64 {
+  require larger < short_limit, smaller < short_limit, 0 <= bonus <= 1
+
+  if larger | smaller < 1 << 40 { return subtract_bytes(larger, smaller, 5, bonus) }
+  subtract_bytes(larger, smaller, 7, bonus)
+}
+
+inline fn subtract_bytes(larger: u64, smaller: u64, count: Int, bonus: Int) -> u64 {
+  ones = (u64(1) << (8 * count)) - 1
+  (total, _) = carry_through(add_bytes(larger, smaller ^ ones, count, 2 + bonus), 0, 0)
+  if total >> (8 * count) != 0b10 { panic("a larger number was taken from a smaller one") }
+  total & ones
+}
+
+// The first pass, for a second number of `count` bytes. The steps above those would change nothing.
+inline fn add_bytes(first: u64, second: u64, count: Int, extra: Int) -> u64 {
+  require 1 <= count <= 7, 0 <= extra <= 3
+
+  var pending = window.holding(u8((first >> (8 * count)) & 15)), digits = first >> (8 * count + 4)
+  for byte in reverse 0..count {
+    step = window.step(pending, u8.wrap(first >> (8 * byte)), u8.wrap(second >> (8 * byte)))
+    digits = (digits <<% 8) | u64(step.digits)
+    pending = step.pending
+  }
+
+  (digits <<% 4) | window.finish(window.pending_digits(pending), extra)
 }
 
 // There's one pass down and one pass up, which take either a word or a block at a time.
@@ -64,7 +111,7 @@ const min_words_for_blocks = 3
 // Adds the first number, the second with each word's `flip` bits flipped, and `extra`. The result
 // has one more word than the first.
 fn add(first: [u64], second: [u64], flip: u64, extra: Int) -> List<u64> {
-  require second.size <= first.size, 0 <= extra <= 2
+  require second.size <= first.size, 0 <= extra <= 3
 
   var total = List.filled(first.size + 1, u64(0))
   if first.size >= min_words_for_blocks {
@@ -83,7 +130,7 @@ fn add(first: [u64], second: [u64], flip: u64, extra: Int) -> List<u64> {
 }
 
 simd fn add_by_blocks(edit total: [u64], first: [u64], second: [u64], flip: u64, extra: Int) {
-  require total.size == first.size + 1, 0 <= extra <= 2
+  require total.size == first.size + 1, 0 <= extra <= 3
 
   // The top block is only partly there, so it's kept aside between the passes.
   top_start = first.size / 8 * 8

@@ -75,7 +75,7 @@ test "a carry up always finds a free place, and no carry from a 11 can reach ano
   var seen = Set.of([(u8(0), Ending.zero, false)])
   var unexplored = [(u8(0), Ending.zero, false)][..].list()
   while unexplored.pop() is some((state, ending, last)) {
-    for extra in 0..=2 {
+    for extra in 0..=3 {
       var end = copy ending
       is_one = append(edit end, last, Int(window.finish(pending_digits[state], extra)), 4)
       expect followed(end, is_one) != :clash

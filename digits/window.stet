@@ -45,17 +45,23 @@ pub inline fn step(pending: Pending, first: u8, second: u8) -> Step {
   steps[Int(byte_values[first]) + Int(byte_values[second]) + Int(pending)]
 }
 
+// Returns what's pending when four digits are held back, and none have been carried down.
+pub inline fn holding(held: u8) -> Pending { holdings[held] }
+
+const holdings: List<Pending> =
+  List.filled_by(0b1010 + 1, held => Pending(min(word.value(u64(held) << 10), 932)))
+
 // A step that adds nothing moves the six pending digits into the finished ones.
 pub inline fn pending_digits(pending: Pending) -> u8 { u8(step(pending, 0, 0).digits >> 2) }
 
 // Returns the four digits that the last step held back, plus `extra`, with a carry up above them.
 pub inline fn finish(pending: u8, extra: Int) -> u64 {
-  require 0 <= extra <= 2
+  require 0 <= extra <= 3
 
   endings[64 * extra + pending]
 }
 
-const endings: List<u8> = List.filled_by(3 * 64, i => ending(u64(i % 64), u64(i / 64)))
+const endings: List<u8> = List.filled_by(4 * 64, i => ending(u64(i % 64), u64(i / 64)))
 
 fn ending(pending: u64, extra: u64) -> u8 {
   // The two places below a number's end are worth F(1) = 1 and F(0) = 0.

@@ -1,6 +1,6 @@
 import random
 import zeckendorf { Number }
-import ./samples { drawn, number_of, patterns, value_of, written }
+import ./samples { drawn, full_length, number_of, patterns, value_of, written }
 
 fn check_pair(a: Number, b: Number) {
   check_sums(a, b)
@@ -56,6 +56,18 @@ test "all short digits match ordinary arithmetic where two words meet" {
   numbers = List.filled_by(55, n => written(Number.from_u64(u64(n)).digits() + "0".repeat(61)))
   for a in numbers {
     for b in numbers { check_pair(a, b) }
+  }
+}
+
+// Short numbers have a way of their own, which takes five bytes or seven.
+test "so do numbers on both sides of each limit on a short one" {
+  var rng = random.new(each(1, 2, 3))
+  sizes = [1, 39, 40, 41, 44, 53, 54, 55, 56, 57, 60, 63, 64, 65, 119, 120, 121, 128]
+  for first_size in sizes {
+    for second_size in sizes {
+      check_sums(full_length(edit rng, first_size), full_length(edit rng, second_size))
+      check_sums(written("10".repeat(64)[..first_size]), full_length(edit rng, second_size))
+    }
   }
 }
 

@@ -30,3 +30,13 @@ pub fn drawn(edit rng: random.Rng, max_digits: Size) -> Number {
 
   written(digits.first_bytes(size + 1))
 }
+
+// Returns a random number that has just `size` digits.
+pub fn full_length(edit rng: random.Rng, size: Size) -> Number {
+  var digits = "10"
+  while digits.size < size {
+    digits.add(if rng.chance(0.4) { "10" } else { "0" })
+  }
+
+  written("0" + digits[..size])
+}

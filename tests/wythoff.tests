@@ -3,7 +3,7 @@ import random
 import zeckendorf { Number }
 import ../wythoff { Move, Piles, Position }
 import ./model
-import ./samples { drawn, number_of, value_of }
+import ./samples { drawn, full_length, number_of, value_of, written }
 
 fn position(first: Int, second: Int) -> Position {
   Position { first: Number.from_u64(u64(first)), second: Number.from_u64(u64(second)) }
@@ -74,6 +74,18 @@ test "for large piles, each suggested move is legal and wins" (seed: u64) {
   check_advice(value_of(drawn(edit rng, 300)), value_of(drawn(edit rng, 300)))
 }
 
+test "so is each one for piles of like size, whether or not they fit in a word" {
+  var rng = random.new(1)
+  for size in 30..140 {
+    for other_size in [size - 1, size, size, size + 1] {
+      check_advice(
+        value_of(full_length(edit rng, size)),
+        value_of(full_length(edit rng, other_size)),
+      )
+    }
+  }
+}
+
 // Random piles are almost never losing ones, and seldom call for taking from both.
 test "so is each one from a position that's built on a losing one" (seed: u64) {
   var rng = random.new(seed)
@@ -86,5 +98,16 @@ test "so is each one from a position that's built on a losing one" (seed: u64) {
       check_advice(x, y)
       check_advice(y, x)
     }
+  }
+}
+
+// The count for both piles depends on the lowest digit in which they differ.
+test "so is each one for piles that end in the same digits" {
+  var rng = random.new(1)
+  for size in 0..200 {
+    ending = "0" + full_length(edit rng, size).digits()
+    x = value_of(written(full_length(edit rng, 9).digits() + ending))
+    check_advice(x, value_of(written(full_length(edit rng, 9).digits() + ending)))
+    check_advice(x, x)
   }
 }
