@@ -69,8 +69,10 @@ inline fn short_winning_move(first: u64, second: u64) -> Move? {
 
 inline fn short_partner(pile: u64) -> u64 { choose(word.ends_evenly(pile), pile << 1, pile >> 1) }
 
+// Both values are worked out first, so this is a conditional move, where a nested `if` would
+// branch.
 inline fn choose(is_so: Bool, if_so: u64, if_not: u64) -> u64 {
-  if_not ^ ((if_so ^ if_not) & (0 -% u64(is_so)))
+  if is_so { if_so } else { if_not }
 }
 
 // Returns every move that leaves the opponent in a losing position. There's at most one from the
