@@ -8,6 +8,7 @@ pub module
 import big { Nat }
 import ./digits/binary
 import ./digits/carry
+import ./digits/symbols
 import ./digits/word
 import ./digits/words
 
@@ -98,21 +99,13 @@ pub fn Number.from_words(digits: [u64]) -> Number? {
 // empty, has anything but 0 and 1, or has two neighboring ones.
 pub fn Number.parse_digits(text: Str) -> Number? {
   if text.is_empty() { return none }
-  var digits = List.filled(text.size.ceil_div(64), u64(0))
-  for at, symbol in text.bytes {
-    if symbol is not '0' | '1' { return none }
-    place = text.size - 1 - at
-    digits[place / 64] |= u64(symbol - '0') << (place % 64)
-  }
-
-  Number.from_words(digits)
+  digits = try symbols.read_words(text)
+  if words.is_spaced(digits) { trimmed(digits) } else { none }
 }
 
 // Returns the Fibonacci digits, the highest first. Zero is "0".
 pub fn Number.digits(self) -> Text {
-  var text = words.at(@words, @words.size - 1).to_radix(2)
-  for i in reverse 0..@words.size - 1 { text.add(@words[i].to_radix(2, 64)) }
-  text
+  if @is_zero() { "0" } else { symbols.write(@words) }
 }
 
 pub fn Number.is_zero(self) -> Bool { @words.is_empty() }

@@ -10,6 +10,16 @@ test "digits read back as they were written" (seed: u64) {
   expect Number.from_words(number.words) == number
 }
 
+test "the text has each digit in its place" (seed: u64) {
+  var rng = random.new(seed)
+  number = drawn(edit rng, 300)
+  digits = number.digits()
+  expect digits.size == max(number.digit_count(), 1)
+  for at, symbol in digits.bytes {
+    expect symbol == if number.has_digit(digits.size - 1 - at) { '1' } else { '0' }
+  }
+}
+
 test "zeros at the top don't count" {
   expect written("0".repeat(200) + "101").digits() == "101"
   expect written("000") == Number.zero() and Number.zero().digits() == "0"
@@ -18,6 +28,13 @@ test "zeros at the top don't count" {
 
 test "text that isn't in Zeckendorf form is refused" {
   expect Number.parse_digits(each("", "11", "10110", "102", " 1", "-1", "1_0", "é")) is none
+}
+
+test "a stray symbol is refused at every place" {
+  stray = each("2", "/", "q", "\0")
+  for at in 0..150 {
+    expect Number.parse_digits("0".repeat(at) + stray + "0".repeat(149 - at)) is none
+  }
 }
 
 test "neighboring ones are refused at every place, even across two words" {
