@@ -8,6 +8,7 @@ pub module
 import big { Nat }
 import ./digits/binary
 import ./digits/carry
+import ./digits/chunks
 import ./digits/symbols
 import ./digits/word
 import ./digits/words
@@ -63,8 +64,12 @@ pub fn Number.from_u64(value: u64) -> Number {
 pub fn Number.to_u64(self) -> u64? {
   tested claim if result is some(small) { small == @value() } else { @value() > u64.max_value() }
 
-  if @words.size > 2 { return none }
-  word.wide_value(words.at(@words, 1), words.at(@words, 0))
+  match @words {
+    [] => 0
+    [only] => word.value(only)
+    [low, high] => word.wide_value(high, low)
+    else => none
+  }
 }
 
 pub fn Number.from_big(value: Nat) -> Number {
@@ -189,30 +194,25 @@ fn difference(larger: Number, smaller: Number) -> Number {
 pub fn Number.mul(self, other: Number) -> Number {
   tested claim result.value() == @value() * other.value()
 
-  if small_product(self, other) is some(product) { return Number.from_u64(product) }
-  if is_short_beside(other, self) { return product_by_sums(self, other) }
-  if is_short_beside(self, other) { return product_by_sums(other, self) }
-  Number.from_big(@to_big().mul(other.to_big()))
+  if @compare(other) < 0 { product(other, self) } else { product(self, other) }
 }
 
-fn small_product(a: Number, b: Number) -> u64? { (try a.to_u64()).checked_mul(try b.to_u64()) }
-
-// Whether additions are faster than going through binary. The 7 comes from timing both.
-fn is_short_beside(short: Number, long: Number) -> Bool {
-  short.digit_count() <= 7 * u64(long.words.size).bit_width()
-}
-
-// This is Horner's rule. `product` is the long factor times the short one's digits so far, and
-// `lowered` is the same with those digits one place lower. Their sum has them one place higher.
-fn product_by_sums(long: Number, short: Number) -> Number {
-  var product = Number.zero(), lowered = Number.zero()
-  for place in reverse 0..short.digit_count() {
-    if short.has_digit(place) { product = product.add(long) }
-    lowered = lowered.add(product)
-    swap(edit product, edit lowered)
+fn product(larger: Number, smaller: Number) -> Number {
+  if smaller.to_u64() is some(factor) {
+    if larger.to_u64()?.checked_mul(factor) is some(small) { return Number.from_u64(small) }
+    if factor <= chunks.max_factor { return larger.times(u16(factor)) }
   }
 
-  product
+  Number.from_big(larger.to_big().mul(smaller.to_big()))
+}
+
+fn Number.times(self, factor: u16) -> Number {
+  match factor {
+    0 => Number.zero()
+    1 => copy self
+    2 => @add(self)
+    else => trimmed(chunks.times(@words, @digit_count(), factor))
+  }
 }
 
 // Appends a zero, so that each Fibonacci number in the sum becomes the next one.

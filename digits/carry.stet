@@ -33,6 +33,16 @@ pub fn difference(larger: [u64], smaller: [u64], bonus: Int = 0) -> List<u64> {
   total
 }
 
+// Like sum, for strings of one length, in which the ones at the ends of two chunks may be
+// neighbors.
+pub fn sum_of_chunks(first: [u64], second: [u64]) -> List<u64> {
+  require first.size == second.size
+
+  var total = List.filled(first.size + 1, u64(0))
+  add_by_blocks(edit total, first, second, flip: 0, extra: 0)
+  total
+}
+
 // A short number has at most this many digits, so that its sums fit in a word.
 pub const short_limit: u64 = 1 << 56
 

@@ -15,7 +15,7 @@ fn fibonacci_numbers() -> [u64; 94] {
 const byte_values: List<(u8, u8)> =
   List.filled_by(256, byte => (weigh_byte(byte, 0), weigh_byte(byte, 1)))
 
-fn weigh_byte(byte: Int, lowest: Int) -> u8 {
+pub fn weigh_byte(byte: Int, lowest: Int) -> u8 {
   var total: u64 = 0
   for i in 0..8 {
     if (byte >> i) & 1 == 1 { total += fibonacci[lowest + i] }
@@ -31,6 +31,7 @@ pub inline fn weigh(digits: u64, lowest: Int) -> u64 {
   // F(i + n) = F(n - 1) F(i) + F(n) F(i + 1), so one table serves for a byte in any place.
   var total: u64 = 0
   for byte in 0..8 {
+    if byte == 3 and digits >> 24 == 0 { break }
     (from_0, from_1) = byte_values[u8.wrap(digits >> (8 * byte))]
     n = lowest + 8 * byte
     total += fibonacci[n - 1] * from_0 + fibonacci[n] * from_1

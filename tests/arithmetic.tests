@@ -116,6 +116,19 @@ test "a factor of any length works, on either side" {
   }
 }
 
+test "a small factor works, up to the largest that has its own way" (seed: u64) {
+  var rng = random.new(seed)
+  number = drawn(edit rng, 1200)
+  for factor in [rng.between(0, 20), rng.between(0, 1 << 15), 1 << 15, (1 << 15) + 1] {
+    check_product(number, Number.from_u64(u64(factor)))
+  }
+}
+
+test "there's room for a small factor's product, however close to a word's end it comes" {
+  factor = Number.from_u64(each(3, 7, 255, (1 << 15) - 1))
+  for size in 480..580 { check_product(factor, written("10".repeat(size)[..size])) }
+}
+
 test "Cassini's identity holds for long numbers" {
   square = Number.fibonacci(20_000).mul(Number.fibonacci(20_000))
   product = Number.fibonacci(19_999).mul(Number.fibonacci(20_001))

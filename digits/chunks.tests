@@ -1,0 +1,32 @@
+import random
+
+// A guess only grows with the value, so it's right all through a stretch if it's right at both
+// ends.
+test "a chunk gets the right digits, on both sides of each change in either half" {
+  for n in u64(1)..2584 {
+    start = word.value(word.digits_of(n).1 << 16)
+    var values = [F32(0); 16]
+    for k, value in [n, start - 1, start, word.fibonacci[34] - n] { values[4 * k] = F32(value) }
+    for k, digits in digits_of(values) {
+      expect digits == word.digits_of(u64(wrapped(values[k]))).1
+    }
+  }
+}
+
+test "a carry leaves a size and a skew well inside their ranges" (seed: u64) {
+  var rng = random.new(seed), chunks = no_chunks
+  for _ in 0..20 {
+    for k in 0..16 {
+      chunks.sizes[k] = F32((2.0 * rng.float() - 1.0) * 65_536.0)
+      chunks.skews[k] = F32((2.0 * rng.float() - 1.0) * 65_536.0)
+    }
+
+    carries = Carries.into(chunks, chunks)
+    for k in 1..16 {
+      (value, lowered) = (F64(i32.wrap(carries.values[k])), F64(i32.wrap(carries.lowered[k])))
+      expect 0.08 < F64(chunks.sizes[k - 1]) - (phi * value + lowered) / root_5 < 1.09
+      skew = F64(chunks.skews[k]) + value / phi - lowered
+      expect -1.55 < skew < 0.31 and (skew - F64(carries.skews[k])).abs() < 0.02
+    }
+  }
+}
