@@ -12,6 +12,8 @@ import ./digits/chunks
 import ./digits/symbols
 import ./digits/word
 import ./digits/words
+import ./numerals/lucas
+import ./numerals/numeral
 
 // A whole number of any size, which is zero or more. Digit i is worth F(i + 2), and is bit i % 64
 // of words[i / 64]. Each number has just one form, so `==` compares values.
@@ -190,7 +192,7 @@ fn difference(larger: Number, smaller: Number) -> Number {
   trimmed(carry.difference(larger.words, smaller.words))
 }
 
-// The time grows as it does for big.Nat, or in step with the length if one factor is short.
+// The time grows as n log n for n digits, or as n if one factor is small.
 pub fn Number.mul(self, other: Number) -> Number {
   tested claim result.value() == @value() * other.value()
 
@@ -203,7 +205,8 @@ fn product(larger: Number, smaller: Number) -> Number {
     if factor <= chunks.max_factor { return larger.times(u16(factor)) }
   }
 
-  Number.from_big(larger.to_big().mul(smaller.to_big()))
+  digits = numeral.product(lucas.of_words(larger.words), lucas.of_words(smaller.words), :lucas)
+  trimmed(lucas.to_words(digits))
 }
 
 fn Number.times(self, factor: u16) -> Number {

@@ -13,7 +13,7 @@ import ./carry
 import ./word
 
 const phi = (1.0 + F64(5.0).sqrt()) / 2.0
-const root_5 = F64(5.0).sqrt()
+pub const root_5 = F64(5.0).sqrt()
 
 // What each 16 digits of a block are worth, the lowest first.
 pub data Weights { values: [u16; 32], lowered: [u16; 32] }
@@ -52,6 +52,8 @@ fn weigh_nibbles() -> [[u8; 16]; 7] {
 // 2^32, its rough value in units of phi^32, and its rough skew. Those two have to be below 2^16.
 pub data Chunks { values: [u32; 16], sizes: [F32; 16], skews: [F32; 16] }
 
+pub const size_of_one = F32(phi.powi(-32))
+
 // The largest factor whose chunks `settle` can take.
 pub const max_factor = 1 << 15
 
@@ -69,7 +71,7 @@ pub simd fn times(digits: [u64], digit_count: Size, factor: u16) -> List<u64> {
       value = high.mul_add(1597.0, high_lowered.mul_add(987.0, low))
       skew = skew_of(high, high_lowered).mul_add(F32(phi.powi(-16)), skew_of(low, low_lowered))
       chunks.values[k] = wrapped(value) *% u32(factor)
-      chunks.sizes[k] = value * (F32(factor) * F32(phi.powi(-32)))
+      chunks.sizes[k] = value * (F32(factor) * size_of_one)
       chunks.skews[k] = skew * F32(factor)
     }
 
@@ -86,7 +88,7 @@ const inverse_phi = F32(1.0 / phi)
 const inverse_phi_rest = F32(1.0 / phi - F64(inverse_phi))
 
 // Returns a whole number of up to 23 bits, modulo 2^32.
-inline fn wrapped(whole: F32) -> u32 { u32.wrap(whole.to_int_clamped(-(1 << 24), 1 << 24)) }
+pub inline fn wrapped(whole: F32) -> u32 { u32.wrap(whole.to_int_clamped(-(1 << 24), 1 << 24)) }
 
 // Returns the digits of a number that has at most `max_digits` of them, given its chunks for the
 // block that starts at each word. The result may have zeros at the top.

@@ -129,6 +129,17 @@ test "there's room for a small factor's product, however close to a word's end i
   for size in 480..580 { check_product(factor, written("10".repeat(size)[..size])) }
 }
 
+test "long factors work, whether or not they're alike in length" {
+  var rng = random.new(1)
+  size = each(1_020, 2_050, 5_000)
+  for other_size in [23, 64, 500, size] {
+    check_product(full_length(edit rng, size), full_length(edit rng, other_size))
+    for pattern in patterns {
+      check_product(written(pattern.repeat(size)[..size]), written("10".repeat(size)[..other_size]))
+    }
+  }
+}
+
 test "Cassini's identity holds for long numbers" {
   square = Number.fibonacci(20_000).mul(Number.fibonacci(20_000))
   product = Number.fibonacci(19_999).mul(Number.fibonacci(20_001))

@@ -1,0 +1,177 @@
+// Whole numbers as lists of small signed digits, which a Fourier transform can multiply.
+//
+// The digits are whole numbers held in floats, eight to a row and the lowest first. In the binary
+// and decimal bases, digit i is worth radix^i. In the Lucas base, digit 0 is worth 1, and digit i
+// is worth the Lucas number L(16i) = t^i + t^-i, where t = phi^16. That's a polynomial in t whose
+// coefficients are mirrored about t^0, so it's multiplied like any other. Since the radix is
+// t + 1 / t, a carry goes both ways.
+import ./fft { Wave }
+import ./row { Row }
+
+pub table Base | radix: F64 {
+  binary       | 65_536.0
+  decimal      | 10_000.0
+  lucas        | 2_207.0
+}
+
+// Carries until each digit is little more than half the radix, either way, and drops the rows of
+// zeros at the top. Digits may be as large as 2^52.
+pub simd fn carry(edit digits: List<Row>, base: Base) {
+  trim(edit digits)
+  digits.push(row.zero)
+
+  // Each round divides the carries by at least 1,000.
+  for _ in 0..6 {
+    if not carry_once(edit digits, base) { break }
+  }
+
+  trim(edit digits)
+}
+
+inline fn trim(edit digits: List<Row>) {
+  while digits.last() is some(top) and row.is_zero(top) { _ = digits.pop() }
+}
+
+// Makes every carry at once, and returns whether any was large enough to need another round.
+inline fn carry_once(edit digits: [Row], base: Base) -> Bool {
+  require digits.size > 0
+
+  share_down = if base is :lucas { 1.0 } else { 0.0 }
+  var carries = carries_from(digits[0], base), largest = row.zero
+
+  // What the mirror image of digit 1 carries up is the same as what digit 1 carries down.
+  var below: Row = [share_down * carries[1]; 8]
+  for i in 0..digits.size {
+    above = carries_from(row.at(digits, i + 1), base)
+    var settled = digits[i]
+    for k in 0..8 {
+      from_below = if k == 0 { below[7] } else { carries[k - 1] }
+      from_above = if k == 7 { above[0] } else { carries[k + 1] }
+      settled[k] =
+        from_above.mul_add(share_down, carries[k].mul_add(-base.radix, settled[k]) + from_below)
+      largest[k] = if carries[k].abs() > largest[k] { carries[k].abs() } else { largest[k] }
+    }
+
+    digits[i] = settled
+    (below, carries) = (carries, above)
+  }
+
+  var large: u8 = 0
+  for k in 0..8 { large |= u8(largest[k] > 50.0) << k }
+  large != 0
+}
+
+inline fn carries_from(digits: Row, base: Base) -> Row {
+  var carries = row.zero
+  for k in 0..8 { carries[k] = rounded_product(digits[k], 1.0 / base.radix) }
+  carries
+}
+
+// Returns the whole number nearest to a product below 2^51. A sum this large has no bits for a
+// fraction.
+inline fn rounded_product(a: F64, b: F64) -> F64 { a.mul_add(b, rounder) - rounder }
+
+const rounder = F64(3 << 51)
+
+// Returns the exact product, with digits that still have to be carried, and room for that.
+pub fn product(a: [Row], b: [Row], base: Base) -> List<Row> {
+  (a_norm, b_norm) = (norm(a), norm(b))
+  if is_exact(a_norm, b_norm, a.size + b.size, base) { return rounded_product_of(a, b, base) }
+  if a_norm < b_norm { split_product(b, a, base) } else { split_product(a, b, base) }
+}
+
+// Whether the transform's error is sure to be below a half. Percival (Math. Comp. 72, 2003) bounds
+// it by the product of the two norms, times a few roundings for each level. This allows for 32 of
+// them. Two numerals in the Lucas base share a transform, so each has the other's error too.
+fn is_exact(a_norm: F64, b_norm: F64, rows: Size, base: Base) -> Bool {
+  norms = if base is :lucas { a_norm * a_norm + b_norm * b_norm } else { a_norm * b_norm }
+  levels = u64(rows).bit_width() + 3
+  norms * F64(32 * levels) < F64(1 << 52)
+}
+
+simd fn norm(digits: [Row]) -> F64 {
+  var squares = row.zero
+  for eight in digits {
+    for k in 0..8 { squares[k] = eight[k].mul_add(eight[k], squares[k]) }
+  }
+
+  squares.sum().sqrt()
+}
+
+// Multiplies numerals that are too long for that, by splitting each digit of the first in two.
+fn split_product(a: [Row], b: [Row], base: Base) -> List<Row> {
+  var largest = 0.0
+  for eight in a {
+    for digit in eight { largest = max(largest, digit.abs()) }
+  }
+
+  scale = largest.sqrt().ceil()
+  var highs = a.list(), lows = a.list()
+  for i in 0..a.size {
+    for k in 0..8 {
+      highs[i][k] = (a[i][k] / scale).round()
+      lows[i][k] -= scale * highs[i][k]
+    }
+  }
+
+  // allow(deep-input): each call has digits with half as many bits.
+  var total = product(lows, b, base), upper = product(highs, b, base)
+  carry(edit total, base)
+  carry(edit upper, base)
+  add_times(edit total, upper, scale)
+  total
+}
+
+// Adds a multiple of a numeral, without carrying.
+pub simd fn add_times(edit total: List<Row>, digits: [Row], factor: F64) {
+  total.grow_to(digits.size, row.zero)
+  for i, eight in digits {
+    var sums = total[i]
+    for k in 0..8 { sums[k] = eight[k].mul_add(factor, sums[k]) }
+    total[i] = sums
+  }
+}
+
+simd fn rounded_product_of(a: [Row], b: [Row], base: Base) -> List<Row> {
+  size = a.size + b.size
+  waves = if base is :lucas { mirrored_product(a, b) } else { folded_product(a, b) }
+  scale = 1.0 / F64(8 * waves.size)
+  var digits = List<Row>()
+  digits.reserve_exact(size + 1)
+  for i in 0..size {
+    var eight = if i < waves.size { waves[i].re } else { waves[i - waves.size].im }
+    for k in 0..8 { eight[k] = rounded_product(eight[k], scale) }
+    digits.push(eight)
+  }
+
+  digits
+}
+
+// Modulo t^n - i, a polynomial's second n coefficients are the imaginary parts of its first n.
+inline fn folded_product(a: [Row], b: [Row]) -> List<Wave> {
+  size = waves_for((a.size + b.size).ceil_div(2))
+  var waves = List.filled_by(size, i => Wave { re: row.at(a, i), im: row.at(a, size + i) })
+  var other = List.filled_by(size, i => Wave { re: row.at(b, i), im: row.at(b, size + i) })
+  fft.multiply(edit waves, edit other)
+  waves
+}
+
+// Modulo t^n - i, t^-j is -i t^(n - j). A mirrored polynomial has real values on the unit circle,
+// so both factors fit in one transform, as a + ib.
+inline fn mirrored_product(a: [Row], b: [Row]) -> List<Wave> {
+  size = waves_for(a.size + b.size)
+  var waves = List.filled_by(size, i => {
+    var wave = Wave { re: row.at(a, i), im: row.at(b, i) }
+    (a_image, b_image) = (row.mirrored(a, size, i), row.mirrored(b, size, i))
+    for k in 0..8 {
+      (wave.re[k], wave.im[k]) = (wave.re[k] + b_image[k], wave.im[k] - a_image[k])
+    }
+
+    wave
+  })
+
+  fft.multiply_parts(edit waves)
+  waves
+}
+
+fn waves_for(rows: Size) -> Size { 1 << u64(max(rows, fft.min_waves) - 1).bit_width() }
