@@ -6,7 +6,6 @@
 pub module
 
 import big { Nat }
-import ./digits/binary
 import ./digits/carry
 import ./digits/chunks
 import ./digits/symbols
@@ -14,6 +13,8 @@ import ./digits/word
 import ./digits/words
 import ./numerals/lucas
 import ./numerals/numeral
+import ./numerals/plain
+import ./numerals/rebase
 
 // A whole number of any size, which is zero or more. Digit i is worth F(i + 2), and is bit i % 64
 // of words[i / 64]. Each number has just one form, so `==` compares values.
@@ -23,7 +24,10 @@ Number is Equal
 
 // A number prints in decimal. Call `digits` for its Fibonacci digits.
 pub Number is Shown {
-  fn text(self) -> Text { @to_big().decimal() }
+  fn text(self) -> Text {
+    if @to_u64() is some(small) { return "{small}" }
+    plain.to_decimal(rebase.lucas_to_decimal.convert(lucas.of_words(@words)))
+  }
 }
 
 // This runs on each result, so a fault in the arithmetic can't hand out neighboring ones.
@@ -78,20 +82,21 @@ pub fn Number.from_big(value: Nat) -> Number {
   tested claim result.value() == value.value()
 
   if value.to_u64() is some(small) { return Number.from_u64(small) }
-  trimmed(binary.digits_of(value))
+  trimmed(lucas.to_words(rebase.binary_to_lucas.convert(plain.of_nat(value))))
 }
 
 pub fn Number.to_big(self) -> Nat {
   tested claim result.value() == @value()
 
   if @to_u64() is some(small) { return Nat.from_u64(small) }
-  binary.value_of(@words)
+  plain.to_nat(rebase.lucas_to_binary.convert(lucas.of_words(@words)))
 }
 
 // Reads decimal digits, however many there are. Returns none if the text is empty or has anything
 // else in it, such as a sign.
 pub fn Number.parse_decimal(text: Str) -> Number? {
-  Number.from_big(try Nat.parse_decimal(text, max_digits: text.size))
+  if text.size < 20 { return Number.from_u64(try text.to_u64()) }
+  trimmed(lucas.to_words(rebase.decimal_to_lucas.convert(try plain.of_decimal(text))))
 }
 
 // Returns the number that has these words, the lowest first, or none if two ones are neighbors.

@@ -95,15 +95,6 @@ spec fn passes_are_few(size: Int) -> Bool {
     and (size + 1) * carry_up.calls.size + 8 * Ascent.settle.calls.size <= size + 8
 }
 
-// Adds one to a number that has no neighboring ones. The result has to fit in the same words.
-pub fn increment(edit digits: [u64]) {
-  require digits.size > 0
-
-  // The last two digits are worth 2 and 1, as they are in binary.
-  digits[0] += 1
-  carry_up(edit digits)
-}
-
 // Takes one from a number that has no neighboring ones, and isn't zero.
 pub fn decrement(edit digits: [u64]) {
   // The lowest one is replaced by every second digit below it, as in 100000 -> 010101.

@@ -73,6 +73,9 @@ inline fn rounded_product(a: F64, b: F64) -> F64 { a.mul_add(b, rounder) - round
 
 const rounder = F64(3 << 51)
 
+// Returns a digit as an integer. That sum's last bits are the digit's own.
+pub inline fn whole(digit: F64) -> Int { Int.wrap((digit + rounder).bits() -% rounder.bits()) }
+
 // Returns the exact product, with digits that still have to be carried, and room for that.
 pub fn product(a: [Row], b: [Row], base: Base) -> List<Row> {
   (a_norm, b_norm) = (norm(a), norm(b))

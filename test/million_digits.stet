@@ -28,9 +28,12 @@ fn check_arithmetic(a: Number, b: Number) {
   check(remainder(a.abs_diff(b)) == (a.compare(b) * (x - y)).floor_mod(prime), "abs_diff")
   check(a.add(b).checked_sub(b) == a, "checked_sub")
   check(remainder(a.mul(b)) == x * y % prime, "mul")
+  check(remainder(a.mul(Number.from_u64(32_767))) == x * 32_767 % prime, "mul by a small factor")
 
   value = a.to_big()
   check(value.div_rem(Nat.from_u64(prime))?.remainder == Nat.from_u64(u64(x)), "to_big")
+  check(Number.from_big(value) == a, "from_big")
+  check("{a}" == value.decimal(), "text")
   check(Number.parse_decimal("{a}") == a, "parse_decimal")
 }
 

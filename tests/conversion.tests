@@ -1,7 +1,7 @@
 import big { Nat }
 import random
 import zeckendorf { Number }
-import ./samples { drawn, number_of, patterns, value_of, written }
+import ./samples { drawn, full_length, number_of, patterns, value_of, written }
 
 fn check_u64(value: u64) {
   number = Number.from_u64(value)
@@ -34,6 +34,8 @@ fn check_big(number: Number) {
   value = value_of(number)
   expect number.to_big() == value
   expect Number.from_big(value) == number
+  expect "{number}" == value.decimal()
+  expect Number.parse_decimal(value.decimal()) == number
 }
 
 test "long numbers convert both ways" (seed: u64) {
@@ -45,6 +47,30 @@ test "so do the smallest and the largest of each length, and other patterns" {
   for size in 1..600 {
     check_big(Number.fibonacci(size))
     for pattern in patterns { check_big(written(pattern.repeat(size)[..size])) }
+  }
+}
+
+// A long number is converted by halves, down to pieces of these many digits.
+test "so do numbers on both sides of each length at which they're split again" {
+  var rng = random.new(1)
+  piece = each(922, 919, 1_152, 1_408)
+  for count in [1, 2, 3, 4, 17] {
+    for size in [count * piece - 20, count * piece + 20] {
+      check_big(full_length(edit rng, size))
+      check_big(written("10".repeat(size / 2)))
+    }
+  }
+}
+
+// Signed digits have to borrow through all of these numbers' zeros.
+test "so do those at and beside each power of two or ten" {
+  one = Nat.from_u64(1)
+  radix = Nat.from_u64(each(2, 10))
+  for exponent in 0..900 by 31 {
+    power = radix.pow(exponent)
+    for value in [power.checked_sub(one) else one, power, power.add(one)] {
+      check_big(number_of(value))
+    }
   }
 }
 
@@ -64,4 +90,19 @@ test "a number is printed and read in decimal" {
 test "decimal text has no limit on its length" {
   text = "1234567890".repeat(600)
   expect Number.parse_decimal(text).map(number => "{number}") == text
+}
+
+test "decimal text may begin with zeros" {
+  zeros = "0".repeat(each(1, 18, 19, 20, 40, 400))
+  expect Number.parse_decimal(zeros) == Number.zero()
+  expect Number.parse_decimal(zeros + "354224848179261915075") == Number.fibonacci(100)
+}
+
+test "a stray symbol is refused at every place in decimal text" {
+  stray = each("/", ":", "_", "+", "é")
+  for size in [10, 70] {
+    for at in 0..=size {
+      expect Number.parse_decimal("7".repeat(at) + stray + "7".repeat(size - at)) is none
+    }
+  }
 }
