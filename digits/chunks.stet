@@ -65,13 +65,14 @@ pub simd fn times(digits: [u64], digit_count: Size, factor: u16) -> List<u64> {
   settle(digit_count + factor.bit_width() * 3 / 2 + 2, start => {
     weights = weigh(block.load_padded(digits, start))
     var chunks = Chunks { values: [0; 16], sizes: [0.0; 16], skews: [0.0; 16] }
+    (values, lowered) = (paired(weights.values), paired(weights.lowered))
     for k in 0..16 {
-      (low, high) = (F32(weights.values[2 * k]), F32(weights.values[2 * k + 1]))
-      (low_lowered, high_lowered) = (F32(weights.lowered[2 * k]), F32(weights.lowered[2 * k + 1]))
-      value = high.mul_add(1597.0, high_lowered.mul_add(987.0, low))
+      (low, high) = (values[k] & 0xffff, values[k] >> 16)
+      (low_lowered, high_lowered) = (lowered[k] & 0xffff, lowered[k] >> 16)
+      value = low + 1_597 * high + 987 * high_lowered
       skew = skew_of(high, high_lowered).mul_add(F32(phi.powi(-16)), skew_of(low, low_lowered))
-      chunks.values[k] = wrapped(value) *% u32(factor)
-      chunks.sizes[k] = value * (F32(factor) * size_of_one)
+      chunks.values[k] = value *% u32(factor)
+      chunks.sizes[k] = F32(value) * (F32(factor) * size_of_one)
       chunks.skews[k] = skew * F32(factor)
     }
 
@@ -80,15 +81,15 @@ pub simd fn times(digits: [u64], digit_count: Size, factor: u16) -> List<u64> {
 }
 
 // Nearly all of the product cancels, so 1 / phi is taken in two parts.
-inline fn skew_of(value: F32, lowered: F32) -> F32 {
-  value.mul_add(inverse_phi_rest, value.mul_add(inverse_phi, -lowered))
+inline fn skew_of(value: u32, lowered: u32) -> F32 {
+  F32(value).mul_add(inverse_phi_rest, F32(value).mul_add(inverse_phi, -F32(lowered)))
 }
 
 const inverse_phi = F32(1.0 / phi)
 const inverse_phi_rest = F32(1.0 / phi - F64(inverse_phi))
 
-// Returns a whole number of up to 23 bits, modulo 2^32.
-pub inline fn wrapped(whole: F32) -> u32 { u32.wrap(whole.to_int_clamped(-(1 << 24), 1 << 24)) }
+// Returns a whole number between -2^22 and 2^22, modulo 2^32. It's the last bits of this sum.
+pub inline fn wrapped(whole: F32) -> u32 { (whole + F32(3 << 22)).bits() -% F32(3 << 22).bits() }
 
 // Returns the digits of a number that has at most `max_digits` of them, given its chunks for the
 // block that starts at each word. The result may have zeros at the top.
@@ -232,6 +233,17 @@ fn list_byte_digits() -> Lanes {
   var digits: Lanes = [0; 64]
   for value in 0..55 { digits[value] = u8(word.digits_of(u64(value)).1) }
   digits
+}
+
+inline fn paired(halves: [u16; 32]) -> [u32; 16] {
+  var pairs = [u32(0); 16]
+  for k in 0..16 {
+    var both: u32 = 0
+    for j in 0..2 { both |= u32(halves[2 * k + j]) << (16 * j) }
+    pairs[k] = both
+  }
+
+  pairs
 }
 
 inline fn joined(chunks: [u32; 16]) -> Block {

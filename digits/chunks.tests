@@ -8,7 +8,7 @@ test "a chunk gets the right digits, on both sides of each change in either half
     var values = [F32(0); 16]
     for k, value in [n, start - 1, start, word.fibonacci[34] - n] { values[4 * k] = F32(value) }
     for k, digits in digits_of(values) {
-      expect digits == word.digits_of(u64(wrapped(values[k]))).1
+      expect digits == word.digits_of(u64(values[k].to_int() else 0)).1
     }
   }
 }
