@@ -70,7 +70,7 @@ pub inline fn short_difference(larger: u64, smaller: u64, bonus: Int = 0) -> u64
 
 inline fn subtract_bytes(larger: u64, smaller: u64, count: Int, bonus: Int) -> u64 {
   ones = (u64(1) << (8 * count)) - 1
-  (total, _) = carry_through(add_bytes(larger, smaller ^ ones, count, 2 + bonus), 0, 0)
+  (total, _) = carry_through(add_bytes(larger & ones, smaller ^ ones, count, 2 + bonus), 0, 0)
   if total >> (8 * count) != 0b10 { panic("a larger number was taken from a smaller one") }
   total & ones
 }
@@ -80,13 +80,15 @@ inline fn add_bytes(first: u64, second: u64, count: Int, extra: Int) -> u64 {
   require 1 <= count <= 7, 0 <= extra <= 3
 
   var pending = window.holding(u8((first >> (8 * count)) & 15)), digits = first >> (8 * count + 4)
-  for byte in reverse 0..count {
-    step = window.step(pending, u8.wrap(first >> (8 * byte)), u8.wrap(second >> (8 * byte)))
+  var a = first.rotate_right(8 * count), b = second.rotate_right(8 * count)
+  for _ in 0..count {
+    (a, b) = (a.rotate_left(8), b.rotate_left(8))
+    step = window.step(pending, u8.wrap(a), u8.wrap(b))
     digits = (digits <<% 8) | u64(step.digits)
     pending = step.pending
   }
 
-  (digits <<% 4) | window.finish(window.pending_digits(pending), extra)
+  (digits <<% 4) | window.finish(pending, extra)
 }
 
 // There's one pass down and one pass up, which take either a word or a block at a time.
@@ -125,7 +127,7 @@ fn add(first: [u64], second: [u64], flip: u64, extra: Int) -> List<u64> {
     add_word(edit total, i, edit pending, first[i], words.at(second, i) ^ flip)
   }
 
-  total[0] |= window.finish(window.pending_digits(pending), extra)
+  total[0] |= window.finish(pending, extra)
   carry_up(edit total)
   total
 }

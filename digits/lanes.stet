@@ -14,6 +14,7 @@
 // is.
 import masks
 import ./block { Block, Lanes }
+import ./window { Pending }
 import ./word
 
 // The pending digits that can occur. They're sorted by what they'd be worth if each place were
@@ -42,8 +43,9 @@ const successors: Lanes = table_of(value => {
   state_of(pending_order[min(place + 1, 15)])
 })
 
-// The pending digits of each state.
-const pending_digits: Lanes = table_of(value => u8(word.digits_of(value).1 >> 2) & 0b11_1111)
+// Each state, as window.stet would have it.
+const pendings: List<Pending> =
+  List.filled_by(64, state => window.pending_of((word.digits_of(u64(state)).1 >> 2) & 0b11_1111))
 
 fn table_of(entry: fn(u64) -> u8) -> Lanes {
   var entries: Lanes = [0; 64]
@@ -101,9 +103,9 @@ pub inline fn Descent.add(edit self, first: Block, second: Block) -> Block {
 }
 
 // Returns the six digits that the last block left pending.
-pub inline fn Descent.pending(self) -> u8 {
+pub inline fn Descent.pending(self) -> Pending {
   lowest = @lowest[63] & 63
-  pending_digits[if @is_next == 1 { successors[lowest] & 63 } else { lowest }]
+  pendings[if @is_next == 1 { successors[lowest] & 63 } else { lowest }]
 }
 
 inline fn step(states: Lanes, inputs: Lanes) -> Lanes {

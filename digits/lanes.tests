@@ -1,5 +1,4 @@
 import ./rules { rewritten, spare }
-import ./window
 
 // The two digits of each number that a step can add. The first number's aren't 11.
 const pairs: List<Int> = List.filled_by(16, n => n).filter(n => n & 3 != 3)
@@ -7,7 +6,8 @@ const pairs: List<Int> = List.filled_by(16, n => n).filter(n => n & 3 != 3)
 fn after(state: u8, pair: Int) -> u8 { steps[(state & 63) + pair_values[pair]] }
 
 fn place_in_order(state: u8) -> Int {
-  pending_order.find(pending_digits[state & 63]) else panic("this state shouldn't occur")
+  pending_order.find_where(digits => state_of(digits) == state & 63)
+    else panic("this state shouldn't occur")
 }
 
 // Returns the two finished digits, with the carry up above them.
@@ -77,7 +77,7 @@ test "a carry up always finds a free place, and no carry from a 11 can reach ano
   while unexplored.pop() is some((state, ending, last)) {
     for extra in 0..=3 {
       var end = copy ending
-      is_one = append(edit end, last, Int(window.finish(pending_digits[state], extra)), 4)
+      is_one = append(edit end, last, Int(window.finish(pendings[state], extra)), 4)
       expect followed(end, is_one) != :clash
     }
 

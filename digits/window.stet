@@ -36,7 +36,7 @@ const steps: List<Step> = List.filled_by(932 + 2 * 255 + 1, value => repaired(u6
 
 fn repaired(value: u64) -> Step {
   (_, window) = word.digits_of(value)
-  Step { digits: u16(window >> 6), pending: Pending(word.value((window & 0b11_1111) << 8)) }
+  Step { digits: u16(window >> 6), pending: pending_of(window & 0b11_1111) }
 }
 
 // Adds the next two bytes. The first has no neighboring ones, and the second may have any digits.
@@ -45,23 +45,26 @@ pub inline fn step(pending: Pending, first: u8, second: u8) -> Step {
   steps[Int(byte_values[first]) + Int(byte_values[second]) + Int(pending)]
 }
 
+// Returns the Pending that has these six digits.
+pub fn pending_of(digits: u64) -> Pending { Pending(word.value(digits << 8)) }
+
 // Returns what's pending when four digits are held back, and none have been carried down.
 pub inline fn holding(held: u8) -> Pending { holdings[held] }
 
-const holdings: List<Pending> =
-  List.filled_by(0b1010 + 1, held => Pending(min(word.value(u64(held) << 10), 932)))
-
-// A step that adds nothing moves the six pending digits into the finished ones.
-pub inline fn pending_digits(pending: Pending) -> u8 { u8(step(pending, 0, 0).digits >> 2) }
+const holdings: List<Pending> = List.filled_by(0b1010 + 1, held => pending_of(u64(held) << 2))
 
 // Returns the four digits that the last step held back, plus `extra`, with a carry up above them.
-pub inline fn finish(pending: u8, extra: Int) -> u64 {
+pub inline fn finish(pending: Pending, extra: Int) -> u64 {
   require 0 <= extra <= 3
 
-  endings[64 * extra + pending]
+  endings[pending][extra]
 }
 
-const endings: List<u8> = List.filled_by(4 * 64, i => ending(u64(i % 64), u64(i / 64)))
+const endings: List<[u8; 4]> = List.filled_by(932 + 1, pending => {
+  // A step that adds nothing moves the six pending digits into the finished ones.
+  digits = u64(step(Pending(pending), 0, 0).digits >> 2)
+  [ending(digits, 0), ending(digits, 1), ending(digits, 2), ending(digits, 3)]
+})
 
 fn ending(pending: u64, extra: u64) -> u8 {
   // The two places below a number's end are worth F(1) = 1 and F(0) = 0.
