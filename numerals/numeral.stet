@@ -79,8 +79,54 @@ pub inline fn whole(digit: F64) -> Int { Int.wrap((digit + rounder).bits() -% ro
 // Returns the exact product, with digits that still have to be carried, and room for that.
 pub fn product(a: [Row], b: [Row], base: Base) -> List<Row> {
   (a_norm, b_norm) = (norm(a), norm(b))
-  if is_exact(a_norm, b_norm, a.size + b.size, base) { return rounded_product_of(a, b, base) }
-  if a_norm < b_norm { split_product(b, a, base) } else { split_product(a, b, base) }
+  if not is_exact(a_norm, b_norm, a.size + b.size, base) {
+    return if a_norm < b_norm { split_product(b, a, base) } else { split_product(a, b, base) }
+  }
+
+  if min(a.size, b.size) > max_rows_by_hand { return transformed_product(a, b, base) }
+  if a.size < b.size { product_by_hand(b, a, base) } else { product_by_hand(a, b, base) }
+}
+
+// For a factor this short, a transform takes more time than it saves.
+const max_rows_by_hand = 3
+
+// Adds up every product of two digits.
+simd fn product_by_hand(long: [Row], short: [Row], base: Base) -> List<Row> {
+  is_mirrored = base is :lucas
+  var digits = List<Row>()
+  digits.reserve_exact(long.size + short.size + 1)
+  for i in 0..long.size + short.size {
+    var sums = [row.zero; 2]
+    for j, factors in short {
+      // Digit n of the short factor moves the long one up by n places, and its image moves it down.
+      (under, over) = (unfolded(long, i - j - 1, base), unfolded(long, i - j, base))
+      (low, high) = (row.at(long, i + j), row.at(long, i + j + 1))
+      for n in 0..8 {
+        has_image = is_mirrored and (j > 0 or n > 0)
+        for k in 0..8 {
+          raised = if k < n { under[8 + k - n] } else { over[k - n] }
+          sums[0][k] = raised.mul_add(factors[n], sums[0][k])
+        }
+
+        if has_image {
+          for k in 0..8 {
+            lowered = if k + n < 8 { low[k + n] } else { high[k + n - 8] }
+            sums[1][k] = lowered.mul_add(factors[n], sums[1][k])
+          }
+        }
+      }
+    }
+
+    for k in 0..8 { sums[0][k] += sums[1][k] }
+    digits.push(sums[0])
+  }
+
+  digits
+}
+
+// Returns a row of a numeral's polynomial, which in the Lucas base goes on below row 0.
+inline fn unfolded(digits: [Row], index: Int, base: Base) -> Row {
+  if index < 0 and base is :lucas { row.mirrored(digits, -index, 0) } else { row.at(digits, index) }
 }
 
 // Whether the transform's error is sure to be below a half. Percival (Math. Comp. 72, 2003) bounds
@@ -135,7 +181,7 @@ pub simd fn add_times(edit total: List<Row>, digits: [Row], factor: F64) {
   }
 }
 
-simd fn rounded_product_of(a: [Row], b: [Row], base: Base) -> List<Row> {
+simd fn transformed_product(a: [Row], b: [Row], base: Base) -> List<Row> {
   size = a.size + b.size
   waves = if base is :lucas { mirrored_product(a, b) } else { folded_product(a, b) }
   scale = 1.0 / F64(8 * waves.size)

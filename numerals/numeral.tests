@@ -54,8 +54,8 @@ test "a product is exact" (seed: u64, base: Base) {
 test "so is one that just fills a transform, at each size" {
   var rng = random.new(1)
   base = each(Base.all)
-  for size in [8, 16, 32, 64, 128, 256, 512] {
-    check_product(drawn(edit rng, size - 3, 1000), drawn(edit rng, 3, 1000), base)
+  for size in [12, 16, 32, 64, 128, 256, 512] {
+    check_product(drawn(edit rng, size - 6, 1000), drawn(edit rng, 6, 1000), base)
     check_product(drawn(edit rng, size / 2, 1000), drawn(edit rng, size / 2, 1000), base)
   }
 }
