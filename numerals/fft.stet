@@ -6,23 +6,32 @@
 import math { pi }
 import ./row { Row }
 
-// Eight complex coefficients.
-pub data Wave { re: Row, im: Row }
+// Eight complex coefficients. A list of waves is kept as rows, with each one's real parts and then
+// its imaginary parts, so that a caller can use the same memory for its result.
+type Wave { re: Row, im: Row }
+
+inline fn load(waves: [Row], index: Size) -> Wave {
+  Wave { re: waves[2 * index], im: waves[2 * index + 1] }
+}
+
+inline fn store(edit waves: [Row], index: Size, wave: Wave) {
+  (waves[2 * index], waves[2 * index + 1]) = (wave.re, wave.im)
+}
 
 pub const min_waves = 8
 
 // Replaces `waves` by n times their product with `other`, which is left as scratch.
-pub fn multiply(edit waves: [Wave], edit other: [Wave]) {
-  require waves.size >= min_waves, u64(waves.size).is_power_of_two(), other.size == waves.size
+pub fn multiply(edit waves: [Row], edit other: [Row]) {
+  require waves.size >= 2 * min_waves, u64(waves.size).is_power_of_two(), other.size == waves.size
 
   convolve(edit waves, edit other, top_node)
 }
 
 // Replaces a + ib by n times ab, where a and b have only real values at the roots of t^n - i.
-pub fn multiply_parts(edit waves: [Wave]) {
-  require waves.size >= min_waves, u64(waves.size).is_power_of_two()
+pub fn multiply_parts(edit waves: [Row]) {
+  require waves.size >= 2 * min_waves, u64(waves.size).is_power_of_two()
 
-  var nothing = List<Wave>()
+  var nothing = List<Row>()
   convolve(edit waves, edit nothing, top_node)
 }
 
@@ -31,13 +40,13 @@ const top_node = 2
 
 // Each child is finished before the next begins, so that most of the work stays in the cache. If
 // `other` is empty, each value's two parts are multiplied.
-simd fn convolve(edit waves: [Wave], edit other: [Wave], node: Size) {
-  require waves.size >= min_waves
+simd fn convolve(edit waves: [Row], edit other: [Row], node: Size) {
+  require waves.size >= 2 * min_waves
 
-  if waves.size == min_waves { return convolve_leaves(edit waves, edit other, node) }
+  if waves.size == 2 * min_waves { return convolve_leaves(edit waves, edit other, node) }
 
   // Three levels are done at a time, after any that are left over.
-  levels = if waves.size.trailing_zeros() % 3 == 0 { 3 } else { 1 }
+  levels = if (waves.size / 2).trailing_zeros() % 3 == 0 { 3 } else { 1 }
   roots = roots_under(node)
   if levels == 3 {
     by_eights(edit waves, (edit group) => split_eight(edit group, roots))
@@ -65,8 +74,8 @@ simd fn convolve(edit waves: [Wave], edit other: [Wave], node: Size) {
 
 // Does the last six levels. After three of them each wave is a node, and they're turned so that
 // each lane is.
-inline fn convolve_leaves(edit waves: [Wave], edit other: [Wave], node: Size) {
-  require waves.size == 8
+inline fn convolve_leaves(edit waves: [Row], edit other: [Row], node: Size) {
+  require waves.size == 16
 
   roots = roots_under(node)
   leaf_roots = roots_under_children(node)
@@ -85,14 +94,14 @@ inline fn convolve_leaves(edit waves: [Wave], edit other: [Wave], node: Size) {
   join_eight(edit group, leaf_roots)
   group = transposed(group)
   join_eight(edit group, roots)
-  for j in 0..8 { waves[j] = group[j] }
+  for j in 0..8 { store(edit waves, j, group[j]) }
 }
 
-inline fn values_of(waves: [Wave], roots: Roots, leaf_roots: Roots) -> Group {
-  require waves.size == 8
+inline fn values_of(waves: [Row], roots: Roots, leaf_roots: Roots) -> Group {
+  require waves.size == 16
 
   var group = [no_wave; 8]
-  for j in 0..8 { group[j] = waves[j] }
+  for j in 0..8 { group[j] = load(waves, j) }
   split_eight(edit group, roots)
   group = transposed(group)
   split_eight(edit group, leaf_roots)
@@ -101,7 +110,7 @@ inline fn values_of(waves: [Wave], roots: Roots, leaf_roots: Roots) -> Group {
 
 type Group = [Wave; 8]
 
-pub const no_wave = Wave { re: row.zero, im: row.zero }
+const no_wave = Wave { re: row.zero, im: row.zero }
 
 inline fn transposed(group: Group) -> Group {
   var re = [row.zero; 8], im = [row.zero; 8], turned = [no_wave; 8]
@@ -111,22 +120,23 @@ inline fn transposed(group: Group) -> Group {
   turned
 }
 
-inline fn by_eights(edit waves: [Wave], change: fn(edit Group)) {
-  stride = waves.size / 8
+inline fn by_eights(edit waves: [Row], change: fn(edit Group)) {
+  stride = waves.size / 16
   for i in 0..stride {
     var group = [no_wave; 8]
-    for j in 0..8 { group[j] = waves[i + j * stride] }
+    for j in 0..8 { group[j] = load(waves, i + j * stride) }
     change(edit group)
-    for j in 0..8 { waves[i + j * stride] = group[j] }
+    for j in 0..8 { store(edit waves, i + j * stride, group[j]) }
   }
 }
 
-inline fn by_twos(edit waves: [Wave], change: fn(edit Wave, edit Wave)) {
-  half = waves.size / 2
+inline fn by_twos(edit waves: [Row], change: fn(edit Wave, edit Wave)) {
+  half = waves.size / 4
   for i in 0..half {
-    var x = waves[i], y = waves[half + i]
+    var x = load(waves, i), y = load(waves, half + i)
     change(edit x, edit y)
-    (waves[i], waves[half + i]) = (x, y)
+    store(edit waves, i, x)
+    store(edit waves, half + i, y)
   }
 }
 

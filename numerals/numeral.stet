@@ -5,7 +5,7 @@
 // is worth the Lucas number L(16i) = t^i + t^-i, where t = phi^16. That's a polynomial in t whose
 // coefficients are mirrored about t^0, so it's multiplied like any other. Since the radix is
 // t + 1 / t, a carry goes both ways.
-import ./fft { Wave }
+import ./fft
 import ./row { Row }
 
 pub table Base | radix: F64 {
@@ -83,8 +83,9 @@ pub fn product(a: [Row], b: [Row], base: Base) -> List<Row> {
     return if a_norm < b_norm { split_product(b, a, base) } else { split_product(a, b, base) }
   }
 
-  if min(a.size, b.size) > max_rows_by_hand { return transformed_product(a, b, base) }
-  if a.size < b.size { product_by_hand(b, a, base) } else { product_by_hand(a, b, base) }
+  if a.size <= max_rows_by_hand { return product_by_hand(b, a, base) }
+  if b.size <= max_rows_by_hand { return product_by_hand(a, b, base) }
+  if base is :lucas { mirrored_product(a, b) } else { folded_product(a, b) }
 }
 
 // For a factor this short, a transform takes more time than it saves.
@@ -181,46 +182,54 @@ pub simd fn add_times(edit total: List<Row>, digits: [Row], factor: F64) {
   }
 }
 
-simd fn transformed_product(a: [Row], b: [Row], base: Base) -> List<Row> {
-  size = a.size + b.size
-  waves = if base is :lucas { mirrored_product(a, b) } else { folded_product(a, b) }
-  scale = 1.0 / F64(8 * waves.size)
-  var digits = List<Row>()
-  digits.reserve_exact(size + 1)
-  for i in 0..size {
-    var eight = if i < waves.size { waves[i].re } else { waves[i - waves.size].im }
-    for k in 0..8 { eight[k] = rounded_product(eight[k], scale) }
-    digits.push(eight)
+// Modulo t^n - i, a polynomial's second n coefficients are the imaginary parts of its first n.
+simd fn folded_product(a: [Row], b: [Row]) -> List<Row> {
+  size = waves_for((a.size + b.size).ceil_div(2))
+  var waves = waves_of(size, i => (row.at(a, i), row.at(a, size + i)))
+  var digits = waves_of(size, i => (row.at(b, i), row.at(b, size + i)))
+  fft.multiply(edit waves, edit digits)
+  digits.truncate(a.size + b.size)
+  for i in 0..digits.size {
+    digits[i] = rounded(waves[if i < size { 2 * i } else { 2 * (i - size) + 1 }], size)
   }
 
   digits
 }
 
-// Modulo t^n - i, a polynomial's second n coefficients are the imaginary parts of its first n.
-inline fn folded_product(a: [Row], b: [Row]) -> List<Wave> {
-  size = waves_for((a.size + b.size).ceil_div(2))
-  var waves = List.filled_by(size, i => Wave { re: row.at(a, i), im: row.at(a, size + i) })
-  var other = List.filled_by(size, i => Wave { re: row.at(b, i), im: row.at(b, size + i) })
-  fft.multiply(edit waves, edit other)
-  waves
-}
-
 // Modulo t^n - i, t^-j is -i t^(n - j). A mirrored polynomial has real values on the unit circle,
 // so both factors fit in one transform, as a + ib.
-inline fn mirrored_product(a: [Row], b: [Row]) -> List<Wave> {
+simd fn mirrored_product(a: [Row], b: [Row]) -> List<Row> {
   size = waves_for(a.size + b.size)
-  var waves = List.filled_by(size, i => {
-    var wave = Wave { re: row.at(a, i), im: row.at(b, i) }
+  var waves = waves_of(size, i => {
+    var re = row.at(a, i), im = row.at(b, i)
     (a_image, b_image) = (row.mirrored(a, size, i), row.mirrored(b, size, i))
-    for k in 0..8 {
-      (wave.re[k], wave.im[k]) = (wave.re[k] + b_image[k], wave.im[k] - a_image[k])
-    }
-
-    wave
+    for k in 0..8 { (re[k], im[k]) = (re[k] + b_image[k], im[k] - a_image[k]) }
+    (re, im)
   })
 
   fft.multiply_parts(edit waves)
+  for i in 0..a.size + b.size { waves[i] = rounded(waves[2 * i], size) }
+  waves.truncate(a.size + b.size)
   waves
+}
+
+inline fn waves_of(size: Size, wave: fn(Size) -> (Row, Row)) -> List<Row> {
+  var waves = List<Row>()
+  waves.reserve_exact(2 * size + 1)
+  for i in 0..size {
+    (re, im) = wave(i)
+    waves.push(re)
+    waves.push(im)
+  }
+
+  waves
+}
+
+// Returns the digits that a transform of this many waves has found.
+inline fn rounded(scaled: Row, size: Size) -> Row {
+  var digits = row.zero
+  for k in 0..8 { digits[k] = rounded_product(scaled[k], 1.0 / F64(8 * size)) }
+  digits
 }
 
 fn waves_for(rows: Size) -> Size { 1 << u64(max(rows, fft.min_waves) - 1).bit_width() }

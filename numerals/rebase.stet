@@ -65,6 +65,7 @@ fn doubled(worth: [Row], from: Base, to: Base) -> List<Row> {
   var square = numeral.product(worth, worth, to)
   if from is :lucas { square[0][0] -= 2.0 }
   numeral.carry(edit square, to)
+  square.shrink_to_fit()
   square
 }
 
@@ -73,11 +74,11 @@ fn doubled(worth: [Row], from: Base, to: Base) -> List<Row> {
 pub fn Plan.convert(self, take digits: List<Row>) -> List<Row> {
   if digits.size <= @leaf_size { return @leaf(digits) }
 
-  var powers = @powers.first_items(@level_for(digits.size) + 1).list()
-  for level in powers.size..=@level_for(digits.size) {
-    powers.push(doubled(powers[level - 1], @from, @to))
-  }
-
+  // If the high part would be tiny, the next level down does the job with one product less. That
+  // won't do for the Lucas base, where the high part's image has to fit in the low part.
+  top = @level_for(if @from is :lucas { digits.size } else { digits.size - digits.size / 8 })
+  var powers = @powers.first_items(top + 1).list()
+  for level in powers.size..=top { powers.push(doubled(powers[level - 1], @from, @to)) }
   @by_halves(edit digits, powers)
 }
 
@@ -88,14 +89,17 @@ fn Plan.level_for(self, size: Size) -> Int { u64((size - 1) / @leaf_size).bit_wi
 fn Plan.by_halves(self, edit digits: [Row], powers: [List<Row>]) -> List<Row> {
   if digits.size <= @leaf_size { return @leaf(digits) }
 
-  level = @level_for(digits.size)
+  level = min(@level_for(digits.size), powers.size - 1)
   half = @leaf_size << level
   if @from is :lucas { subtract_image(edit digits[..half], digits[half..]) }
 
-  // allow(deep-input): each call is a level lower, and there are fewer than 64 levels.
+  // allow(deep-input): each call but the first is a level lower, and there are under 64 levels.
   var total = numeral.product(@by_halves(edit digits[half..], powers), powers[level], @to)
   numeral.add_times(edit total, @by_halves(edit digits[..half], powers), 1.0)
   numeral.carry(edit total, @to)
+
+  // A product keeps all of its transform's memory, which the next transform will need.
+  total.shrink_to_fit()
   total
 }
 
