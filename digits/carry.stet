@@ -195,7 +195,8 @@ inline fn Ascent.settle(edit self, finished: Block) -> Block {
   carries = (passes + 2 * starts + @carry) ^ passes
   @carry = carries >> 8
   for k in 0..8 {
-    digits[k] = (carried[k] +% ((carries >> k) & 1)) & (digits[k] | ~filled[k])
+    with_carry = if (carries >> k) & 1 == 1 { carried[k] +% 1 } else { carried[k] }
+    digits[k] = with_carry & (digits[k] | ~filled[k])
   }
 
   digits

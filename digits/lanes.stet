@@ -9,7 +9,7 @@
 //                          |added|
 //
 // A lane can't wait to be told what the byte above it passes down. But the pending digits have an
-// order that every step keeps, and a byte's four steps bring them all to within one place in that
+// order that every step keeps, and three steps bring them all to within one place in that
 // order. So each lane has only two starts to try, and which is right is settled as a binary carry
 // is.
 import masks
@@ -69,7 +69,7 @@ pub inline fn Descent.add(edit self, first: Block, second: Block) -> Block {
   inputs = step_inputs(first, second)
 
   var lowest: Lanes = [first_state; 64]
-  for j in 0..4 { lowest = step(lowest, inputs[j]) }
+  for j in 1..4 { lowest = step(lowest, inputs[j]) }
 
   var low: Lanes = [0; 64], high: Lanes = [0; 64]
   for k in 0..64 {
@@ -91,15 +91,20 @@ pub inline fn Descent.add(edit self, first: Block, second: Block) -> Block {
   @is_next = (always | (if_high & starts_high)) >> 63
   @lowest = lowest
 
-  var finished: Lanes = [0; 64]
+  var finished: Block = [0; 8]
   for j in 0..4 {
+    var states: Lanes = [0; 64]
     for k in 0..64 {
-      state = if (starts_high >> k) & 1 == 1 { high_steps[j][k] } else { low_steps[j][k] }
-      finished[k] |= (state & 0b1100_0000) >> (2 * j)
+      states[k] = if (starts_high >> k) & 1 == 1 { high_steps[j][k] } else { low_steps[j][k] }
+    }
+
+    words = block.of_bytes(states)
+    for k in 0..8 {
+      finished[k] |= (words[k] >> (2 * j)) & (0xc0c0_c0c0_c0c0_c0c0 >> (2 * j))
     }
   }
 
-  block.of_bytes(block.reversed(finished))
+  block.of_bytes(block.reversed(block.bytes(finished)))
 }
 
 // Returns the six digits that the last block left pending.

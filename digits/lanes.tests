@@ -39,9 +39,9 @@ test "a step keeps the states in order" {
   }
 }
 
-test "any byte brings the first and last states to within one place" {
+test "any three steps bring the first and last states to within one place" {
   var ends = Set.of([(first_state, state_of(pending_order[15]))])
-  for _ in 0..4 {
+  for _ in 0..3 {
     ends = Set.of(ends.keys()
       .flat_map(((low, high)) => { pairs.map(pair => (after(low, pair), after(high, pair))) }))
   }
