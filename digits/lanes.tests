@@ -49,46 +49,12 @@ test "any three steps bring the first and last states to within one place" {
   for (low, high) in ends { expect place_in_order(high) - place_in_order(low) <= 1 }
 }
 
-// How the finished digits end. A carry into `under_11` digits would run up into a 11.
-type Ending = zero | one | under_11 | zero_under_11 | clash
-
-table followed(ending: Ending, is_one: Bool) -> Ending {
-  :zero                  | true  => :one
-  :one or :zero_under_11 | true  => :under_11
-  :under_11              | false => :zero_under_11
-  :under_11              | true  => :clash
-  :clash                 | _     => :clash
-  _                      | false => :zero
-}
-
-// Appends some digits, whose carry goes into the last one so far, and returns the new last one.
-fn append(edit ending: Ending, last: Bool, digits: Int, count: Int) -> Bool {
-  has_carry = digits >> count == 1
-  expect not (last and has_carry)
-  ending = followed(ending, last or has_carry)
-  for place in reverse 1..count { ending = followed(ending, (digits >> place) & 1 == 1) }
-  digits & 1 == 1
-}
-
-// This goes through every situation that the first pass can get into, on numbers of any length.
 test "a carry up always finds a free place, and no carry from a 11 can reach another" {
-  var seen = Set.of([(u8(0), Ending.zero, false)])
-  var unexplored = [(u8(0), Ending.zero, false)][..].list()
-  while unexplored.pop() is some((state, ending, last)) {
-    for extra in 0..=3 {
-      var end = copy ending
-      is_one = append(edit end, last, Int(window.finish(pendings[state], extra)), 4)
-      expect followed(end, is_one) != :clash
-    }
-
-    for pair in pairs {
-      var end = copy ending
-      next = after(state, pair)
-      is_one = append(edit end, last, finished_by(next), 2)
-      if not seen.has((next & 63, end, is_one)) {
-        seen.add((next & 63, end, is_one))
-        unexplored.push((next & 63, end, is_one))
-      }
-    }
-  }
+  rules.check_every_run(
+    width: 2,
+    steps_from: state => pairs.map(
+      pair => (finished_by(after(u8(state), pair)), Int(after(u8(state), pair) & 63))
+    ),
+    finish: (state, extra) => window.finish(pendings[state], extra),
+  )
 }

@@ -25,3 +25,22 @@ test "every possible step gives what the two rules give" {
     }
   }
 }
+
+test "a carry up always finds a free place, and no carry from a 11 can reach another" {
+  // A step depends only on what its two bytes are worth together.
+  var bytes = Map<Int, (u8, u8)>()
+  for first in spaced_below(256) {
+    for second in 0..256 {
+      bytes[Int(byte_values[first]) + Int(byte_values[second])] = (u8(first), u8(second))
+    }
+  }
+
+  rules.check_every_run(
+    width: 8,
+    steps_from: pending => bytes.map((_, (first, second)) => {
+      next = step(Pending(pending), first, second)
+      (Int(next.digits), Int(next.pending))
+    }),
+    finish: (pending, extra) => finish(Pending(pending), extra),
+  )
+}
