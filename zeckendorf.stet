@@ -155,7 +155,7 @@ pub fn Number.compare(self, other: Number) -> Int {
 
 pub fn Number.add(self, other: Number) -> Number {
   tested claim result.value() == @value() + other.value()
-  tested claim carry.sum.calls.size + carry.short_sum.calls.size == 1
+  claim carry.sum.calls.size + carry.short_sum.calls.size == 1
 
   longer = if @words.size < other.words.size { other } else { self }
   shorter = if @words.size < other.words.size { self } else { other }
@@ -172,7 +172,7 @@ pub fn Number.add(self, other: Number) -> Number {
 pub fn Number.checked_sub(self, other: Number) -> Number? {
   tested claim (result is none) == (@value() < other.value())
   tested claim if result is some(rest) { rest.value() == @value() - other.value() }
-  tested claim carry.difference.calls.size + carry.short_difference.calls.size <= 1
+  claim carry.difference.calls.size + carry.short_difference.calls.size <= 1
 
   if @compare(other) < 0 { return none }
   difference(self, other)
@@ -261,6 +261,8 @@ pub inline fn Number.div_phi(self) -> Number {
 
 // Returns this number times phi^power, rounded down, for a power of -1, 1 or 2.
 fn Number.golden_multiple(self, power: Int) -> Number {
+  require power is -1 | 1 | 2
+
   var digits = if power < 0 { words.lowered(@words) } else { words.raised(@words, power) }
 
   // F(k + power) is a little above phi^power F(k) if k is even, and a little below if it's odd. The

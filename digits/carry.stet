@@ -14,7 +14,7 @@ import ./words
 
 // Both numbers have no neighboring ones, and nor does the sum. It may have zeros at the top.
 pub fn sum(longer: [u64], shorter: [u64]) -> List<u64> {
-  tested claim passes_are_few(longer.size)
+  claim passes_are_few(longer.size)
 
   add(longer, shorter, flip: 0, extra: 0)
 }
@@ -22,7 +22,7 @@ pub fn sum(longer: [u64], shorter: [u64]) -> List<u64> {
 // Like sum, for a first number that's at least as large as the second. It adds `bonus` as well.
 pub fn difference(larger: [u64], smaller: [u64], bonus: Int = 0) -> List<u64> {
   require 0 <= bonus <= 1
-  tested claim passes_are_few(larger.size)
+  claim passes_are_few(larger.size)
 
   // This works as two's complement does. A row of n ones is worth F(n + 3) - 2, so flipping the
   // smaller number's digits and adding 2 gives F(n + 3) minus that number.

@@ -5,7 +5,7 @@ pub inline fn at(words: [u64], index: Int) -> u64 { words.get(index) else 0 }
 
 // Whether no two ones are neighbors, within a word or across two.
 pub inline fn is_spaced(words: [u64]) -> Bool {
-  tested claim result == has_no_neighbors(words)
+  claim result == has_no_neighbors(words)
 
   match words {
     [] => true
@@ -17,7 +17,7 @@ pub inline fn is_spaced(words: [u64]) -> Bool {
 
 simd fn are_all_spaced(words: [u64]) -> Bool {
   require words.size > 0
-  tested claim result == has_no_neighbors(words)
+  claim result == has_no_neighbors(words)
 
   var found = neighbors(words[0], 0)
   for i in 1..words.size { found |= neighbors(words[i], words[i - 1]) }

@@ -42,6 +42,7 @@ const top_node = 2
 // `other` is empty, each value's two parts are multiplied.
 simd fn convolve(edit waves: [Row], edit other: [Row], node: Size) {
   require waves.size >= 2 * min_waves
+  claim terminates
 
   if waves.size == 2 * min_waves { return convolve_leaves(edit waves, edit other, node) }
 

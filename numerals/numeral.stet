@@ -77,16 +77,24 @@ const rounder = F64(3 << 51)
 pub inline fn whole(digit: F64) -> Int { Int.wrap((digit + rounder).bits() -% rounder.bits()) }
 
 // Returns the exact product, with digits that still have to be carried, and room for that.
-pub fn product(a: [Row], b: [Row], base: Base) -> List<Row> {
+pub fn product(a: [Row], b: [Row], base: Base, splits_left: Size = max_splits) -> List<Row> {
+  decreases (splits_left, 1)
+
   (a_norm, b_norm) = (norm(a), norm(b))
   if not is_exact(a_norm, b_norm, a.size + b.size, base) {
-    return if a_norm < b_norm { split_product(b, a, base) } else { split_product(a, b, base) }
+    // allow(deep-input): there are at most max_splits levels.
+    if a_norm < b_norm { return split_product(b, a, base, splits_left) }
+    return split_product(a, b, base, splits_left)
   }
 
   if a.size <= max_rows_by_hand { return product_by_hand(b, a, base) }
   if b.size <= max_rows_by_hand { return product_by_hand(a, b, base) }
   if base is :lucas { mirrored_product(a, b) } else { folded_product(a, b) }
 }
+
+// Six splits of each factor leave digits of one bit, whose product is exact at any length that fits
+// in memory.
+const max_splits = 12
 
 // For a factor this short, a transform takes more time than it saves.
 const max_rows_by_hand = 3
@@ -148,8 +156,12 @@ simd fn norm(digits: [Row]) -> F64 {
   squares.sum().sqrt()
 }
 
-// Multiplies numerals that are too long for that, by splitting each digit of the first in two.
-fn split_product(a: [Row], b: [Row], base: Base) -> List<Row> {
+// Multiplies numerals that are too long for one transform, by splitting each digit of the first in
+// two.
+fn split_product(a: [Row], b: [Row], base: Base, splits_left: Size) -> List<Row> {
+  decreases (splits_left, 0)
+
+  if splits_left == 0 { panic("these digits can't be split any further") }
   var largest = 0.0
   for eight in a {
     for digit in eight { largest = max(largest, digit.abs()) }
@@ -164,8 +176,8 @@ fn split_product(a: [Row], b: [Row], base: Base) -> List<Row> {
     }
   }
 
-  // allow(deep-input): each call has digits with half as many bits.
-  var total = product(lows, b, base), upper = product(highs, b, base)
+  var total = product(lows, b, base, splits_left - 1)
+  var upper = product(highs, b, base, splits_left - 1)
   carry(edit total, base)
   carry(edit upper, base)
   add_times(edit total, upper, scale)

@@ -87,6 +87,8 @@ fn Plan.level_for(self, size: Size) -> Int { u64((size - 1) / @leaf_size).bit_wi
 
 // This leaves `digits` as scratch.
 fn Plan.by_halves(self, edit digits: [Row], powers: [List<Row>]) -> List<Row> {
+  claim terminates
+
   if digits.size <= @leaf_size { return @leaf(digits) }
 
   level = min(@level_for(digits.size), powers.size - 1)
