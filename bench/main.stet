@@ -19,6 +19,7 @@ fn time_operations(edit rng: random.Rng, size: Size) -> timing.Report {
   numbers = List.filled_by(8, _ => (random_number(edit rng, size), random_number(edit rng, size)))
   pairs = timing.inputs(numbers)
   values = timing.inputs(numbers.map(((a, _)) => a.to_big()))
+  decimals = timing.inputs(numbers.map(((a, _)) => "{a}"))
   positions = timing.inputs(numbers.map(((first, second)) => Position { first, second }))
   ten = Number.from_u64(10)
 
@@ -33,14 +34,18 @@ fn time_operations(edit rng: random.Rng, size: Size) -> timing.Report {
     bench.time("mul", pairs, ((a, b)) => a.mul(b))
     bench.time("to_big", pairs, ((a, _)) => a.to_big())
     bench.time("from_big", values, value => Number.from_big(value))
+    bench.time("to decimal", pairs, ((a, _)) => "{a}")
+    bench.time("parse_decimal", decimals, text => Number.parse_decimal(text))
     bench.time("mul_phi", pairs, ((a, _)) => a.mul_phi())
     bench.time("winning_move", positions, position => position.winning_move())
+    bench.time("winning_moves", positions, position => position.winning_moves())
+    bench.time("is_losing", positions, position => position.is_losing())
   })
 }
 
 fn main() {
   var rng = random.new(1)
-  for size in [40, 200, 1_000, 30_000, 1_000_000] {
+  for size in [5, 40, 200, 1_000, 30_000, 1_000_000] {
     Console.print("{size.with_commas()} digits")
     Console.print(time_operations(edit rng, size).text())
   }

@@ -31,7 +31,7 @@ pub inline fn weigh(digits: u64, lowest: Int) -> u64 {
   // F(i + n) = F(n - 1) F(i) + F(n) F(i + 1), so one table serves for a byte in any place.
   var total: u64 = 0
   for byte in 0..8 {
-    if byte == 3 and digits >> 24 == 0 { break }
+    if byte is 3 | 5 and digits >> (8 * byte) == 0 { break }
     (from_0, from_1) = byte_values[u8.wrap(digits >> (8 * byte))]
     n = lowest + 8 * byte
     total += fibonacci[n - 1] * from_0 + fibonacci[n] * from_1
