@@ -5,8 +5,9 @@
   is zero or more. Subtracting a larger number gives none, and `abs_diff` gives the distance.
 - **Which game?** SPEC.md doesn't name it. It's taken to be Wythoff's: a move takes one or more
   counters from one pile, or equally many from both, and whoever takes the last counter wins.
-- **Must a product be worked out in Fibonacci digits?** SPEC.md only says how a sum is. Two long
-  numbers are multiplied in binary and converted back, because that's much faster.
+- **Must a product be worked out in Fibonacci digits?** SPEC.md only says how a sum is. A product is
+  worked out on chunks of digits, by a Fourier transform if both factors are long, because that's
+  much faster. Its last carries are settled by an ordinary sum.
 
 ## Rules that must always hold
 1. No number that I get back has two neighboring ones, so equal numbers have equal digits.

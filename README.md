@@ -50,24 +50,33 @@ Two rules repair a sum: `011 → 100` carries left, and `0200 → 1001` carries 
 
 | File | What it does |
 |-|-|
-| digits/window.stet | Has 6 KB of tables, which give the outcome of those rules for eight digits at once |
-| digits/carry.stet | Adds or subtracts in one pass down, by the tables, and one pass up, by a binary addition for each 64 digits. At worst, half of the first pass is done twice |
-| digits/binary.stet | Converts to and from binary by halves. Long factors are multiplied in binary, and a short one by additions |
+| digits/window.stet | Has 10 KB of tables, which give the outcome of those rules for eight digits at once |
+| digits/lanes.stet | Has 64-byte tables for the same rules, which a long sum looks up for 64 pairs of digits at once |
+| digits/carry.stet | Adds or subtracts in one pass down, by the tables, and one pass up, by a binary addition for each 64 digits |
+| digits/chunks.stet | Multiplies by a small factor, and turns any product back into Fibonacci digits |
+| numerals/lucas.stet | Rewrites a number as a series of Lucas numbers, and back, in linear time |
+| numerals/numeral.stet | Multiplies such series, or binary or decimal digits, by the Fourier transform in fft.stet |
+| numerals/rebase.stet | Converts between those series and binary or decimal, by halves |
 
-These times are from bench/main.stet, on one core of a 2.7 GHz Xeon, with random digits. A sum whose
-carry runs down the whole number takes up to 1.7 times as long.
+These times are from bench/main.stet, on one core of a 2.7 GHz Xeon with AVX-512, with random digits.
+A sum takes no longer if its carry runs down the whole number. With only AVX2, a sum of more than 128
+digits takes three to five times as long as it does here.
 
 | Digits | `add`, `abs_diff` | `mul` | `to_big` | `from_big` | `mul_phi` | `winning_move` |
 |-:|-:|-:|-:|-:|-:|-:|
-| 40 | 20 ns | 110 ns | 16 ns | 40 ns | 10 ns | 60 ns |
-| 1,000 | 160 ns | 12 µs | 2.1 µs | 3.5 µs | 18 ns | 200 ns |
-| 1,000,000 | 140 µs | 90 ms | 13 ms | 25 ms | 7 µs | 190 µs |
+| 40 | 13 ns | 36 ns | 8 ns | 17 ns | 6 ns | 17 ns |
+| 1,000 | 51 ns | 750 ns | 230 ns | 510 ns | 21 ns | 87 ns |
+| 1,000,000 | 32 µs | 1.3 ms | 2.2 ms | 3.8 ms | 7 µs | 44 µs |
+
+Printing in decimal takes about as long as `to_big`, and `parse_decimal` as long as `from_big`.
+bench/load.stet times a mixed batch of calls.
 
 ## What's proved, and what isn't
 **Proved**
-- Whatever the digits are, `add` and `checked_sub` make at most a pass and a half down the words,
-  plus one word, and one pass up. That count leaves out the plain scans that compare the inputs, and
-  clear, trim and test the result.
+- Whatever the digits are, `add` and `checked_sub` make at most one pass down the words and one pass
+  up, each rounded up to a block of eight words. That count leaves out the plain scans that compare
+  the inputs, and clear, trim and test the result. Short numbers take one call of a routine of their
+  own in place of those passes, and its seven steps or fewer aren't counted.
 - The test for neighboring ones is exact, within a word and across two, and `from_words` refuses just
   the words that have them.
 
@@ -78,7 +87,11 @@ carry runs down the whole number takes up to 1.7 times as long.
 **Only tested**
 - Sums, differences, products, comparisons and conversions match ordinary integers. They're compared
   with a plain model on small, random and patterned numbers, and by remainders at a million digits.
-  Every step that the tables can take is compared with the two rules.
+  Every step that the tables can take is compared with the two rules, and every run of steps is
+  checked to leave only carries that the pass up can settle.
+- Products and conversions use floats, and the bounds on their rounding errors were worked out by
+  hand. Before each transform, its bound is computed from the digits, and they're split if it's too
+  high. That's tested with digits on both sides of the bound.
 - Golden-ratio multiples are exact. They're compared with an integer square root.
 - A move is suggested whenever one wins, and it's legal and leaves a losing position. Moves are
   compared with a full search for piles below 100, and with Wythoff's formula for large ones.

@@ -69,8 +69,7 @@ inline fn short_winning_move(first: u64, second: u64) -> Move? {
 
 inline fn short_partner(pile: u64) -> u64 { choose(word.ends_evenly(pile), pile << 1, pile >> 1) }
 
-// Both values are worked out first, so this is a conditional move, where a nested `if` would
-// branch.
+// Both values are worked out first, so this is a conditional move. A nested `if` would branch.
 inline fn choose(is_so: Bool, if_so: u64, if_not: u64) -> u64 {
   if is_so { if_so } else { if_not }
 }
@@ -95,13 +94,14 @@ fn Position.winning_move_from(self, from: Piles) -> Move? {
   if count.is_zero() { none } else { Move { from, count } }
 }
 
-// Returns how many counters to take to leave the other pile's partner, or none if there are too
-// few.
+// Returns how many counters to take to leave the other pile's partner, or none if there aren't
+// enough.
 fn excess_over_partner(pile: Number, other: Number) -> Number? {
   partner_is_longer = is_smaller_partner(other) and other.digit_count() >= pile.digit_count()
   if partner_is_longer { none } else { pile.checked_sub(partner(other)) }
 }
 
+// Whether a pile is the smaller one in its losing position.
 fn is_smaller_partner(pile: Number) -> Bool {
   pile.trailing_zeros() is some(zeros) and zeros % 2 == 0
 }

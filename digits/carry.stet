@@ -33,8 +33,7 @@ pub fn difference(larger: [u64], smaller: [u64], bonus: Int = 0) -> List<u64> {
   total
 }
 
-// Like sum, for strings of one length, in which the ones at the ends of two chunks may be
-// neighbors.
+// Like sum, for strings of one length that may have a 11 where two chunks meet.
 pub fn sum_of_chunks(first: [u64], second: [u64]) -> List<u64> {
   require first.size == second.size
 
@@ -43,7 +42,7 @@ pub fn sum_of_chunks(first: [u64], second: [u64]) -> List<u64> {
   total
 }
 
-// A short number has at most this many digits, so that its sums fit in a word.
+// A short number's digits are below this. There are at most 56, so its sums fit in a word.
 pub const short_limit: u64 = 1 << 56
 
 // Like sum, for a first number of two words, with room at the top, and a short second one.

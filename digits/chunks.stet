@@ -3,8 +3,7 @@
 // A chunk's *value* is what its digits would be worth at the end of a number, and its *lowered*
 // value is what they'd be worth one place lower. Those two fix its worth in any place. Its *skew*
 // is value / phi - lowered. Moving digits up by a place multiplies their value by about phi, and
-// their skew by just -1 / phi. Digits with no neighboring ones have a skew between -0.618 and
-// 0.382.
+// their skew by just -1 / phi. In Zeckendorf form, a chunk's skew is between -0.618 and 0.382.
 //
 // Chunks can be scaled and added as they are. Then one whose value is too large has to carry to the
 // left, and one whose skew is too large has to carry to the right.
@@ -97,8 +96,7 @@ pub inline fn wrapped(whole: F32) -> u32 { (whole + F32(3 << 22)).bits() -% F32(
 // Each carry is estimated from the chunks on its two sides, so none waits for another. That's close
 // enough to leave each chunk with a value that has 32 digits, and a lowered value that's either the
 // one that those digits have, or one more. The one more is worth a digit two places below the
-// chunk. So the number is the sum of two strings of digits, and an ordinary addition finishes the
-// job.
+// chunk. So the number is the sum of two strings of digits, and an ordinary addition ends it.
 pub inline fn settle(max_digits: Size, chunks_at: fn(Size) -> Chunks) -> List<u64> {
   size = (max_digits + 4).ceil_div(64)
   padded = size.round_up(8)

@@ -1,7 +1,6 @@
 import random
 
-// A guess only grows with the value, so it's right all through a stretch if it's right at both
-// ends.
+// A guess only grows with the value, so it's right in a stretch if it's right at both ends.
 test "a chunk gets the right digits, on both sides of each change in either half" {
   for n in u64(1)..2584 {
     start = word.value(word.digits_of(n).1 << 16)

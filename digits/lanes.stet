@@ -9,17 +9,15 @@
 //                          |added|
 //
 // A lane can't wait to be told what the byte above it passes down. But the pending digits have an
-// order that every step keeps, and three steps bring them all to within one place in that
-// order. So each lane has only two starts to try, and which is right is settled as a binary carry
-// is.
+// order that every step keeps, and three steps bring them all to within one place in that order. So
+// each lane has only two starts to try, and one binary addition tells every lane which is right.
 import masks
 import ./block { Block, Lanes }
 import ./window { Pending }
 import ./word
 
 // The pending digits that can occur. They're sorted by what they'd be worth if each place were
-// worth
-// -1 / phi times the one below it.
+// worth -1 / phi times the one below it.
 const pending_order: [u64; 16] = [
   0b100010, 0b000010, 0b010010, 0b101000, 0b001000, 0b100000, 0b000000, 0b010000,
   0b100100, 0b000100, 0b010100, 0b101001, 0b001001, 0b100001, 0b000001, 0b010001,

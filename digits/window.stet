@@ -18,7 +18,7 @@
 // free.
 //
 // The rules always end at the window's Zeckendorf form, so the result depends only on the window's
-// value. That's the table's index, and is why it takes only 6 KB.
+// value. That's the table's index, and is why the tables take only 10 KB.
 import ./word
 
 // The six digits that a step passes on, as what they're worth in the next window. The most is that

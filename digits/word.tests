@@ -15,8 +15,7 @@ test "a number's digits are the greedy ones" (number: u64, shift: u8) {
   expect digits_of(number >> (shift % 64)) == plain_digits_of(number >> (shift % 64))
 }
 
-// A guess only grows with the number, so it's right all through a stretch if it's right at both
-// ends.
+// A guess only grows with the number, so it's right in a stretch if it's right at both ends.
 test "so are those on both sides of each change in a chunk of digits" {
   place = each(18, 36, 50, 64)
   for chunk in short_digits[1..] {

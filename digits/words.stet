@@ -3,7 +3,7 @@
 // Returns a word of the string, which is thought of as having zeros beyond both of its ends.
 pub inline fn at(words: [u64], index: Int) -> u64 { words.get(index) else 0 }
 
-// Whether no two ones are neighbors, within a word or across two.
+// Whether no two ones are neighbors, within a word or across two. Short strings take no call.
 pub inline fn is_spaced(words: [u64]) -> Bool {
   claim result == has_no_neighbors(words)
 

@@ -67,8 +67,7 @@ inline fn carries_from(digits: Row, base: Base) -> Row {
   carries
 }
 
-// Returns the whole number nearest to a product below 2^51. A sum this large has no bits for a
-// fraction.
+// Returns the whole number nearest to a product below 2^51. The sum has no bits for a fraction.
 inline fn rounded_product(a: F64, b: F64) -> F64 { a.mul_add(b, rounder) - rounder }
 
 const rounder = F64(3 << 51)
@@ -156,8 +155,7 @@ simd fn norm(digits: [Row]) -> F64 {
   squares.sum().sqrt()
 }
 
-// Multiplies numerals that are too long for one transform, by splitting each digit of the first in
-// two.
+// Multiplies numerals that are too long for one transform, by splitting the first's digits.
 fn split_product(a: [Row], b: [Row], base: Base, splits_left: Size) -> List<Row> {
   decreases (splits_left, 0)
 

@@ -69,8 +69,7 @@ fn doubled(worth: [Row], from: Base, to: Base) -> List<Row> {
   square
 }
 
-// Returns the numeral in the new base, carried. Binary and decimal digits have to be below the
-// radix.
+// Returns the numeral in the new base, carried. Binary and decimal digits must be below the radix.
 pub fn Plan.convert(self, take digits: List<Row>) -> List<Row> {
   if digits.size <= @leaf_size { return @leaf(digits) }
 
