@@ -60,7 +60,7 @@ Two rules repair a sum: `011 → 100` carries left, and `0200 → 1001` carries 
 
 These times are from bench/main.stet, on one core of a 2.7 GHz Xeon with AVX-512, with random digits.
 A sum takes no longer if its carry runs down the whole number. With only AVX2, a sum of more than 128
-digits takes three to five times as long as it does here.
+digits takes three to six times as long as it does here.
 
 | Digits | `add`, `abs_diff` | `mul` | `to_big` | `from_big` | `mul_phi` | `winning_move` |
 |-:|-:|-:|-:|-:|-:|-:|
