@@ -15,6 +15,9 @@ import ./numerals/lucas
 import ./numerals/numeral
 import ./numerals/plain
 import ./numerals/rebase
+import ./proofs/strings
+
+part proofs/numbers
 
 // A whole number of any size, which is zero or more. Digit i is worth F(i + 2), and is bit i % 64
 // of words[i / 64]. Each number has just one form, so `==` compares values.
@@ -32,12 +35,14 @@ pub Number is Shown {
 
 // This runs on each result, so a fault in the arithmetic can't hand out neighboring ones.
 inline fn is_normal(digits: [u64]) -> Bool {
-  claim if result { words.has_no_neighbors(digits) }
+  claim result == (digits.last() != 0 and words.has_no_neighbors(digits))
 
   digits.last() != 0 and words.is_spaced(digits)
 }
 
 internal fn trimmed(take digits: List<u64>) -> Number {
+  claim result.string() == words.string(digits)
+
   words.trim(edit digits)
   Number { words: digits }
 }
@@ -103,6 +108,7 @@ pub fn Number.parse_decimal(text: Str) -> Number? {
 // There may be zeros at the top.
 pub fn Number.from_words(digits: [u64]) -> Number? {
   claim (result is not none) == words.has_no_neighbors(digits)
+  claim if result is some(number) { number.value() == words.value(digits) }
 
   if words.is_spaced(digits) { trimmed(digits) } else { none }
 }
@@ -120,7 +126,12 @@ pub fn Number.digits(self) -> Text {
   if @is_zero() { "0" } else { symbols.write(@words) }
 }
 
-pub fn Number.is_zero(self) -> Bool { @words.is_empty() }
+pub fn Number.is_zero(self) -> Bool {
+  claim result == (@value() == 0)
+
+  proof is_well_formed(self)
+  @words.is_empty()
+}
 
 // Returns how many digits there are up to the highest one, which is 0 for zero.
 pub fn Number.digit_count(self) -> Int {
@@ -141,11 +152,16 @@ pub fn Number.trailing_zeros(self) -> Int? {
 
 // Returns -1, 0 or 1, as this number is less than, equal to or greater than the other.
 pub fn Number.compare(self, other: Number) -> Int {
-  tested claim result == (@value() - other.value()).sign()
+  claim result == (@value() - other.value()).sign()
 
+  proof order_of_numbers(self, other)
   if @words.size != other.words.size { return (@words.size - other.words.size).sign() }
   for i in reverse 0..@words.size {
+    invariant words.string_from(@words, i) == words.string_from(other.words, i)
+
     if @words[i] != other.words[i] {
+      proof words.order_from(@words, other.words, i)
+      proof words.order_from(other.words, @words, i)
       return if @words[i] < other.words[i] { -1 } else { 1 }
     }
   }
@@ -282,6 +298,17 @@ internal inline fn Number.short(self) -> u64? {
 
 // The number as an ordinary integer, for use in claims.
 pub spec fn Number.value(self) -> Int { words.value(@words) }
+
+// Its digits, in the form that proofs/strings.stet describes.
+internal spec fn Number.string(self) -> Int { words.string(@words) }
+
+// Each number has just one form.
+pub proof fn equal_values_are_equal(a: Number, b: Number) {
+  claim (a == b) == (a.value() == b.value())
+
+  order_of_numbers(a, b)
+  if a.value() == b.value() { words.same_string_same_words(a.words, b.words, a.words.size) }
+}
 
 // Whether m <= n phi < m + 1. A ratio x that isn't negative is at most phi just if x^2 <= x + 1.
 pub spec fn is_floor_of_phi_times(n: Int, m: Int) -> Bool {

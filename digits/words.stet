@@ -1,4 +1,7 @@
 // Strings of Fibonacci digits, kept 64 to a word with the lowest word first.
+import ../proofs/strings
+
+part proofs/words
 
 // Returns a word of the string, which is thought of as having zeros beyond both of its ends.
 pub inline fn at(words: [u64], index: Int) -> u64 { words.get(index) else 0 }
@@ -33,7 +36,16 @@ inline fn neighbors(word: u64, word_below: u64) -> u64 {
 
 // Drops the words of zeros at the top.
 pub fn trim(edit words: List<u64>) {
-  while words.last() == 0 { _ = words.pop() }
+  claim words.last() != 0, string(words) == string(old words)
+
+  while words.last() == 0 {
+    invariant words.size <= old words.size
+    invariant every i in 0..old words.size { word_at(words, i) == (old words)[i] }
+
+    _ = words.pop()
+  }
+
+  proof same_words_from(words, old words, 0)
 }
 
 // Moves every digit up by one or two places. The result may have zeros at the top.
@@ -76,13 +88,32 @@ spec fn has_one(word: u64, bit: Int) -> Bool { 0 <= bit < 64 and (word >> bit) &
 
 // The sum of the Fibonacci numbers that the digits stand for.
 pub spec fn value(words: [u64]) -> Int {
+  claim result == strings.value(string(words))
+
   var total = 0, weight = 1, next = 2
-  for word in words {
+  for i, word in words {
+    invariant strings.value(string(words)) == total + worth_at(string_from(words, i), weight, next)
+
     for bit in 0..64 {
+      invariant strings.value(string(words))
+        == total + worth_at(digits_from(words, i, bit), weight, next)
+
+      proof next_digit(words, i, bit, weight, next)
       if has_one(word, bit) { total += weight }
       (weight, next) = (next, weight + next)
     }
   }
 
   total
+}
+
+// All the digits as one string, in the form that proofs/strings.stet describes.
+pub spec fn string(words: [u64]) -> Int { string_from(words, 0) }
+
+// The digits of one word and of all those above it.
+pub spec fn string_from(words: [u64], index: Int) -> Int {
+  decreases words.size - index
+  claim result >= 0
+
+  if 0 <= index < words.size { (string_from(words, index + 1) << 64) + words[index] } else { 0 }
 }

@@ -1,0 +1,98 @@
+// Ties a list of words to the string of digits that it holds.
+part of words
+
+// What a string is worth if its last two places are worth `weight` and `next`.
+spec fn worth_at(n: Int, weight: Int, next: Int) -> Int {
+  (next - weight) * strings.value(n) + (2 * weight - next) * strings.worth(n).lowered
+}
+
+spec fn digits_from(words: [u64], index: Int, bit: Int) -> Int {
+  require 0 <= index < words.size, 0 <= bit <= 64
+
+  strings.joined(string_from(words, index + 1), Int(words[index]) >> bit, 64 - bit)
+}
+
+proof fn next_digit(words: [u64], index: Int, bit: Int, weight: Int, next: Int) {
+  require 0 <= index < words.size, 0 <= bit < 64
+  claim worth_at(digits_from(words, index, bit), weight, next)
+    == worth_at(digits_from(words, index, bit + 1), next, weight + next)
+      + if has_one(words[index], bit) { weight } else { 0 }
+
+  word = Int(words[index])
+  strings.last_digit_of_joined(string_from(words, index + 1), word >> bit, 64 - bit)
+  prove (word >> bit) / 2 == word >> (bit + 1)
+  prove has_one(words[index], bit) == ((word >> bit) % 2 == 1)
+  last_digit_is_worth(digits_from(words, index, bit), weight, next)
+}
+
+proof fn last_digit_is_worth(n: Int, weight: Int, next: Int) {
+  require n >= 0
+  claim worth_at(n, weight, next)
+    == worth_at(n / 2, next, weight + next) + if n % 2 == 1 { weight } else { 0 }
+
+  (digits, above) = (strings.worth(n), strings.worth(n / 2))
+  digit = if n % 2 == 1 { 1 } else { 0 }
+  multiply_both_sides(digits.value, above.value + above.lowered + digit, next - weight)
+  multiply_both_sides(digits.lowered, above.value + digit, 2 * weight - next)
+}
+
+pub proof fn spacing_of_words(words: [u64]) {
+  claim has_no_neighbors(words) == strings.is_spaced(string(words))
+
+  spacing_from(words, 0)
+  if words.size > 0 { spacing_above(words[0], 0) }
+}
+
+proof fn spacing_from(words: [u64], index: Int) {
+  require 0 <= index <= words.size
+  decreases words.size - index
+  claim strings.is_spaced(string_from(words, index))
+    == ((index == words.size or strings.is_spaced(words[index]))
+      and every i in index + 1..words.size { is_spaced_above(words[i], words[i - 1]) })
+
+  if index < words.size {
+    spacing_from(words, index + 1)
+    strings.spacing_of_joined(string_from(words, index + 1), words[index], 64)
+    if index + 1 < words.size { spacing_above(words[index + 1], words[index]) }
+  }
+}
+
+proof fn spacing_above(word: u64, word_below: u64) {
+  claim is_spaced_above(word, word_below)
+    == (strings.is_spaced(word) and (word % 2 == 0 or word_below < 1 << 63))
+
+  strings.spacing_of_word(word)
+  prove is_spaced_above(word, word_below)
+    == (word & (word >> 1) == 0 and (word % 2 == 0 or word_below < 1 << 63)) by bits
+}
+
+// Two lists that have the same words from some index up have the same digits there.
+pub proof fn same_words_from(a: [u64], b: [u64], index: Int) {
+  require index >= 0, every i in index..max(a.size, b.size) { word_at(a, i) == word_at(b, i) }
+  decreases max(a.size, b.size) - index
+  claim string_from(a, index) == string_from(b, index)
+
+  if index < max(a.size, b.size) { same_words_from(a, b, index + 1) }
+}
+
+pub spec fn word_at(words: [u64], index: Int) -> u64 {
+  if 0 <= index < words.size { words[index] } else { 0 }
+}
+
+// The highest words that differ decide which string is smaller.
+pub proof fn order_from(a: [u64], b: [u64], index: Int) {
+  require index >= 0
+  decreases index
+  claim if string_from(a, index) < string_from(b, index) { string(a) < string(b) }
+
+  if index > 0 { order_from(a, b, index - 1) }
+}
+
+pub proof fn same_string_same_words(a: [u64], b: [u64], count: Int) {
+  require count >= 0, string(a) == string(b)
+  decreases count
+  claim string_from(a, count) == string_from(b, count)
+  claim every i in 0..count { word_at(a, i) == word_at(b, i) }
+
+  if count > 0 { same_string_same_words(a, b, count - 1) }
+}

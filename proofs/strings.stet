@@ -1,0 +1,128 @@
+// What a string of Fibonacci digits is worth, for use in proofs.
+//
+// A string of any length is taken as the Int that has those digits in binary. So `2 * n + 1`
+// appends a one to n, and `n / 2` drops its last digit. Nothing in this folder is compiled.
+import ../digits/word { fibonacci }
+
+// What some digits are worth at the end of a number, and what they'd be worth one place lower.
+// Those two fix their worth in any place, so most facts about values are linear in them.
+pub spec data Worth { value: Int, lowered: Int }
+
+pub spec fn Worth.plus(self, other: Worth) -> Worth {
+  Worth { value: @value + other.value, lowered: @lowered + other.lowered }
+}
+
+// What the same digits are worth this many places higher.
+pub spec fn Worth.up(self, places: Int) -> Worth {
+  require 1 <= places <= 64
+
+  Worth {
+    value: fibonacci[places + 1] * @value + fibonacci[places] * @lowered,
+    lowered: fibonacci[places] * @value + fibonacci[places - 1] * @lowered,
+  }
+}
+
+pub spec fn worth(n: Int) -> Worth {
+  claim 0 <= result.lowered <= result.value <= 2 * result.lowered
+  claim (result.lowered > 0) == (n > 0)
+
+  if n <= 0 { return Worth { value: 0, lowered: 0 } }
+  above = worth(n / 2)
+  Worth { value: above.value + above.lowered + n % 2, lowered: above.value + n % 2 }
+}
+
+pub spec fn value(n: Int) -> Int { worth(n).value }
+
+// Whether no two ones are neighbors.
+pub spec fn is_spaced(n: Int) -> Bool { n <= 0 or (n % 4 != 3 and is_spaced(n / 2)) }
+
+// The string that has `places` more digits, which are those of `low`.
+pub spec fn joined(high: Int, low: Int, places: Int) -> Int {
+  require places >= 0
+
+  high * (1 << places) + low
+}
+
+pub proof fn worth_of_joined(high: Int, low: Int, places: Int) {
+  require high >= 0, 1 <= places <= 64, 0 <= low < 1 << places
+  decreases places
+  claim worth(joined(high, low, places)) == worth(high).up(places).plus(worth(low))
+
+  last_digit_of_joined(high, low, places)
+  if places > 1 {
+    worth_of_joined(high, low / 2, places - 1)
+    one_place_higher(worth(high), places - 1)
+  }
+}
+
+pub proof fn last_digit_of_joined(high: Int, low: Int, places: Int) {
+  require high >= 0, places >= 1, low >= 0
+  claim joined(high, low, places) >= 0
+  claim joined(high, low, places) / 2 == joined(high, low / 2, places - 1)
+  claim joined(high, low, places) % 2 == low % 2
+  claim 1 << places == 2 * (1 << (places - 1))
+
+  shift_of_sum(1, places - 1)
+  multiply_both_sides(1 << places, 2 * (1 << (places - 1)), high)
+  mul_nonnegative(high, 1 << (places - 1))
+  prove joined(high, low, places) == 2 * joined(high, low / 2, places - 1) + low % 2
+}
+
+proof fn one_place_higher(digits: Worth, places: Int) {
+  require 1 <= places < 64
+  claim digits.up(places + 1).value == digits.up(places).value + digits.up(places).lowered
+  claim digits.up(places + 1).lowered == digits.up(places).value
+
+  prove every i in 2..94 { fibonacci[i] == fibonacci[i - 1] + fibonacci[i - 2] }
+
+  multiply_both_sides(
+    fibonacci[places + 2],
+    fibonacci[places + 1] + fibonacci[places],
+    digits.value,
+  )
+  multiply_both_sides(
+    fibonacci[places + 1],
+    fibonacci[places] + fibonacci[places - 1],
+    digits.lowered,
+  )
+}
+
+pub proof fn spacing_of_joined(high: Int, low: Int, places: Int) {
+  require high >= 0, places >= 1, 0 <= low < 1 << places
+  decreases places
+  claim is_spaced(joined(high, low, places))
+    == (is_spaced(high) and is_spaced(low) and (high % 2 == 0 or low < 1 << (places - 1)))
+
+  last_digit_of_joined(high, low, places)
+  if places > 1 {
+    last_digit_of_joined(high, low / 2, places - 1)
+    spacing_of_joined(high, low / 2, places - 1)
+  }
+}
+
+pub proof fn spacing_of_word(word: u64) {
+  decreases word
+  claim is_spaced(word) == (word & (word >> 1) == 0)
+
+  if word > 0 {
+    spacing_of_word(word >> 1)
+    prove (word & (word >> 1) == 0) == (word & 3 != 3 and (word >> 1) & (word >> 2) == 0) by bits
+  }
+}
+
+// Strings with no neighboring ones are in the same order as their values, so no two have one value.
+pub proof fn order_is_kept(a: Int, b: Int) {
+  require a >= 0, b >= 0, is_spaced(a), is_spaced(b)
+  claim (value(a) < value(b)) == (a < b), (value(a) == value(b)) == (a == b)
+
+  if a < b { smaller_is_worth_less(a, b) }
+  if b < a { smaller_is_worth_less(b, a) }
+}
+
+proof fn smaller_is_worth_less(a: Int, b: Int) {
+  require 0 <= a < b, is_spaced(a), is_spaced(b)
+  decreases b
+  claim value(a) < value(b), worth(a).lowered + 1 - a % 2 <= worth(b).lowered
+
+  if a / 2 < b / 2 { smaller_is_worth_less(a / 2, b / 2) }
+}
