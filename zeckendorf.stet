@@ -15,6 +15,7 @@ import ./numerals/lucas
 import ./numerals/numeral
 import ./numerals/plain
 import ./numerals/rebase
+import ./proofs/golden
 import ./proofs/strings
 
 part proofs/numbers
@@ -44,11 +45,15 @@ internal fn trimmed(take digits: List<u64>) -> Number {
   claim result.string() == words.string(digits)
 
   words.trim(edit digits)
+  proof words.spacing_of_words(digits)
   Number { words: digits }
 }
 
 // Most numbers that callers use are this short, and this makes one without any loop.
 internal inline fn of_words(high: u64, low: u64) -> Number {
+  claim result.string() == strings.joined(high, low, 64)
+
+  proof short_words_are_spaced(high, low)
   if high != 0 { return Number { words: [low, high] } }
   if low != 0 { Number { words: [low] } } else { Number.zero() }
 }
@@ -146,7 +151,13 @@ pub fn Number.has_digit(self, place: Size) -> Bool {
 
 // Returns how many zeros are below the lowest one, or none for zero.
 pub fn Number.trailing_zeros(self) -> Int? {
+  claim (result is none) == (@value() == 0)
+  claim (result is some(zeros) and zeros % 2 == 0) == golden.ends_evenly(@string())
+  claim (result == 0) == (@string() % 2 == 1)
+
+  proof is_well_formed(self)
   index = try @words.find_where(digits => digits != 0)
+  proof words.ending_of_words(@words, index, 0)
   64 * index + @words[index].trailing_zeros()
 }
 
@@ -241,36 +252,50 @@ fn Number.times(self, factor: u16) -> Number {
 
 // Appends a zero, so that each Fibonacci number in the sum becomes the next one.
 pub fn Number.shift_up(self) -> Number {
+  claim result.string() == 2 * @string()
+  claim never panics
+
+  proof is_well_formed(self)
   if @short() is some(digits) { return of_words(0, digits << 1) }
   trimmed(words.raised(@words, 1))
 }
 
 // Drops the last digit, which undoes shift_up.
 pub fn Number.shift_down(self) -> Number {
+  claim result.string() == @string() / 2
+  claim never panics
+
+  proof is_well_formed(self)
   if @short() is some(digits) { return of_words(0, digits >> 1) }
   trimmed(words.lowered(@words))
 }
 
 // Returns this number times the golden ratio, phi = (1 + sqrt 5) / 2, rounded down.
 pub inline fn Number.mul_phi(self) -> Number {
-  tested claim is_floor_of_phi_times(@value(), result.value())
+  claim is_floor_of_phi_times(@value(), result.value())
+  claim never panics
 
+  proof multiple_is_exact(self, 1)
   if @short() is some(digits) { return of_words(0, word.times_phi(digits)) }
   @golden_multiple(1)
 }
 
 // Returns this number times phi^2 = phi + 1, rounded down.
 pub inline fn Number.mul_phi_squared(self) -> Number {
-  tested claim is_floor_of_phi_times(@value(), result.value() - @value())
+  claim is_floor_of_phi_times(@value(), result.value() - @value())
+  claim never panics
 
+  proof multiple_is_exact(self, 2)
   if @short() is some(digits) { return of_words(0, word.times_phi(digits) << 1) }
   @golden_multiple(2)
 }
 
 // Returns this number times 1 / phi = phi - 1, rounded down.
 pub inline fn Number.div_phi(self) -> Number {
-  tested claim is_floor_of_phi_times(@value(), result.value() + @value())
+  claim is_floor_of_phi_times(@value(), result.value() + @value())
+  claim never panics
 
+  proof multiple_is_exact(self, -1)
   if @short() is some(digits) { return of_words(0, word.times_phi(digits) >> 2) }
   @golden_multiple(-1)
 }
@@ -278,7 +303,10 @@ pub inline fn Number.div_phi(self) -> Number {
 // Returns this number times phi^power, rounded down, for a power of -1, 1 or 2.
 fn Number.golden_multiple(self, power: Int) -> Number {
   require power is -1 | 1 | 2
+  claim result.string() == golden.multiple(@string(), power)
+  claim never panics
 
+  proof multiple_is_exact(self, power)
   var digits = if power < 0 { words.lowered(@words) } else { words.raised(@words, power) }
 
   // F(k + power) is a little above phi^power F(k) if k is even, and a little below if it's odd. The
@@ -288,11 +316,14 @@ fn Number.golden_multiple(self, power: Int) -> Number {
     carry.decrement(edit digits)
   }
 
+  prove words.string(digits) == golden.multiple(@string(), power)
   trimmed(digits)
 }
 
 // Returns the digits as one word, if they'd still be short after moving up two places.
 internal inline fn Number.short(self) -> u64? {
+  claim if result is some(digits) { digits == @string() and 0 < digits < 1 << 54 }
+
   if @words is [only] and only < carry.short_limit >> 2 { only } else { none }
 }
 

@@ -7,6 +7,7 @@
 // can't reach another.
 //
 // The second goes from the bottom up, and settles all of a word's 11s by one binary addition.
+import ../proofs/golden
 import ./block { Block }
 import ./lanes { Descent }
 import ./window { Pending }
@@ -98,13 +99,21 @@ spec fn passes_are_few(size: Int) -> Bool {
 
 // Takes one from a number that has no neighboring ones, and isn't zero.
 pub fn decrement(edit digits: [u64]) {
+  proved require words.string(digits) > 0
+  claim words.string(digits) == golden.previous(words.string(old digits))
+  claim never panics
+
+  proof if digits.all(word => word == 0) { words.zeros_from(digits, 0) }
+
   // The lowest one is replaced by every second digit below it, as in 100000 -> 010101.
   index = digits.find_where(word => word != 0) else panic("there's nothing to take one from")
   place = digits[index].trailing_zeros()
   lowest_one = u64(1) << place
   pattern: u64 = if place % 2 == 0 { 0xaaaa_aaaa_aaaa_aaaa } else { 0x5555_5555_5555_5555 }
+  proof golden.ending_of_word(digits[index])
   digits[index] = (digits[index] ^ lowest_one) | (pattern & (lowest_one - 1))
   digits[..index].fill(pattern)
+  proof words.previous_of_words(old digits, digits, index, 0)
 }
 
 // Below this size, a word at a time is faster than a block at a time.

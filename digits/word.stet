@@ -1,5 +1,6 @@
 // One machine word of Fibonacci digits. Bit i stands for F(i + 2), so from the lowest up the bits
 // are worth 1, 2, 3, 5, 8 and so on.
+import ../proofs/golden
 
 // F(0) to F(93), which are all the Fibonacci numbers that fit in a u64.
 pub const fibonacci: [u64; 94] = fibonacci_numbers()
@@ -115,12 +116,22 @@ pub fn wide_value(high: u64, low: u64) -> u64? {
 }
 
 // Whether the lowest one has an even number of zeros below it. That's false for zero.
-pub inline fn ends_evenly(digits: u64) -> Bool { digits & (0 -% digits) & even_places != 0 }
+pub inline fn ends_evenly(digits: u64) -> Bool {
+  claim result == golden.ends_evenly(digits)
+
+  proof if digits > 0 { golden.ending_of_word(digits) }
+  digits & (0 -% digits) & even_places != 0
+}
 
 pub const even_places: u64 = 0x5555_5555_5555_5555
 
 // Does what Number.mul_phi does, for digits that have room to move up.
 pub inline fn times_phi(digits: u64) -> u64 {
+  proved require digits < 1 << 62
+  claim result == golden.multiple(digits, 1)
+
+  proof if digits > 0 { golden.ending_of_word(digits << 1) }
+
   // Taking one from the raised digits turns their end from 1000 to 0101, which flips these bits.
   lowest_one = digits & (0 -% digits)
   flips = (lowest_one << 1) | (even_places & (digits ^ (digits -% 1)))

@@ -1,4 +1,5 @@
 // Strings of Fibonacci digits, kept 64 to a word with the lowest word first.
+import ../proofs/golden
 import ../proofs/strings
 
 part proofs/words
@@ -51,6 +52,7 @@ pub fn trim(edit words: List<u64>) {
 // Moves every digit up by one or two places. The result may have zeros at the top.
 pub simd fn raised(words: [u64], places: Int) -> List<u64> {
   require 1 <= places <= 2
+  claim string(result) == string(words) * if places == 1 { 2 } else { 4 }
 
   var moved = List<u64>()
   moved.reserve_exact(words.size + 1)
@@ -60,15 +62,19 @@ pub simd fn raised(words: [u64], places: Int) -> List<u64> {
   }
 
   moved.push(at(words, words.size - 1) >> (64 - places))
+  proof raised_from(words, moved, places, 0)
   moved
 }
 
 // Moves every digit down by one place, and drops the last. The result may have zeros at the top.
 pub simd fn lowered(words: [u64]) -> List<u64> {
+  claim string(result) == string(words) / 2
+
   var moved = List<u64>()
   moved.reserve_exact(words.size)
   for i in 1..words.size { moved.push((words[i - 1] >> 1) | (words[i] <<% 63)) }
   moved.push(at(words, words.size - 1) >> 1)
+  proof lowered_from(words, moved, 0)
   moved
 }
 

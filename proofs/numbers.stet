@@ -21,3 +21,29 @@ internal proof fn order_of_numbers(a: Number, b: Number) {
   if a.words.size < b.words.size { words.order_from(a.words, b.words, b.words.size - 1) }
   if a.words.size > b.words.size { words.order_from(b.words, a.words, a.words.size - 1) }
 }
+
+proof fn multiple_is_exact(number: Number, power: Int) {
+  require power is -1 | 1 | 2
+
+  spec multiple = golden.multiple(number.string(), power)
+  spec times_phi = strings.value(multiple) - golden.excess(number.value(), power)
+  claim strings.is_spaced(multiple), is_floor_of_phi_times(number.value(), times_phi)
+
+  // A short number's multiples all come from the one by phi.
+  claim golden.multiple(number.string(), 2) == 2 * golden.multiple(number.string(), 1)
+  claim golden.multiple(number.string(), -1) == golden.multiple(number.string(), 1) / 4
+
+  is_well_formed(number)
+  golden.multiple_is_exact(number.string(), power)
+  golden.sign_by_squares(times_phi, number.value())
+  golden.sign_by_squares(times_phi + 1, number.value())
+}
+
+proof fn short_words_are_spaced(high: u64, low: u64) {
+  claim words.string([low, high]) == strings.joined(high, low, 64), words.string([low]) == low
+  claim words.has_no_neighbors([low, high]) == strings.is_spaced(strings.joined(high, low, 64))
+  claim words.has_no_neighbors([low]) == strings.is_spaced(low)
+
+  words.spacing_of_words([low, high])
+  words.spacing_of_words([low])
+}

@@ -96,3 +96,86 @@ pub proof fn same_string_same_words(a: [u64], b: [u64], count: Int) {
 
   if count > 0 { same_string_same_words(a, b, count - 1) }
 }
+
+proof fn raised_from(words: [u64], moved: [u64], places: Int, index: Int) {
+  require 1 <= places <= 2, index >= 0, moved.size > words.size
+  require every i in 0..moved.size {
+    moved[i] == (word_at(words, i) <<% places) | (word_at(words, i - 1) >> (64 - places))
+  }
+
+  decreases moved.size - index
+
+  spec below = word_at(words, index - 1)
+  claim string_from(moved, index)
+    == string_from(words, index) * (if places == 1 { 2 } else { 4 }) + (below >> (64 - places))
+
+  if index < moved.size {
+    raised_from(words, moved, places, index + 1)
+    word = word_at(words, index)
+    prove ((word <<% 1) | (below >> 63)) + (Int(word >> 63) << 64) == 2 * word + (below >> 63)
+    prove ((word <<% 2) | (below >> 62)) + (Int(word >> 62) << 64) == 4 * word + (below >> 62)
+  }
+}
+
+proof fn lowered_from(words: [u64], moved: [u64], index: Int) {
+  require index >= 0, moved.size >= words.size
+  require every i in 0..moved.size {
+    moved[i] == (word_at(words, i) >> 1) | (word_at(words, i + 1) <<% 63)
+  }
+
+  decreases moved.size - index
+  claim string_from(moved, index) == string_from(words, index) / 2
+
+  if index < moved.size {
+    lowered_from(words, moved, index + 1)
+    (word, above) = (word_at(words, index), word_at(words, index + 1))
+    prove (word >> 1) | (above <<% 63) == word / 2 + (Int(above % 2) << 63)
+    prove string_from(words, index + 1) % 2 == above % 2
+  }
+}
+
+// The lowest word that isn't zero decides how a string ends.
+pub proof fn ending_of_words(words: [u64], lowest: Int, index: Int) {
+  require 0 <= index <= lowest < words.size, words[lowest] != 0
+  require every i in 0..lowest { words[i] == 0 }
+  decreases lowest - index
+  claim string_from(words, index) > 0
+  claim golden.ends_evenly(string_from(words, index)) == (words[lowest].trailing_zeros() % 2 == 0)
+
+  if index < lowest {
+    ending_of_words(words, lowest, index + 1)
+    golden.ending_of_zeros(string_from(words, index + 1), 64)
+  } else {
+    golden.ending_of_joined(string_from(words, index + 1), words[index], 64)
+    golden.ending_of_word(words[index])
+  }
+}
+
+pub proof fn previous_of_words(words: [u64], less: [u64], lowest: Int, index: Int) {
+  require 0 <= index <= lowest < words.size, less.size == words.size, words[lowest] != 0
+  require every i in 0..lowest {
+    words[i] == 0 and less[i] == golden.filler(words[lowest].trailing_zeros() % 2 == 0)
+  }
+
+  require less[lowest] == golden.previous(words[lowest])
+  require every i in lowest + 1..words.size { less[i] == words[i] }
+  decreases lowest - index
+  claim string_from(words, index) > 0
+  claim string_from(less, index) == golden.previous(string_from(words, index))
+
+  if index < lowest {
+    previous_of_words(words, less, lowest, index + 1)
+    ending_of_words(words, lowest, index + 1)
+    golden.ending_of_zeros(string_from(words, index + 1), 64)
+  } else {
+    same_words_from(words, less, index + 1)
+    golden.ending_of_joined(string_from(words, index + 1), words[index], 64)
+  }
+}
+
+pub proof fn zeros_from(words: [u64], index: Int) {
+  require index >= 0, every i in index..words.size { words[i] == 0 }
+  claim string_from(words, index) == 0
+
+  same_words_from(words, [], index)
+}
