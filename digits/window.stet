@@ -19,7 +19,11 @@
 //
 // The rules always end at the window's Zeckendorf form, so the result depends only on the window's
 // value. That's the table's index, and is why the tables take only 10 KB.
+import ../proofs/passes
+import ../proofs/strings { Worth }
 import ./word
+
+part proofs/window
 
 // The six digits that a step passes on, as what they're worth in the next window. The most is that
 // of 101010.

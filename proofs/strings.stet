@@ -68,6 +68,18 @@ pub proof fn last_digit_of_joined(high: Int, low: Int, places: Int) {
   prove joined(high, low, places) == 2 * joined(high, low / 2, places - 1) + low % 2
 }
 
+// The same, for a string whose low digits are those of a word, from one of its bits up.
+pub proof fn next_bit(high: Int, word: u64, bit: Int) {
+  require high >= 0, 0 <= bit < 64
+
+  spec digits = joined(high, Int(word) >> bit, 64 - bit)
+  claim digits >= 0, digits / 2 == joined(high, Int(word) >> (bit + 1), 63 - bit)
+  claim digits % 2 == (word >> bit) & 1
+
+  last_digit_of_joined(high, Int(word) >> bit, 64 - bit)
+  prove (Int(word) >> bit) / 2 == Int(word) >> (bit + 1)
+}
+
 proof fn one_place_higher(digits: Worth, places: Int) {
   require 1 <= places < 64
   claim digits.up(places + 1).value == digits.up(places).value + digits.up(places).lowered

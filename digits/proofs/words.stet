@@ -18,10 +18,7 @@ proof fn next_digit(words: [u64], index: Int, bit: Int, weight: Int, next: Int) 
     == worth_at(digits_from(words, index, bit + 1), next, weight + next)
       + if has_one(words[index], bit) { weight } else { 0 }
 
-  word = Int(words[index])
-  strings.last_digit_of_joined(string_from(words, index + 1), word >> bit, 64 - bit)
-  prove (word >> bit) / 2 == word >> (bit + 1)
-  prove has_one(words[index], bit) == ((word >> bit) % 2 == 1)
+  strings.next_bit(string_from(words, index + 1), words[index], bit)
   last_digit_is_worth(digits_from(words, index, bit), weight, next)
 }
 
