@@ -138,3 +138,62 @@ proof fn smaller_is_worth_less(a: Int, b: Int) {
 
   if a / 2 < b / 2 { smaller_is_worth_less(a / 2, b / 2) }
 }
+
+// The string is the Zeckendorf form of this number.
+pub spec fn is_number(n: Int, total: Int) -> Bool { is_spaced(n) and value(n) == total }
+
+pub proof fn spacing_of_part(word: u64, bits: Int) {
+  require is_spaced(word), 0 <= bits < 64
+
+  spec (top, byte) = (word >> bits, u64(u8.wrap(word >> bits)))
+  claim is_spaced(top), is_spaced(byte)
+
+  spacing_of_word(word)
+  spacing_of_word(top)
+  spacing_of_word(byte)
+  prove top & (top >> 1) == 0 by bits
+}
+
+// F(0) is 0, and F(1) is 1.
+pub spec fn nth_fibonacci(index: Int) -> Int {
+  if index <= 1 { max(index, 0) } else { nth_fibonacci(index - 1) + nth_fibonacci(index - 2) }
+}
+
+pub proof fn single_one(place: Int) {
+  require place >= 0
+  decreases place
+  claim is_number(1 << place, nth_fibonacci(place + 2))
+  claim worth(1 << place).lowered == nth_fibonacci(place + 1)
+
+  if place > 0 {
+    single_one(place - 1)
+    last_digit_of_joined(1, 0, place)
+  }
+}
+
+// This says less than worth_of_joined, but for any number of places.
+pub proof fn parts_add_up(high: Int, low: Int, places: Int) {
+  require high >= 0, places >= 0, 0 <= low < 1 << places
+  decreases places
+  claim worth(joined(high, low, places)) == worth(joined(high, 0, places)).plus(worth(low))
+
+  if places > 0 {
+    last_digit_of_joined(high, low, places)
+    last_digit_of_joined(high, 0, places)
+    parts_add_up(high, low / 2, places - 1)
+  }
+}
+
+// A string and its opposite add up to a row of ones, which is worth F(places + 3) - 2.
+pub proof fn worth_of_flipped(n: Int, places: Int) {
+  require places >= 0, 0 <= n < 1 << places
+  decreases places
+
+  spec both = worth(n).plus(worth((1 << places) - 1 - n))
+  claim both.value == value(2 * (1 << places)) - 2, both.lowered == value(1 << places) - 1
+
+  if places > 0 {
+    last_digit_of_joined(1, 0, places)
+    worth_of_flipped(n / 2, places - 1)
+  }
+}
