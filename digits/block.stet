@@ -47,12 +47,16 @@ pub inline fn words_below(block: Block, block_below: Block) -> Block {
 
 // Returns the block's bytes, the lowest first.
 pub inline fn bytes(block: Block) -> Lanes {
+  claim every k in 0..64 { result[k] == byte(block, k) }
+
   var lanes: Lanes = [0; 64]
   for k in 0..64 { lanes[k] = u8.wrap(block[k / 8] >> (8 * (k % 8))) }
   lanes
 }
 
 pub inline fn of_bytes(lanes: Lanes) -> Block {
+  claim every k in 0..64 { byte(result, k) == lanes[k] }
+
   var block: Block = [0; 8]
   for k in 0..8 {
     var word: u64 = 0
@@ -64,7 +68,15 @@ pub inline fn of_bytes(lanes: Lanes) -> Block {
 }
 
 pub inline fn reversed(lanes: Lanes) -> Lanes {
+  claim every k in 0..64 { result[k] == lanes[63 - k] }
+
   var turned: Lanes = [0; 64]
   for k in 0..64 { turned[k] = lanes[63 - k] }
   turned
+}
+
+pub spec fn byte(block: Block, index: Int) -> u8 {
+  require 0 <= index < 64
+
+  u8.wrap(block[index / 8] >> (8 * (index % 8)))
 }

@@ -12,9 +12,14 @@
 // order that every step keeps, and three steps bring them all to within one place in that order. So
 // each lane has only two starts to try, and one binary addition tells every lane which is right.
 import masks
+import ../proofs/passes
+import ../proofs/strings { joined }
 import ./block { Block, Lanes }
 import ./window { Pending }
 import ./word
+import ./words
+
+part proofs/lanes, proofs/lanes_run
 
 // The pending digits that can occur. They're sorted by what they'd be worth if each place were
 // worth -1 / phi times the one below it.
@@ -58,16 +63,25 @@ const pair_values: [u8; 16] = [0, 3, 5, 8, 3, 6, 8, 11, 5, 8, 10, 13, 8, 11, 13,
 // possible state if `is_next` is 0, and the one after that if it's 1.
 pub type Descent { lowest: Lanes, is_next: u64 }
 
-pub inline fn Descent.new() -> Descent { Descent { lowest: [0; 64], is_next: 0 } }
+pub inline fn Descent.new() -> Descent {
+  claim result.is_valid(), result.state() == 0
+
+  Descent { lowest: [0; 64], is_next: 0 }
+}
 
 // Adds the next two blocks down. The first has no 11 in an aligned pair of digits, and the second
 // may have any digits. Returns the finished digits, which belong four places higher, and in which
 // an aligned 11 stands for 100.
 pub inline fn Descent.add(edit self, first: Block, second: Block) -> Block {
+  spec from = old self
+  proved require from.is_valid(), every k in 0..8 { has_no_aligned_11(first[k]) }
+  claim @is_valid(), is_run(from.state(), first, second, result, @state())
+
   inputs = step_inputs(first, second)
 
   var lowest: Lanes = [first_state; 64]
   for j in 1..4 { lowest = step(lowest, inputs[j]) }
+  prove every k in 0..64 { lowest[k] == lane(first, second, k).lowest() }
 
   var low: Lanes = [0; 64], high: Lanes = [0; 64]
   for k in 0..64 {
@@ -78,6 +92,11 @@ pub inline fn Descent.add(edit self, first: Block, second: Block) -> Block {
 
   var low_steps = [low; 4], high_steps = [high; 4]
   for j in 0..4 {
+    invariant has_tried_both(from, first, second, j, low, high)
+    invariant every i in 0..j {
+      has_tried_both(from, first, second, i + 1, low_steps[i], high_steps[i])
+    }
+
     (low, high) = (step(low, inputs[j]), step(high, inputs[j]))
     (low_steps[j], high_steps[j]) = (low, high)
   }
@@ -88,17 +107,37 @@ pub inline fn Descent.add(edit self, first: Block, second: Block) -> Block {
   starts_high = (if_high +% always +% @is_next) ^ if_high ^ always
   @is_next = (always | (if_high & starts_high)) >> 63
   @lowest = lowest
+  proof starts_are_right(from, first, second, always, if_high, 64)
 
   var finished: Block = [0; 8]
   for j in 0..4 {
+    invariant every k in 0..64 {
+      block.byte(finished, k)
+        == lane(first, second, k).finished(start_of(from.state(), first, second, k), j)
+    }
+
     var states: Lanes = [0; 64]
     for k in 0..64 {
       states[k] = if (starts_high >> k) & 1 == 1 { high_steps[j][k] } else { low_steps[j][k] }
     }
 
+    prove every k in 0..64 {
+      states[k] == lane(first, second, k).after(start_of(from.state(), first, second, k), j + 1)
+    } by {
+      starts_are_right(from, first, second, always, if_high, k)
+      lane_ignores_top_bits(lane(first, second, k), from.low(first, second, k))
+    }
+
     words = block.of_bytes(states)
+    spec before = finished
     for k in 0..8 {
       finished[k] |= (words[k] >> (2 * j)) & (0xc0c0_c0c0_c0c0_c0c0 >> (2 * j))
+    }
+
+    prove every k in 0..64 {
+      block.byte(finished, k) == block.byte(before, k) | ((states[k] & 0xc0) >> (2 * j))
+    } by {
+      pair_is_merged(before[k / 8], words[k / 8], k % 8, j)
     }
   }
 
@@ -107,11 +146,15 @@ pub inline fn Descent.add(edit self, first: Block, second: Block) -> Block {
 
 // Returns the six digits that the last block left pending.
 pub inline fn Descent.pending(self) -> Pending {
+  claim result == pending_in(@state())
+
   lowest = @lowest[63] & 63
   pendings[if @is_next == 1 { successors[lowest] & 63 } else { lowest }]
 }
 
 inline fn step(states: Lanes, inputs: Lanes) -> Lanes {
+  claim every k in 0..64 { result[k] == next_state(states[k], inputs[k]) }
+
   var next: Lanes = [0; 64]
   for k in 0..64 { next[k] = steps[(states[k] +% inputs[k]) & 63] }
   next
@@ -119,6 +162,10 @@ inline fn step(states: Lanes, inputs: Lanes) -> Lanes {
 
 // Returns what each of a byte's four steps adds, with the highest byte in the first lane.
 inline fn step_inputs(first: Block, second: Block) -> [Lanes; 4] {
+  claim every j in 0..4 {
+    every k in 0..64 { result[j][k] == lane(first, second, k).input(j) }
+  }
+
   var even_pairs: Block = [0; 8], odd_pairs: Block = [0; 8]
   for k in 0..8 {
     even_pairs[k] = (first[k] & low_pairs) | ((second[k] <<% 2) & ~low_pairs)
@@ -129,6 +176,11 @@ inline fn step_inputs(first: Block, second: Block) -> [Lanes; 4] {
   odd = block.reversed(block.bytes(odd_pairs))
   var inputs = [even; 4]
   for k in 0..64 {
+    invariant every j in 0..4 {
+      every i in 0..k { inputs[j][i] == lane(first, second, i).input(j) }
+    }
+
+    proof pairs_are_gathered(first[(63 - k) / 8], second[(63 - k) / 8], (63 - k) % 8)
     inputs[0][k] = pair_values[odd[k] >> 4]
     inputs[1][k] = pair_values[even[k] >> 4]
     inputs[2][k] = pair_values[odd[k] & 15]

@@ -1,0 +1,295 @@
+// Shows that the lanes do what one step after another would do, and that those steps are right.
+part of lanes
+
+spec fn next_state(state: u8, input: u8) -> u8 { steps[(state +% input) & 63] }
+
+spec fn successor(state: u8) -> u8 { successors[state & 63] }
+
+// Each state's place in the order, or 16 if it can't occur.
+const places: Lanes = table_of(value => {
+  u8(pending_order.find_where(digits => state_of(digits) == value) else 16)
+})
+
+const ordered_states: List<u8> = pending_order.map(state_of)
+
+spec fn place(state: u8) -> Int { places[state & 63] }
+
+// What a step can add, given that the first number has no 11 there.
+spec fn is_input(input: u8) -> Bool { input is 0 | 3 | 5 | 6 | 8 | 10 | 11 | 13 }
+
+proof fn states_are_ordered(state: u8) {
+  require place(state) < 16
+  claim ordered_states[place(state)] == state & 63
+  claim successor(state) == ordered_states[min(place(state) + 1, 15)], successor(state) < 64
+  claim place(successor(state)) == min(place(state) + 1, 15)
+
+  prove every n in 0..64 {
+    places[n] == 16
+      or (ordered_states[places[n]] == n
+        and successors[n] == ordered_states[min(places[n] + 1, 15)]
+        and successors[n] < 64
+        and place(successors[n]) == min(places[n] + 1, 15))
+  }
+}
+
+proof fn low_bits_decide(state: u8, input: u8) {
+  claim next_state(state, input) == next_state(state & 63, input)
+
+  prove (state +% input) & 63 == ((state & 63) +% input) & 63 by bits
+}
+
+proof fn step_keeps_order(low: u8, high: u8, input: u8) {
+  require place(low) <= place(high) < 16, is_input(input)
+  claim place(next_state(low, input)) <= place(next_state(high, input)) < 16
+
+  states_are_ordered(low)
+  states_are_ordered(high)
+  low_bits_decide(low, input)
+  low_bits_decide(high, input)
+  prove every a in 0..16 {
+    every b in 0..16 {
+      every n in 0..14 {
+        a > b
+          or not is_input(u8(n))
+          or place(next_state(ordered_states[a], u8(n)))
+            <= place(next_state(ordered_states[b], u8(n)))
+            < 16
+      }
+    }
+  }
+}
+
+spec fn after_three(state: u8, a: u8, b: u8, c: u8) -> u8 {
+  next_state(next_state(next_state(state, a), b), c)
+}
+
+proof fn three_steps_keep_order(low: u8, high: u8, a: u8, b: u8, c: u8) {
+  require place(low) <= place(high) < 16, is_input(a), is_input(b), is_input(c)
+  claim place(after_three(low, a, b, c)) <= place(after_three(high, a, b, c)) < 16
+
+  step_keeps_order(low, high, a)
+  step_keeps_order(next_state(low, a), next_state(high, a), b)
+  step_keeps_order(next_state(next_state(low, a), b), next_state(next_state(high, a), b), c)
+}
+
+spec fn is_narrow(a: u8, b: u8, c: u8) -> Bool {
+  not (is_input(a) and is_input(b) and is_input(c))
+    or place(after_three(ordered_states[15], a, b, c))
+      <= place(after_three(first_state, a, b, c)) + 1
+}
+
+// Three steps take any state to where they take the first one, or to the state after that.
+proof fn three_steps_narrow(state: u8, a: u8, b: u8, c: u8) {
+  require place(state) < 16, is_input(a), is_input(b), is_input(c)
+
+  spec (lowest, end) = (after_three(first_state, a, b, c), after_three(state, a, b, c))
+  claim place(lowest) <= place(end) < 16
+  claim end & 63 == if place(end) == place(lowest) { lowest & 63 } else { successor(lowest) }
+
+  prove every x in 0..14 {
+    every y in 0..14 {
+      every z in 0..14 { is_narrow(u8(x), u8(y), u8(z)) }
+    }
+  }
+
+  prove is_narrow(a, b, c)
+  three_steps_keep_order(first_state, state, a, b, c)
+  three_steps_keep_order(state, ordered_states[15], a, b, c)
+  states_are_ordered(lowest)
+  states_are_ordered(end)
+}
+
+// The byte of each number that one lane adds.
+spec data Lane { first: u8, second: u8 }
+
+spec fn lane(first: Block, second: Block, k: Int) -> Lane {
+  require 0 <= k < 64
+
+  Lane { first: block.byte(first, 63 - k), second: block.byte(second, 63 - k) }
+}
+
+spec fn Lane.input(self, j: Int) -> u8 {
+  require 0 <= j < 4
+
+  pair_values[((@first >> (6 - 2 * j)) & 3) | (((@second >> (6 - 2 * j)) & 3) << 2)]
+}
+
+spec fn Lane.is_valid(self) -> Bool { @first & (@first >> 1) & 0x55 == 0 }
+
+spec fn Lane.after(self, state: u8, count: Int) -> u8 {
+  require 0 <= count <= 4
+  decreases count
+
+  if count == 0 { state } else { next_state(@after(state, count - 1), @input(count - 1)) }
+}
+
+spec fn Lane.lowest(self) -> u8 { after_three(first_state, @input(1), @input(2), @input(3)) }
+
+// Whether the lane passes on more than its lowest state.
+spec fn Lane.ends_high(self, state: u8) -> Bool { (@after(state, 4) ^ @lowest()) & 63 != 0 }
+
+// The digits that the lane's first `count` steps finish.
+spec fn Lane.finished(self, state: u8, count: Int) -> u8 {
+  require 0 <= count <= 4
+  decreases count
+
+  if count == 0 { return 0 }
+  @finished(state, count - 1) | ((@after(state, count) & 0xc0) >> (2 * count - 2))
+}
+
+proof fn lane_has_two_ends(added: Lane, low: u8) {
+  require added.is_valid(), place(low) < 16
+
+  spec (lowest, high) = (added.lowest(), successor(low))
+  claim place(lowest) < 16, not added.ends_high(low) or added.ends_high(high)
+  claim added.after(low, 4) & 63 == chosen(lowest, added.ends_high(low))
+  claim added.after(high, 4) & 63 == chosen(lowest, added.ends_high(high))
+
+  prove every j in 0..4 { is_input(added.input(j)) } by bits
+  (first, a, b, c) = (added.input(0), added.input(1), added.input(2), added.input(3))
+  prove added.after(low, 4) == after_three(next_state(low, first), a, b, c)
+  prove added.after(high, 4) == after_three(next_state(high, first), a, b, c)
+  states_are_ordered(low)
+  step_keeps_order(low, high, first)
+  three_steps_keep_order(next_state(low, first), next_state(high, first), a, b, c)
+  three_steps_narrow(next_state(low, first), a, b, c)
+  three_steps_narrow(next_state(high, first), a, b, c)
+  prove added.ends_high(low) == (added.after(low, 4) & 63 != lowest & 63)
+  prove added.ends_high(high) == (added.after(high, 4) & 63 != lowest & 63)
+}
+
+spec fn chosen(lowest: u8, is_high: Bool) -> u8 {
+  if is_high { successor(lowest) } else { lowest & 63 }
+}
+
+proof fn lane_ignores_top_bits(added: Lane, state: u8) {
+  claim every count in 1..5 { added.after(state, count) == added.after(state & 63, count) }
+  claim added.finished(state, 4) == added.finished(state & 63, 4)
+
+  low_bits_decide(state, added.input(0))
+}
+
+pub spec fn Descent.is_valid(self) -> Bool { @is_next <= 1 and place(@lowest[63]) < 16 }
+
+pub spec fn Descent.state(self) -> u8 { chosen(@lowest[63], @is_next == 1) }
+
+// The state that lane k would start in if it waited for the lane before it.
+spec fn start_of(state: u8, first: Block, second: Block, k: Int) -> u8 {
+  require 0 <= k <= 64
+  decreases k
+
+  if k == 0 { return state }
+  lane(first, second, k - 1).after(start_of(state, first, second, k - 1), 4) & 63
+}
+
+// These are the digits and the last state that the lanes would give if they went one at a time.
+pub spec fn is_run(state: u8, first: Block, second: Block, finished: Block, end: u8) -> Bool {
+  opaque
+  end == start_of(state, first, second, 64) and every k in 0..64 {
+    block.byte(finished, 63 - k)
+      == lane(first, second, k).finished(start_of(state, first, second, k), 4)
+  }
+}
+
+pub spec fn has_no_aligned_11(word: u64) -> Bool { word & (word >> 1) & 0x5555_5555_5555_5555 == 0 }
+
+proof fn lane_is_valid(first: Block, second: Block, k: Int) {
+  require 0 <= k < 64, has_no_aligned_11(first[(63 - k) / 8])
+  claim lane(first, second, k).is_valid()
+
+  byte_has_no_11(first[(63 - k) / 8], (63 - k) % 8)
+}
+
+proof fn byte_has_no_11(word: u64, index: Int) {
+  require 0 <= index < 8, has_no_aligned_11(word)
+  claim u8.wrap(word >> (8 * index)) & (u8.wrap(word >> (8 * index)) >> 1) & 0x55 == 0 by bits
+}
+
+// The lower of the two states that lane k may start in.
+spec fn Descent.low(self, first: Block, second: Block, k: Int) -> u8 {
+  require 0 <= k <= 64
+
+  if k == 0 { @lowest[63] } else { lane(first, second, k - 1).lowest() }
+}
+
+// Each lane has taken `count` steps from both of the states that it may start in.
+spec fn has_tried_both(
+  from: Descent,
+  first: Block,
+  second: Block,
+  count: Int,
+  lows: Lanes,
+  highs: Lanes,
+) -> Bool {
+  require 0 <= count <= 4
+
+  every k in 0..64 {
+    (added, low) = (lane(first, second, k), from.low(first, second, k))
+    lows[k] == added.after(low, count) and highs[k] == added.after(successor(low), count)
+  }
+}
+
+spec fn starts_high_at(always: u64, if_high: u64, is_next: u64, k: Int) -> Bool {
+  starts_high = (if_high +% always +% is_next) ^ if_high ^ always
+  if k == 64 { (always | (if_high & starts_high)) >> 63 == 1 } else { has_bit(starts_high, k) }
+}
+
+proof fn choice_is_carried(always: u64, if_high: u64, is_next: u64, k: Int) {
+  require is_next <= 1, 0 <= k < 64, not has_bit(always, k) or has_bit(if_high, k)
+  claim starts_high_at(always, if_high, is_next, k + 1) == has_bit(
+    if starts_high_at(always, if_high, is_next, k) { if_high } else { always },
+    k,
+  ) by bits
+}
+
+// The binary addition gives each lane the start that it would have waited for.
+proof fn starts_are_right(
+  from: Descent,
+  first: Block,
+  second: Block,
+  always: u64,
+  if_high: u64,
+  count: Int,
+) {
+  require from.is_valid(), 0 <= count <= 64, every k in 0..8 { has_no_aligned_11(first[k]) }
+  require every k in 0..64 {
+    low = from.low(first, second, k)
+    has_bit(always, k) == lane(first, second, k).ends_high(low)
+      and has_bit(if_high, k) == lane(first, second, k).ends_high(successor(low))
+  }
+
+  decreases count
+  claim place(from.low(first, second, count)) < 16
+  claim start_of(from.state(), first, second, count)
+    == chosen(from.low(first, second, count), starts_high_at(always, if_high, from.is_next, count))
+
+  if count > 0 {
+    starts_are_right(from, first, second, always, if_high, count - 1)
+    (added, low) = (lane(first, second, count - 1), from.low(first, second, count - 1))
+    lane_is_valid(first, second, count - 1)
+    lane_has_two_ends(added, low)
+    lane_ignores_top_bits(added, low)
+    choice_is_carried(always, if_high, from.is_next, count - 1)
+  } else {
+    prove starts_high_at(always, if_high, from.is_next, 0) == (from.is_next == 1) by bits
+  }
+}
+
+proof fn pair_is_merged(finished: u64, states: u64, index: Int, j: Int) {
+  require 0 <= index < 8, 0 <= j < 4
+
+  spec merged = finished | ((states >> (2 * j)) & (0xc0c0_c0c0_c0c0_c0c0 >> (2 * j)))
+  claim u8.wrap(merged >> (8 * index))
+    == u8.wrap(finished >> (8 * index))
+      | ((u8.wrap(states >> (8 * index)) & 0xc0) >> (2 * j)) by bits
+}
+
+proof fn pairs_are_gathered(first: u64, second: u64, index: Int) {
+  require 0 <= index < 8
+
+  spec added = Lane { first: u8.wrap(first >> (8 * index)), second: u8.wrap(second >> (8 * index)) }
+  spec even = u8.wrap(((first & low_pairs) | ((second <<% 2) & ~low_pairs)) >> (8 * index))
+  spec odd = u8.wrap((((first >> 2) & low_pairs) | (second & ~low_pairs)) >> (8 * index))
+  claim added.input(0) == pair_values[odd >> 4], added.input(1) == pair_values[even >> 4] by bits
+  claim added.input(2) == pair_values[odd & 15], added.input(3) == pair_values[even & 15] by bits
+}
