@@ -181,13 +181,23 @@ pub fn Number.compare(self, other: Number) -> Int {
 }
 
 pub fn Number.add(self, other: Number) -> Number {
-  tested claim result.value() == @value() + other.value()
+  claim result.value() == @value() + other.value()
   claim carry.sum.calls.size + carry.short_sum.calls.size == 1
+  claim never panics
+
+  proof {
+    is_well_formed(self)
+    is_well_formed(other)
+  }
 
   longer = if @words.size < other.words.size { other } else { self }
   shorter = if @words.size < other.words.size { self } else { other }
   top = words.at(longer.words, 1)
   if shorter.short() is some(added) and longer.words.size <= 2 and top < carry.short_limit {
+    prove longer.string() == strings.joined(top, longer.words[0], 64) by {
+      unfold words.string_from(longer.words, 0) 3
+    }
+
     (high, low) = carry.short_sum(top, longer.words[0], added)
     return of_words(high, low)
   }
@@ -197,9 +207,10 @@ pub fn Number.add(self, other: Number) -> Number {
 
 // Returns this number minus the other, or none if the other is larger.
 pub fn Number.checked_sub(self, other: Number) -> Number? {
-  tested claim (result is none) == (@value() < other.value())
-  tested claim if result is some(rest) { rest.value() == @value() - other.value() }
+  claim (result is none) == (@value() < other.value())
+  claim if result is some(rest) { rest.value() == @value() - other.value() }
   claim carry.difference.calls.size + carry.short_difference.calls.size <= 1
+  claim never panics
 
   if @compare(other) < 0 { return none }
   difference(self, other)
@@ -207,7 +218,14 @@ pub fn Number.checked_sub(self, other: Number) -> Number? {
 
 // Returns the larger number minus the smaller.
 pub fn Number.abs_diff(self, other: Number) -> Number {
-  tested claim result.value() == (@value() - other.value()).abs()
+  claim result.value() == (@value() - other.value()).abs()
+  claim never panics
+
+  proof {
+    is_well_formed(self)
+    is_well_formed(other)
+    order_of_numbers(self, other)
+  }
 
   if @short() is some(a) and other.short() is some(b) {
     return of_words(0, carry.short_difference(max(a, b), min(a, b)))
@@ -217,6 +235,15 @@ pub fn Number.abs_diff(self, other: Number) -> Number {
 }
 
 fn difference(larger: Number, smaller: Number) -> Number {
+  proved require larger.value() >= smaller.value()
+  claim result.value() == larger.value() - smaller.value()
+  claim never panics
+
+  proof {
+    is_well_formed(larger)
+    order_of_numbers(larger, smaller)
+  }
+
   if larger.short() is some(a) and smaller.short() is some(b) {
     return of_words(0, carry.short_difference(a, b))
   }

@@ -7,6 +7,7 @@ pub type Lanes = [u8; 64]
 
 pub inline fn load(words: [u64], start: Size) -> Block {
   require start + 8 <= words.size
+  claim every k in 0..8 { result[k] == words[start + k] }
 
   var block: Block = [0; 8]
   for k in 0..8 { block[k] = words[start + k] }
@@ -15,6 +16,10 @@ pub inline fn load(words: [u64], start: Size) -> Block {
 
 // Like load, with zeros for any words that are past the end.
 pub inline fn load_padded(words: [u64], start: Size) -> Block {
+  claim every k in 0..8 {
+    result[k] == if start + k < words.size { words[start + k] } else { 0 }
+  }
+
   if start + 8 <= words.size { return load(words, start) }
 
   // Choosing each word's lane keeps the block in a register, where an index wouldn't.
@@ -31,6 +36,9 @@ pub inline fn load_padded(words: [u64], start: Size) -> Block {
 
 pub inline fn store(edit words: [u64], start: Size, block: Block) {
   require start + 8 <= words.size
+  claim every i in 0..words.size {
+    words[i] == if start <= i < start + 8 { block[i - start] } else { (old words)[i] }
+  }
 
   for k in 0..8 { words[start + k] = block[k] }
 }

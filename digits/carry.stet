@@ -15,23 +15,32 @@ import ./lanes { Descent }
 import ./window { Pending }
 import ./words
 
-part proofs/carry
+part proofs/carry, proofs/carry_long
 
 // Both numbers have no neighboring ones, and nor does the sum. It may have zeros at the top.
 pub fn sum(longer: [u64], shorter: [u64]) -> List<u64> {
+  proved require shorter.size <= longer.size, strings.is_spaced(words.string(longer))
+  claim strings.is_number(words.string(result), words.value(longer) + words.value(shorter))
   claim passes_are_few(longer.size)
+  claim never panics
 
+  proof nothing_is_flipped(shorter, longer.size)
   add(longer, shorter, flip: 0, extra: 0)
 }
 
 // Like sum, for a first number that's at least as large as the second. It adds `bonus` as well.
 pub fn difference(larger: [u64], smaller: [u64], bonus: Int = 0) -> List<u64> {
   require 0 <= bonus <= 1
+  proved require smaller.size <= larger.size
+  proved require can_subtract(words.string(larger), words.string(smaller), bonus)
+  claim strings.is_number(words.string(result), words.value(larger) - words.value(smaller) + bonus)
   claim passes_are_few(larger.size)
+  claim never panics
 
   // This works as two's complement does. A row of n ones is worth F(n + 3) - 2, so flipping the
   // smaller number's digits and adding 2 gives F(n + 3) minus that number.
   var total = add(larger, smaller, flip: u64.max_value(), extra: 2 + bonus)
+  proof difference_is_right(larger, smaller, bonus, total)
 
   // That F(n + 3) ends up alone in the top word.
   if total.pop() != 0b10 { panic("a larger number was taken from a smaller one") }
@@ -41,6 +50,7 @@ pub fn difference(larger: [u64], smaller: [u64], bonus: Int = 0) -> List<u64> {
 // Like sum, for strings of one length that may have a 11 where two chunks meet.
 pub fn sum_of_chunks(first: [u64], second: [u64]) -> List<u64> {
   require first.size == second.size
+  proved require every word in first { lanes.has_no_aligned_11(word) }
 
   var total = List.filled(first.size + 1, u64(0))
   add_by_blocks(edit total, first, second, flip: 0, extra: 0)
@@ -164,7 +174,12 @@ const min_words_for_blocks = 3
 // has one more word than the first.
 fn add(first: [u64], second: [u64], flip: u64, extra: Int) -> List<u64> {
   require second.size <= first.size, 0 <= extra <= 3
+  proved require strings.is_spaced(words.string(first))
+  claim is_total(result, first, second, flip, extra)
+  claim passes_are_few(first.size)
+  claim never panics
 
+  proof words_are_spaced(first)
   var total = List.filled(first.size + 1, u64(0))
   if first.size >= min_words_for_blocks {
     add_by_blocks(edit total, first, second, flip, extra)
@@ -172,17 +187,37 @@ fn add(first: [u64], second: [u64], flip: u64, extra: Int) -> List<u64> {
   }
 
   var pending: Pending = 0
+  proof passes.start_is_right(0)
   for i in reverse 0..first.size {
-    add_word(edit total, i, edit pending, first[i], words.at(second, i) ^ flip)
+    invariant above(first, second, flip, i).is_added(total, i, pending)
+    invariant total[first.size] < if i == first.size { 1 } else { 32 }
+
+    add_word(
+      edit total,
+      i,
+      edit pending,
+      first[i],
+      words.at(second, i) ^ flip,
+      proof_only(above(first, second, flip, i + 1)),
+    )
   }
 
+  spec before = total
   total[0] |= window.finish(pending, extra)
+  proof words_are_finished(above(first, second, flip, 0), before, total, pending, extra)
+  proof is_settled(words.string(total), strings.value(words.string(total)))
   carry_up(edit total)
   total
 }
 
 simd fn add_by_blocks(edit total: [u64], first: [u64], second: [u64], flip: u64, extra: Int) {
   require total.size == first.size + 1, 0 <= extra <= 3
+  proved require second.size <= first.size, every word in first { lanes.has_no_aligned_11(word) }
+  claim is_total(total, first, second, flip, extra)
+  claim passes_are_few(first.size)
+  claim never panics
+
+  spec sum = addition(first, second, flip, extra)
 
   // The top block is only partly there, so it's kept aside between the passes.
   top_start = first.size / 8 * 8
@@ -190,25 +225,65 @@ simd fn add_by_blocks(edit total: [u64], first: [u64], second: [u64], flip: u64,
   if top_start < first.size {
     var added = block.load_padded(second, top_start)
     for k in 0..8 {
+      invariant every j in 0..8 {
+        added[j] == words.word_at(if j < k { sum.second } else { second }, top_start + j)
+      }
+
       added[k] ^= if top_start + k < first.size { flip } else { 0 }
     }
 
     top = descent.add(block.load_padded(first, top_start), added)
+    proof lanes.block_is_added(
+      first,
+      sum.second,
+      top_start,
+      block.load_padded(first, top_start),
+      added,
+      top,
+      descent.state(),
+    )
+  }
+
+  prove every k in 0..8 { top[k] == sum.finished(top_start + k) } by {
+    lanes.word_is_finished(first, sum.second, top_start + k)
   }
 
   for start in reverse 0..top_start by 8 {
+    spec done = (start + 7) / 8 * 8
+
+    invariant descent.is_valid(), descent.state() == lanes.state_at(first, sum.second, 8 * done)
+    invariant every i in done..top_start { total[i] == sum.finished(i) }
+
     var added = block.load_padded(second, start)
     for k in 0..8 { added[k] ^= flip }
-    block.store(edit total, start, descent.add(block.load(first, start), added))
+    finished = descent.add(block.load(first, start), added)
+    proof lanes.block_is_added(
+      first,
+      sum.second,
+      start,
+      block.load(first, start),
+      added,
+      finished,
+      descent.state(),
+    )
+    block.store(edit total, start, finished)
   }
 
   var ascent = Ascent { spills: [window.finish(descent.pending(), extra); 8], carry: 0 }
   for start in 0..top_start by 8 {
+    invariant ascent.rising() == sum.rising(start), ascent.carry <= 1
+    invariant every i in 0..top_start {
+      total[i] == if i < start { sum.word(i) } else { sum.finished(i) }
+    }
+
+    proof block_is_settled(sum, start, block.load(total, start), 8)
     block.store(edit total, start, ascent.settle(block.load(total, start)))
   }
 
+  proof block_is_settled(sum, top_start, top, 8)
   top = ascent.settle(top)
   for i in top_start..total.size { total[i] = top[i - top_start] }
+  proof blocks_are_added(first, second, flip, extra, total)
 }
 
 // What the second pass brings up from the block below: the digits that each of its words hands to
@@ -217,6 +292,15 @@ type Ascent { spills: Block, carry: u64 }
 
 // Moves the first pass's digits to their places, and does what carry_through does to all the words.
 inline fn Ascent.settle(edit self, finished: Block) -> Block {
+  spec from = (old self).rising()
+  proved require from.carry <= 1
+  claim @rising() == from.after_words(finished, 8), @carry <= 1
+  claim every k in 0..8 {
+    result[k] == from.after_words(finished, k).settled(finished[k])
+  }
+
+  claim never panics
+
   var kept: Block = [0; 8], spills: Block = [0; 8]
   for k in 0..8 {
     // Adding 1 to an aligned 11 makes the 100 that it stands for.
@@ -238,12 +322,36 @@ inline fn Ascent.settle(edit self, finished: Block) -> Block {
   }
 
   // With a bit for each word, one more addition takes the carries from word to word.
-  var starts: u64 = 0, passes: u64 = 0
+  var starts: u64 = 0, passing: u64 = 0
   for k in 0..8 { starts |= u64(carried[k] < filled[k]) << k }
-  for k in 0..8 { passes |= u64(carried[k] == u64.max_value()) << k }
-  carries = (passes + 2 * starts + @carry) ^ passes
+  for k in 0..8 { passing |= u64(carried[k] == u64.max_value()) << k }
+  prove every k in 0..8 {
+    digits[k] == digits_in(from, finished, k) and spills[k] == spill_from(finished[k])
+  }
+
+  prove every k in 0..8 { starts_or_passes(digits[k], spills[k], starts, passing, k) }
+  proof carries_cross_words(from, finished, starts, passing, 8)
+  carries = (passing + 2 * starts + @carry) ^ passing
   @carry = carries >> 8
   for k in 0..8 {
+    invariant every j in 0..8 {
+      digits[j]
+        == if j < k {
+          from.after_words(finished, j).settled(finished[j])
+        } else {
+          digits_in(from, finished, j)
+        }
+    }
+
+    proof carries_cross_words(from, finished, starts, passing, k)
+    proof carry_comes_in(
+      from.after_words(finished, k),
+      finished[k],
+      digits[k],
+      filled[k],
+      carried[k],
+      (carries >> k) & 1,
+    )
     with_carry = if (carries >> k) & 1 == 1 { carried[k] +% 1 } else { carried[k] }
     digits[k] = with_carry & (digits[k] | ~filled[k])
   }
@@ -253,29 +361,65 @@ inline fn Ascent.settle(edit self, finished: Block) -> Block {
 
 // Finished digits are four places behind the ones that are being added. So this completes
 // total[index + 1], and leaves the end of total[index] to the next call.
-inline fn add_word(edit total: [u64], index: Size, edit pending: Pending, first: u64, second: u64) {
+inline fn add_word(
+  edit total: [u64],
+  index: Size,
+  edit pending: Pending,
+  first: u64,
+  second: u64,
+  done: ProofOnly<Above>,
+) {
   require index + 1 < total.size
+  proved require strings.is_spaced(first), done.is_added(total, index + 1, pending)
+  claim done.with_words(first, second).is_added(total, index, pending)
+  claim every i in index + 2..total.size { total[i] == (old total)[i] }
+  claim (old total)[index + 1] != 0 or total[index + 1] < 32
+  claim never panics
 
   var step = window.step(pending, u8(first >> 56), u8(second >> 56))
   total[index + 1] |= u64(step.digits) >> 4
+  proof top_byte_is_added(done, first, second, old total, total, index + 1, pending)
+  spec before = total
+  spec top = words.string_from(total, index + 1)
+
   var digits = u64(step.digits)
   for byte in reverse 0..7 {
+    invariant done.has_bytes_left(first, second, top, digits, step.pending, byte)
+
+    proof next_byte_is_added(done, first, second, top, digits, step.pending, byte)
     step = window.step(step.pending, u8.wrap(first >> (8 * byte)), u8.wrap(second >> (8 * byte)))
     digits = (digits <<% 8) | u64(step.digits)
   }
 
   total[index] = digits <<% 4
   pending = step.pending
+  proof words.same_words_from(before, total, index + 1)
 }
 
 // Applies 011 -> 100 until no ones are neighbors. No carry may reach another 11.
 fn carry_up(edit digits: [u64]) {
+  proved require passes.ending(words.string(digits)) is not :clash,
+    digits.last() is some(top) and top < 32
+  claim words.string(digits) == passes.settled(words.string(old digits), false)
+  claim never panics
+
   var carry: u64 = 0
   for i in 0..digits.size {
+    invariant carry == carry_into(old digits, i)
+    invariant every j in 0..digits.size {
+      digits[j] == if j < i { settled_at(old digits, j) } else { (old digits)[j] }
+    }
+
+    proof no_word_clashes(old digits, i)
     (digits[i], carry) = carry_through(digits[i], words.at(digits, i + 1), carry)
   }
 
+  proof small_word_keeps_its_carry(
+    (old digits)[digits.size - 1],
+    carry_into(old digits, digits.size - 1),
+  )
   if carry != 0 { panic("there's no room for a carry") }
+  proof words_are_settled(old digits, digits, 0)
 }
 
 // A carry that starts at a 11 goes on for as long as every second digit is a one, as in

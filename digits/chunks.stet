@@ -9,6 +9,7 @@
 // left, and one whose skew is too large has to carry to the right.
 import ./block { Block, Lanes }
 import ./carry
+import ./lanes
 import ./word
 
 const phi = (1.0 + F64(5.0).sqrt()) / 2.0
@@ -139,6 +140,11 @@ const extra_if_even: u32 = 1 << 30
 simd fn sum_of_digits(edit words: [u64], edit extras: [u64], size: Size) -> List<u64> {
   var extras_above = [u32(0); 16]
   for start in reverse 0..words.size by 8 {
+    invariant every k in 0..16 { extras_above[k] & ~extra_if_even == 0 }
+    invariant every i in (start + 7) / 8 * 8..min(words.size, extras.size) {
+      lanes.has_no_aligned_11(extras[i])
+    }
+
     marked = split(block.load(words, start))
     var values = [F32(0); 16], own = [u32(0); 16], lower = [u32(0); 16]
     for k in 0..16 { values[k] = F32(marked[k] & (extra_if_even - 1)) }
@@ -148,6 +154,8 @@ simd fn sum_of_digits(edit words: [u64], edit extras: [u64], size: Size) -> List
       lower[k] = if k == 15 { extras_above[0] } else { own[k + 1] }
     }
 
+    prove every k in 0..16 { lower[k] & ~extra_if_even == 0 }
+    prove every k in 0..8 { lanes.has_no_aligned_11(joined(lower)[k]) }
     block.store(edit words, start, joined(digits))
     block.store(edit extras, start, joined(lower))
     extras_above = own

@@ -41,6 +41,17 @@ proof fn ending_of_joined(high: Int, low: Int, places: Int) {
   }
 }
 
+pub proof fn clash_stays(high: Int, low: Int, places: Int) {
+  require high >= 0, places >= 0, 0 <= low < 1 << places
+  decreases places
+  claim if ending(high) is :clash { ending(joined(high, low, places)) is :clash }
+
+  if places > 0 {
+    strings.last_digit_of_joined(high, low, places)
+    clash_stays(high, low / 2, places - 1)
+  }
+}
+
 pub proof fn ending_of_spaced(n: Int) {
   require n >= 0, is_spaced(n)
   decreases n

@@ -176,3 +176,42 @@ pub proof fn zeros_from(words: [u64], index: Int) {
 
   same_words_from(words, [], index)
 }
+
+pub proof fn each_word_is_spaced(words: [u64]) {
+  require strings.is_spaced(string(words))
+  claim every i in 0..words.size { strings.is_spaced(words[i]) } by {
+    spacing_above(words[i], if i == 0 { 0 } else { words[i - 1] })
+  }
+
+  spacing_of_words(words)
+}
+
+pub proof fn string_is_below(words: [u64], index: Int) {
+  require 0 <= index <= words.size
+  decreases words.size - index
+  claim string_from(words, index) < 1 << (64 * (words.size - index))
+
+  if index < words.size {
+    string_is_below(words, index + 1)
+    shift_of_sum(64, 64 * (words.size - index - 1))
+  }
+}
+
+pub proof fn top_word_is_above(words: [u64], index: Int) {
+  require 0 <= index < words.size
+  decreases words.size - index
+
+  spec top = words.size - 1
+  claim string_from(words, index)
+    == strings.joined(words[top], string_from(words[..top], index), 64 * (top - index))
+
+  if index < top {
+    top_word_is_above(words, index + 1)
+    shift_of_sum(64, 64 * (top - index - 1))
+    multiply_both_sides(
+      1 << (64 * (top - index)),
+      (1 << 64) * (1 << (64 * (top - index - 1))),
+      words[top],
+    )
+  }
+}

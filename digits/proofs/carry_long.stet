@@ -1,0 +1,539 @@
+// The steps that tie a sum by words, and one by blocks, to the argument in proofs/passes.stet.
+part of carry
+
+// The second number as it's added: as long as the first, and with its `flip` bits flipped.
+spec fn addend(second: [u64], flip: u64, size: Int) -> List<u64> {
+  opaque
+
+  require size >= 0
+  claim result.size == size, every i in 0..size { result[i] == words.word_at(second, i) ^ flip }
+
+  range_list(0, size).map(i => words.word_at(second, i) ^ flip)
+}
+
+spec fn is_total(total: [u64], first: [u64], second: [u64], flip: u64, extra: Int) -> Bool {
+  added = words.string(addend(second, flip, first.size))
+  total.size == first.size + 1
+    and strings.is_number(
+      words.string(total),
+      strings.value(words.string(first)) + strings.value(added) + extra,
+    )
+}
+
+proof fn nothing_is_flipped(second: [u64], size: Int) {
+  require second.size <= size
+  claim words.string(addend(second, 0, size)) == words.string(second)
+
+  words.same_words_from(addend(second, 0, size), second, 0)
+}
+
+proof fn all_is_flipped(second: [u64], size: Int, index: Int) {
+  require second.size <= size, 0 <= index <= size
+  decreases size - index
+  claim words.string_from(addend(second, u64.max_value(), size), index)
+    == (1 << (64 * (size - index))) - 1 - words.string_from(second, index)
+
+  if index < size {
+    all_is_flipped(second, size, index + 1)
+    shift_of_sum(64, 64 * (size - index - 1))
+    word = words.word_at(second, index)
+    prove word ^ u64.max_value() == u64.max_value() - word by bits
+  }
+}
+
+proof fn difference_is_right(larger: [u64], smaller: [u64], bonus: Int, total: [u64]) {
+  require smaller.size <= larger.size, bonus >= 0
+  require can_subtract(words.string(larger), words.string(smaller), bonus)
+  require is_total(total, larger, smaller, u64.max_value(), 2 + bonus)
+  claim total[larger.size] == 0b10
+  claim strings.is_number(
+    words.string(total[..larger.size]),
+    words.value(larger) - words.value(smaller) + bonus,
+  )
+
+  size = larger.size
+  all_is_flipped(smaller, size, 0)
+  words.string_is_below(larger, 0)
+  words.string_is_below(total[..size], 0)
+  words.top_word_is_above(total, 0)
+  if size == 0 {
+    strings.order_is_kept(words.string(total), 0b10)
+  } else {
+    complement_subtracts(
+      words.string(larger),
+      words.string(smaller),
+      bonus,
+      64 * size,
+      words.string(total),
+    )
+    scaling_keeps_order(total[size], 0b10, 1 << (64 * size))
+  }
+}
+
+proof fn words_are_spaced(first: [u64]) {
+  require strings.is_spaced(words.string(first))
+  claim every word in first { strings.is_spaced(word) and lanes.has_no_aligned_11(word) } by {
+    strings.spacing_of_word(word)
+  }
+
+  words.each_word_is_spaced(first)
+}
+
+// The parts of the two numbers that are above some word.
+spec data Above { first: Int, second: Int }
+
+spec fn above(first: [u64], second: [u64], flip: u64, index: Int) -> Above {
+  Above {
+    first: words.string_from(first, index),
+    second: words.string_from(addend(second, flip, first.size), index),
+  }
+}
+
+// The words from `index` up have been added. The finished digits leave four places free below them.
+spec fn Above.is_added(self, total: [u64], index: Int, pending: Pending) -> Bool {
+  words.word_at(total, index) % 16 == 0
+    and passes.is_partial_sum(
+      @first,
+      @second,
+      words.string_from(total, index) / 16,
+      window.held(pending),
+    )
+}
+
+spec fn Above.with_words(self, first: u64, second: u64) -> Above {
+  Above { first: (@first << 64) + first, second: (@second << 64) + second }
+}
+
+// What add_word knows when `bytes` bytes are left. `top` is the total's string above this word.
+spec fn Above.has_bytes_left(
+  self,
+  first: u64,
+  second: u64,
+  top: Int,
+  digits: u64,
+  pending: Pending,
+  bytes: Int,
+) -> Bool {
+  require 0 <= bytes <= 7
+
+  @first >= 0
+    and @second >= 0
+    and top >= 0
+    and passes.is_partial_sum(
+      strings.joined(@first, first >> (8 * bytes), 64 - 8 * bytes),
+      strings.joined(@second, second >> (8 * bytes), 64 - 8 * bytes),
+      strings.joined(top, digits & ((u64(1) << (60 - 8 * bytes)) - 1), 60 - 8 * bytes),
+      window.held(pending),
+    )
+}
+
+proof fn top_byte_is_added(
+  done: Above,
+  first: u64,
+  second: u64,
+  before: [u64],
+  total: [u64],
+  index: Int,
+  pending: Pending,
+) {
+  require 0 <= index < before.size, total.size == before.size, strings.is_spaced(first)
+  require done.is_added(before, index, pending)
+
+  spec step = window.step(pending, u8(first >> 56), u8(second >> 56))
+
+  require total[index] == before[index] | (u64(step.digits) >> 4)
+  require every i in index + 1..total.size { total[i] == before[i] }
+
+  claim done.has_bytes_left(
+    first,
+    second,
+    words.string_from(total, index),
+    step.digits,
+    step.pending,
+    7,
+  )
+  claim step.digits < 512
+
+  finished = words.string_from(before, index) / 16
+  unfold passes.is_partial_sum(done.first, done.second, finished, window.held(pending))
+  strings.spacing_of_part(first, 56)
+  window.step_is_right(
+    done.first,
+    done.second,
+    finished,
+    pending,
+    u8(first >> 56),
+    u8(second >> 56),
+  )
+  words.same_words_from(before, total, index + 1)
+  spill_is_added(before[index], u64(step.digits) >> 4)
+}
+
+// Four digits, with a carry above them, go into the free places at the end of a word.
+proof fn spill_is_added(word: u64, spill: u64) {
+  require word % 16 == 0, spill < 32, spill < 16 or word % 32 == 0
+  claim word | spill == word + spill by bits
+}
+
+proof fn next_byte_is_added(
+  done: Above,
+  first: u64,
+  second: u64,
+  top: Int,
+  digits: u64,
+  pending: Pending,
+  byte: Int,
+) {
+  require 0 <= byte < 7, strings.is_spaced(first)
+  require done.has_bytes_left(first, second, top, digits, pending, byte + 1)
+
+  spec (x, y) = (u8.wrap(first >> (8 * byte)), u8.wrap(second >> (8 * byte)))
+  spec step = window.step(pending, x, y)
+  claim done.has_bytes_left(
+    first,
+    second,
+    top,
+    (digits <<% 8) | u64(step.digits),
+    step.pending,
+    byte,
+  )
+
+  (bits, places) = (8 * byte + 8, 52 - 8 * byte)
+  kept = digits & ((u64(1) << places) - 1)
+  strings.spacing_of_part(first, 8 * byte)
+  window.step_is_right(
+    strings.joined(done.first, first >> bits, 64 - bits),
+    strings.joined(done.second, second >> bits, 64 - bits),
+    strings.joined(top, kept, places),
+    pending,
+    x,
+    y,
+  )
+  strings.last_digit_of_joined(top, kept, places)
+  byte_is_appended(first, 8 * byte)
+  byte_is_appended(second, 8 * byte)
+  kept_digits_grow(digits, step.digits, places)
+  byte_is_joined(done.first, first >> bits, 64 - bits, x)
+  byte_is_joined(done.second, second >> bits, 64 - bits, y)
+  byte_is_joined(top, kept, places, step.digits)
+}
+
+proof fn kept_digits_grow(digits: u64, next: u64, places: Int) {
+  require 1 <= places <= 52, next < 512
+
+  spec kept = digits & ((u64(1) << places) - 1)
+
+  require next < 256 or kept % 2 == 0
+
+  claim ((digits <<% 8) | next) & ((u64(1) << (places + 8)) - 1) == 256 * kept + next by bits
+}
+
+proof fn byte_is_joined(high: Int, low: Int, places: Int, byte: Int) {
+  require places >= 0
+  claim strings.joined(high, 256 * low + byte, places + 8)
+    == 256 * strings.joined(high, low, places) + byte
+
+  shift_of_sum(8, places)
+  multiply_both_sides(1 << (places + 8), 256 * (1 << places), high)
+}
+
+proof fn words_are_finished(
+  done: Above,
+  before: [u64],
+  total: [u64],
+  pending: Pending,
+  extra: Int,
+) {
+  require 0 <= extra <= 3,
+    before.size > 0,
+    total.size == before.size,
+    done.is_added(before, 0, pending)
+  require total[0] == before[0] | window.finish(pending, extra)
+  require every i in 1..total.size { total[i] == before[i] }
+  claim passes.is_ready(
+    words.string(total),
+    strings.value(done.first) + strings.value(done.second) + extra,
+  )
+  claim window.finish(pending, extra) < 32
+
+  window.finish_is_right(done.first, done.second, words.string(before) / 16, pending, extra)
+  words.same_words_from(before, total, 1)
+  spill_is_added(before[0], window.finish(pending, extra))
+}
+
+// The carry that the pass up brings to a word.
+spec fn carry_into(digits: [u64], index: Int) -> u64 {
+  decreases index
+  claim result <= 1
+
+  if index <= 0 { return 0 }
+  passes.carry_out(
+    words.word_at(digits, index - 1),
+    words.word_at(digits, index),
+    carry_into(digits, index - 1),
+  )
+}
+
+spec fn settled_at(digits: [u64], index: Int) -> u64 {
+  passes.settled_word(
+    words.word_at(digits, index),
+    words.word_at(digits, index + 1),
+    carry_into(digits, index),
+  )
+}
+
+proof fn no_word_clashes(digits: [u64], index: Int) {
+  require index >= 0, passes.ending(words.string(digits)) is not :clash
+  decreases index
+  claim passes.ending(words.string_from(digits, index)) is not :clash
+  claim words.word_at(digits, index) % 8 != 0b111
+
+  if index > 0 {
+    no_word_clashes(digits, index - 1)
+    passes.clash_stays(words.string_from(digits, index), words.word_at(digits, index - 1), 64)
+  }
+
+  is_settled(words.string_from(digits, index), strings.value(words.string_from(digits, index)))
+}
+
+proof fn words_are_settled(digits: [u64], settled: [u64], index: Int) {
+  require 0 <= index <= digits.size,
+    settled.size == digits.size,
+    carry_into(digits, digits.size) == 0
+  require every i in 0..digits.size { settled[i] == settled_at(digits, i) }
+  decreases digits.size - index
+  claim words.string_from(settled, index)
+    == passes.settled(words.string_from(digits, index), carry_into(digits, index) == 1)
+
+  if index < digits.size {
+    words_are_settled(digits, settled, index + 1)
+    next = words.word_at(digits, index + 1)
+    passes.word_is_settled(
+      words.string_from(digits, index + 1),
+      digits[index],
+      next,
+      carry_into(digits, index),
+    )
+  }
+}
+
+proof fn small_word_keeps_its_carry(word: u64, carry: u64) {
+  require word < 32, carry <= 1
+  claim passes.carry_out(word, 0, carry) == 0 by bits
+}
+
+// What the pass up by blocks brings to one word from the word below.
+spec data Rising { spill: u64, carry: u64 }
+
+spec fn elevens_in(finished: u64) -> u64 { finished & (finished >> 1) & 0x5555_5555_5555_5555 }
+
+spec fn spill_from(finished: u64) -> u64 {
+  ((finished +% elevens_in(finished)) >> 60) | ((elevens_in(finished) >> 58) & 0b1_0000)
+}
+
+spec fn Rising.digits(self, finished: u64) -> u64 {
+  ((finished +% elevens_in(finished)) <<% 4) | @spill
+}
+
+spec fn Rising.settled(self, finished: u64) -> u64 {
+  passes.settled_word(@digits(finished), spill_from(finished), @carry)
+}
+
+spec fn Rising.after(self, finished: u64) -> Rising {
+  Rising {
+    spill: spill_from(finished),
+    carry: passes.carry_out(@digits(finished), spill_from(finished), @carry),
+  }
+}
+
+spec fn Rising.after_words(self, finished: Block, count: Int) -> Rising {
+  require 0 <= count <= 8
+  decreases count
+
+  if count == 0 { self } else { @after_words(finished, count - 1).after(finished[count - 1]) }
+}
+
+spec fn Ascent.rising(self) -> Rising { Rising { spill: @spills[7], carry: @carry } }
+
+// One word's part in the addition that takes the carries from word to word.
+spec fn starts_or_passes(digits: u64, above: u64, starts: u64, passes_on: u64, k: Int) -> Bool {
+  filled = digits | passes.below_a_one(digits, above)
+  carried = filled +% (digits & passes.below_a_one(digits, above))
+  has_bit(starts, k) == (carried < filled) and has_bit(passes_on, k) == (carried == u64.max_value())
+}
+
+proof fn carry_crosses_word(
+  digits: u64,
+  above: u64,
+  starts: u64,
+  passes_on: u64,
+  carry: u64,
+  k: Int,
+) {
+  require 0 <= k < 8, starts < 256, passes_on < 256, carry <= 1, starts & passes_on == 0
+  require starts_or_passes(digits, above, starts, passes_on, k)
+
+  spec carries = (passes_on +% (starts <<% 1) +% carry) ^ passes_on
+  claim (carries >> (k + 1)) & 1 == passes.carry_out(digits, above, (carries >> k) & 1) by bits
+}
+
+proof fn carries_cross_words(
+  from: Rising,
+  finished: Block,
+  starts: u64,
+  passes_on: u64,
+  count: Int,
+) {
+  require 0 <= count <= 8, starts < 256, passes_on < 256, from.carry <= 1
+  require every k in 0..8 {
+    starts_or_passes(digits_in(from, finished, k), spill_from(finished[k]), starts, passes_on, k)
+  }
+
+  decreases count
+
+  spec carries = (passes_on +% (starts <<% 1) +% from.carry) ^ passes_on
+  claim from.after_words(finished, count).carry == (carries >> count) & 1, carries < 512
+  claim from.after_words(finished, count).spill
+    == if count == 0 { from.spill } else { spill_from(finished[count - 1]) }
+
+  prove every k in 0..8 { not (has_bit(starts, k) and has_bit(passes_on, k)) }
+  prove starts & passes_on == 0 by bits
+  prove carries < 512 and carries & 1 == from.carry by bits
+  if count > 0 {
+    carries_cross_words(from, finished, starts, passes_on, count - 1)
+    (digits, above) = (digits_in(from, finished, count - 1), spill_from(finished[count - 1]))
+    carry_crosses_word(digits, above, starts, passes_on, from.carry, count - 1)
+  }
+}
+
+proof fn carry_comes_in(
+  from: Rising,
+  finished: u64,
+  digits: u64,
+  filled: u64,
+  carried: u64,
+  carry: u64,
+) {
+  spec below_a_one = passes.below_a_one(digits, spill_from(finished))
+
+  require digits == from.digits(finished), carry == from.carry, carry <= 1
+  require filled == digits | below_a_one, carried == filled +% (digits & below_a_one)
+
+  claim from.settled(finished)
+    == (if carry == 1 { carried +% 1 } else { carried }) & (digits | ~filled)
+}
+
+spec fn digits_in(from: Rising, finished: Block, k: Int) -> u64 {
+  require 0 <= k < 8
+
+  Rising { ..from, spill: if k == 0 { from.spill } else { spill_from(finished[k - 1]) } }.digits(
+    finished[k]
+  )
+}
+
+// A whole sum by blocks, described a word at a time.
+spec data Addition { first: List<u64>, second: List<u64>, ending: u64 }
+
+spec fn Addition.finished(self, index: Int) -> u64 { lanes.finished_word(@first, @second, index) }
+
+spec fn Addition.rising(self, index: Int) -> Rising {
+  decreases index
+
+  if index <= 0 {
+    Rising { spill: @ending, carry: 0 }
+  } else {
+    @rising(index - 1).after(@finished(index - 1))
+  }
+}
+
+spec fn Addition.word(self, index: Int) -> u64 {
+  opaque
+  @rising(index).settled(@finished(index))
+}
+
+proof fn block_is_settled(sum: Addition, start: Int, finished: Block, count: Int) {
+  require start >= 0, 0 <= count <= 8, every k in 0..8 { finished[k] == sum.finished(start + k) }
+  decreases count
+  claim sum.rising(start).after_words(finished, count) == sum.rising(start + count)
+  claim every k in 0..count {
+    sum.rising(start).after_words(finished, k).settled(finished[k]) == sum.word(start + k)
+  }
+
+  if count > 0 {
+    block_is_settled(sum, start, finished, count - 1)
+    unfold sum.word(start + count - 1)
+  }
+}
+
+// What the pass up has still to settle when it comes to a word.
+spec fn Addition.unsettled(self, index: Int) -> Int {
+  16 * lanes.finished_from(@first, @second, 8 * index) + @rising(index).spill
+}
+
+spec fn Addition.has_room(self, index: Int) -> Bool {
+  Rising { spill, carry } = @rising(index)
+  carry <= 1
+    and spill < 32
+    and (spill < 16 or lanes.finished_from(@first, @second, 8 * index) % 2 == 0)
+}
+
+proof fn digits_are_moved(finished: u64) {
+  spec kept = (finished +% elevens_in(finished)) <<% 4
+  claim 16 * lanes.decoded(finished) == (Int(spill_from(finished)) << 64) + kept by bits
+  claim spill_from(finished) < 32, (spill_from(finished) < 16) == (finished >> 62 < 0b11) by bits
+}
+
+proof fn blocks_are_settled(sum: Addition, total: [u64], index: Int) {
+  require lanes.can_add(sum.first, sum.second), 0 <= index < total.size, sum.has_room(index)
+  require total.size == sum.first.size + 1, every i in 0..total.size { total[i] == sum.word(i) }
+  decreases total.size - index
+  claim words.string_from(total, index)
+    == passes.settled(sum.unsettled(index), sum.rising(index).carry == 1)
+
+  (from, finished) = (sum.rising(index), sum.finished(index))
+  lanes.word_is_finished(sum.first, sum.second, index)
+  digits_are_moved(finished)
+  spill_is_added((finished +% elevens_in(finished)) <<% 4, from.spill)
+  prove sum.unsettled(index) == (sum.unsettled(index + 1) << 64) + from.digits(finished)
+  passes.word_is_settled(
+    sum.unsettled(index + 1),
+    from.digits(finished),
+    spill_from(finished),
+    from.carry,
+  )
+  unfold sum.word(index)
+  if index + 1 < total.size {
+    blocks_are_settled(sum, total, index + 1)
+  } else {
+    prove finished == 0
+    small_word_keeps_its_carry(from.digits(finished), from.carry)
+  }
+}
+
+spec fn addition(first: [u64], second: [u64], flip: u64, extra: Int) -> Addition {
+  require 0 <= extra <= 3
+
+  added = addend(second, flip, first.size)
+  Addition {
+    first,
+    second: added,
+    ending: window.finish(lanes.pending_in(lanes.state_at(first, added, 0)), extra),
+  }
+}
+
+proof fn blocks_are_added(first: [u64], second: [u64], flip: u64, extra: Int, total: [u64]) {
+  require 0 <= extra <= 3, every word in first { lanes.has_no_aligned_11(word) }
+
+  spec sum = addition(first, second, flip, extra)
+
+  require total.size == first.size + 1, every i in 0..total.size { total[i] == sum.word(i) }
+
+  claim is_total(total, first, second, flip, extra)
+
+  (a, b) = (words.string(first), words.string(sum.second))
+  pending = lanes.pending_in(lanes.state_at(first, sum.second, 0))
+  lanes.lists_are_added(first, sum.second)
+  window.finish_is_right(a, b, lanes.finished_from(first, sum.second, 0), pending, extra)
+  blocks_are_settled(sum, total, 0)
+  is_settled(sum.unsettled(0), strings.value(a) + strings.value(b) + extra)
+}
