@@ -9,7 +9,10 @@ pub module
 import ./digits/carry
 import ./digits/word
 import ./digits/words
+import ./proofs/golden { is_positive }
 import ./zeckendorf { Number }
+
+part proofs/game
 
 pub data Position { first: Number, second: Number }
 
@@ -125,4 +128,27 @@ fn excess_of_both(smaller: Number, larger: Number) -> Number? {
 inline fn rounds_up(smaller: u64, larger: u64) -> Bool {
   differences = smaller ^ larger
   (smaller ^ word.even_places) & differences & (0 -% differences) != 0
+}
+
+// The game's rules, for use in claims. The player to move loses if every move leaves a position
+// that the opponent doesn't lose, which includes having no move at all.
+pub spec fn loses(first: Int, second: Int) -> Bool {
+  opaque
+
+  require first >= 0, second >= 0
+  decreases first + second
+
+  (every n in 1..first + 1 { not loses(first - n, second) })
+    and (every n in 1..second + 1 { not loses(first, second - n) })
+    and (every n in 1..min(first, second) + 1 { not loses(first - n, second - n) })
+}
+
+// What's left of two piles once a move has taken `count` counters. It's negative if there weren't
+// enough.
+pub spec fn left_after(first: Int, second: Int, from: Piles, count: Int) -> (Int, Int) {
+  match from {
+    :first => (first - count, second)
+    :second => (first, second - count)
+    :both => (first - count, second - count)
+  }
 }
