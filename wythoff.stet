@@ -10,9 +10,10 @@ import ./digits/carry
 import ./digits/word
 import ./digits/words
 import ./proofs/golden { is_positive }
+import ./proofs/strings
 import ./zeckendorf { Number }
 
-part proofs/game
+part proofs/game, proofs/moves
 
 pub data Position { first: Number, second: Number }
 
@@ -23,6 +24,13 @@ pub data Move { from: Piles, count: Number }
 
 // Returns the position after a move, or none if it takes nothing, or more than a pile has.
 pub fn Position.after(self, move: Move) -> Position? {
+  claim (result is not none) == @allows(move)
+  claim if result is some(next) {
+    (next.first.value(), next.second.value()) == @piles_after(move)
+  }
+
+  claim never panics
+
   if move.count.is_zero() { return none }
   Position {
     first: if move.from is :second { copy @first } else { try @first.checked_sub(move.count) },
@@ -31,10 +39,32 @@ pub fn Position.after(self, move: Move) -> Position? {
 }
 
 // Whether the player to move loses against the best play. That includes having no counters left.
-pub fn Position.is_losing(self) -> Bool { partner(@first) == @second }
+pub fn Position.is_losing(self) -> Bool {
+  claim result == @is_lost()
+  claim never panics
+
+  target = partner(@first)
+  proof zeckendorf.equal_values_are_equal(target, @second)
+  target == @second
+}
 
 // Returns the one size of the other pile that makes a losing position with this one.
 pub fn partner(pile: Number) -> Number {
+  claim every other: Number {
+    loses(pile.value(), other.value()) == (other.value() == result.value())
+  } by {
+    formula_is_right(pile.value(), other.value())
+    partner_is_unique(pile.value(), other.value())
+  }
+
+  claim result.value() == partner_of(pile.value()), result.string() == partner_digits(pile.string())
+  claim never panics
+
+  proof {
+    zeckendorf.is_well_formed(pile)
+    partner_is_shifted(pile.string())
+  }
+
   // The smaller pile ends in an even number of zeros, and the larger is the same with one more.
   zeros = pile.trailing_zeros() else return Number.zero()
   if zeros % 2 == 0 { pile.shift_up() } else { pile.shift_down() }
@@ -42,8 +72,21 @@ pub fn partner(pile: Number) -> Number {
 
 // Returns the first of the winning moves, or none if this position is a losing one.
 pub fn Position.winning_move(self) -> Move? {
-  tested claim (result is none) == @is_losing()
-  tested claim if result is some(move) { @after(move) is some(next) and next.is_losing() }
+  claim (result is none) == @is_lost()
+  claim if result is some(move) { @is_won_by(move) }
+  claim if result is some(move) {
+    every other: Move {
+      if @is_won_by(other) { Int(move.from) <= Int(other.from) }
+    }
+  }
+
+  claim never panics
+
+  proof {
+    counts_are_wins(self)
+    zeckendorf.is_well_formed(@first)
+    zeckendorf.is_well_formed(@second)
+  }
 
   if @first.short() is some(first) and @second.short() is some(second) {
     return short_winning_move(first, second)
@@ -55,6 +98,14 @@ pub fn Position.winning_move(self) -> Move? {
 // Does the same for piles of one word, whose digits compare as plain words do. Which move wins
 // can't be predicted, so it's chosen without a branch, and then there's a single subtraction.
 inline fn short_winning_move(first: u64, second: u64) -> Move? {
+  proved require first < 1 << 54,
+    second < 1 << 54,
+    strings.is_spaced(first),
+    strings.is_spaced(second)
+  claim is_first_count(strings.value(first), strings.value(second), result)
+  claim never panics
+
+  proof short_piles_are_compared(first, second)
   (first_target, second_target) = (short_partner(second), short_partner(first))
   if first == first_target { return none }
 
@@ -70,7 +121,12 @@ inline fn short_winning_move(first: u64, second: u64) -> Move? {
   }
 }
 
-inline fn short_partner(pile: u64) -> u64 { choose(word.ends_evenly(pile), pile << 1, pile >> 1) }
+inline fn short_partner(pile: u64) -> u64 {
+  proved require pile < 1 << 54
+  claim result == partner_digits(pile)
+
+  choose(word.ends_evenly(pile), pile << 1, pile >> 1)
+}
 
 // Both values are worked out first, so this is a conditional move. A nested `if` would branch.
 inline fn choose(is_so: Bool, if_so: u64, if_not: u64) -> u64 {
@@ -80,10 +136,28 @@ inline fn choose(is_so: Bool, if_so: u64, if_not: u64) -> u64 {
 // Returns every move that leaves the opponent in a losing position. There's at most one from the
 // first pile, one from the second and one from both, and they're listed in that order.
 pub fn Position.winning_moves(self) -> List<Move> {
+  claim every move in result { @is_won_by(move) }
+  claim every move: Move {
+    if @is_won_by(move) {
+      any found in result {
+        found.from == move.from and found.count.value() == move.count.value()
+      }
+    }
+  }
+
+  claim every i in 1..result.size { Int(result[i - 1].from) < Int(result[i].from) }
+  claim never panics
+
+  proof counts_are_wins(self)
   Piles.all.filter_map(from => @winning_move_from(from))
 }
 
 fn Position.winning_move_from(self, from: Piles) -> Move? {
+  spec needed = count_to_win(@first.value(), @second.value(), from)
+  claim (result is none) == (needed <= 0)
+  claim if result is some(move) { move.from == from and move.count.value() == needed }
+  claim never panics
+
   count = try match from {
     :first => excess_over_partner(@first, @second)
     :second => excess_over_partner(@second, @first)
@@ -100,7 +174,15 @@ fn Position.winning_move_from(self, from: Piles) -> Move? {
 // Returns how many counters to take to leave the other pile's partner, or none if there aren't
 // enough.
 fn excess_over_partner(pile: Number, other: Number) -> Number? {
+  spec excess = pile.value() - partner_of(other.value())
+  claim if result is some(count) { count.value() == excess } else { excess <= 0 }
+  claim never panics
+
   partner_is_longer = is_smaller_partner(other) and other.digit_count() >= pile.digit_count()
+  proof if partner_is_longer {
+    longer_partner_is_larger(pile, other, pile.digit_count(), other.digit_count())
+  }
+
   if partner_is_longer { none } else { pile.checked_sub(partner(other)) }
 }
 
@@ -113,11 +195,31 @@ fn is_smaller_partner(pile: Number) -> Bool {
 // count is smaller - (larger - smaller) phi, rounded up. That's the smaller pile's digits moved up
 // two places, less the larger's moved up one, and perhaps one more. Returns none if it's negative.
 fn excess_of_both(smaller: Number, larger: Number) -> Number? {
+  spec excess = count_to_win(smaller.value(), larger.value(), :both)
+  proved require smaller.value() <= larger.value()
+  claim if result is some(count) { count.value() == excess } else { excess <= 0 }
+  claim never panics
+
+  proof {
+    zeckendorf.is_well_formed(smaller)
+    zeckendorf.is_well_formed(larger)
+  }
+
+  proof {
+    zeckendorf.order_of_numbers(smaller, larger)
+    count_for_both(smaller.string(), larger.string())
+  }
+
   pile = zeckendorf.trimmed(words.raised(smaller.words, 2))
   target = larger.shift_up()
   if pile.compare(target) < 0 { return none }
 
   at = smaller.words.common_prefix(larger.words).size
+  proof {
+    zeckendorf.order_of_numbers(pile, target)
+    lists_decide(smaller.words, larger.words, at, 0)
+  }
+
   bonus = Int(rounds_up(words.at(smaller.words, at), words.at(larger.words, at)))
   zeckendorf.trimmed(carry.difference(pile.words, target.words, bonus))
 }
@@ -141,6 +243,25 @@ pub spec fn loses(first: Int, second: Int) -> Bool {
   (every n in 1..first + 1 { not loses(first - n, second) })
     and (every n in 1..second + 1 { not loses(first, second - n) })
     and (every n in 1..min(first, second) + 1 { not loses(first - n, second - n) })
+}
+
+// Whether the player to move loses, by those rules.
+pub spec fn Position.is_lost(self) -> Bool { loses(@first.value(), @second.value()) }
+
+// Whether a move is legal.
+pub spec fn Position.allows(self, move: Move) -> Bool {
+  (first, second) = @piles_after(move)
+  move.count.value() >= 1 and first >= 0 and second >= 0
+}
+
+// Whether a move is legal, and leaves the opponent in a losing position.
+pub spec fn Position.is_won_by(self, move: Move) -> Bool {
+  (first, second) = @piles_after(move)
+  @allows(move) and loses(first, second)
+}
+
+pub spec fn Position.piles_after(self, move: Move) -> (Int, Int) {
+  left_after(@first.value(), @second.value(), move.from, move.count.value())
 }
 
 // What's left of two piles once a move has taken `count` counters. It's negative if there weren't

@@ -62,10 +62,19 @@ pub fn Number.zero() -> Number { Number { words: [] } }
 
 // Returns the Fibonacci number F(index), where F(0) is 0 and F(1) and F(2) are both 1.
 pub fn Number.fibonacci(index: Size) -> Number {
+  claim result.value() == strings.nth_fibonacci(index)
+  claim never panics
+
   if index == 0 { return Number.zero() }
   place = max(index - 2, 0)
   var digits = List.filled(place / 64, u64(0))
   digits.push(u64(1) << (place % 64))
+  proof {
+    words.single_one(digits, place)
+    strings.single_one(place)
+    words.spacing_of_words(digits)
+  }
+
   Number { words: digits }
 }
 
@@ -140,7 +149,11 @@ pub fn Number.is_zero(self) -> Bool {
 
 // Returns how many digits there are up to the highest one, which is 0 for zero.
 pub fn Number.digit_count(self) -> Int {
+  claim result >= 0, @string() < 1 << result, result == 0 or 1 << result <= 2 * @string()
+  claim never panics
+
   top = @words.last() else return 0
+  proof words.width_of_words(@words)
   64 * @words.size - top.leading_zeros()
 }
 

@@ -215,3 +215,30 @@ pub proof fn top_word_is_above(words: [u64], index: Int) {
     )
   }
 }
+
+pub proof fn width_of_words(words: [u64]) {
+  require words.last() is some(top) and top != 0
+
+  spec width = 64 * words.size - words[words.size - 1].leading_zeros()
+  claim string(words) < 1 << width <= 2 * string(words)
+
+  (size, top) = (words.size - 1, words[words.size - 1])
+  bits = 64 - top.leading_zeros()
+  prove top < 1 << bits <= 2 * top by bits
+  top_word_is_above(words, 0)
+  string_is_below(words[..size], 0)
+  shift_of_sum(bits, 64 * size)
+  scaling_keeps_order(top, 1 << bits, 1 << (64 * size))
+  scaling_keeps_order(1 << bits, 2 * top, 1 << (64 * size))
+}
+
+pub proof fn single_one(words: [u64], place: Int) {
+  require place >= 0, words.size == place / 64 + 1, words[place / 64] == 1 << (place % 64)
+  require every i in 0..place / 64 { words[i] == 0 }
+  claim string(words) == 1 << place
+
+  top_word_is_above(words, 0)
+  zeros_from(words[..place / 64], 0)
+  shift_of_sum(place % 64, 64 * (place / 64))
+  multiply_both_sides(words[place / 64], 1 << (place % 64), 1 << (64 * (place / 64)))
+}
