@@ -79,7 +79,8 @@ pub fn Number.fibonacci(index: Size) -> Number {
 }
 
 pub fn Number.from_u64(value: u64) -> Number {
-  tested claim result.value() == value
+  claim result.value() == value
+  claim never panics
 
   (high, low) = word.digits_of(value)
   of_words(high, low)
@@ -87,8 +88,10 @@ pub fn Number.from_u64(value: u64) -> Number {
 
 // Returns none if the number doesn't fit.
 pub fn Number.to_u64(self) -> u64? {
-  tested claim if result is some(small) { small == @value() } else { @value() > u64.max_value() }
+  claim if result is some(small) { small == @value() } else { @value() > u64.max_value() }
+  claim never panics
 
+  proof size_limits_value(self)
   match @words {
     [] => 0
     [only] => word.value(only)

@@ -47,3 +47,17 @@ proof fn short_words_are_spaced(high: u64, low: u64) {
   words.spacing_of_words([low, high])
   words.spacing_of_words([low])
 }
+
+proof fn size_limits_value(number: Number) {
+  claim if number.words is [only] { number.string() == only }
+  claim if number.words is [low, high] { number.string() == strings.joined(high, low, 64) }
+  claim if number.words.size > 2 { number.value() > u64.max_value() }
+
+  is_well_formed(number)
+  unfold words.string_from(number.words, 0) 3
+  prove strings.is_spaced(1 << 128) and strings.value(1 << 128) > u64.max_value()
+  strings.order_is_kept(number.string(), 1 << 128)
+  if number.words.size > 2 {
+    words.order_from([u64.max_value(), u64.max_value()], number.words, number.words.size - 1)
+  }
+}
