@@ -133,13 +133,26 @@ pub fn Number.from_words(digits: [u64]) -> Number? {
 // Reads Fibonacci digits such as "10101", which may begin with zeros. Returns none if the text is
 // empty, has anything but 0 and 1, or has two neighboring ones.
 pub fn Number.parse_digits(text: Str) -> Number? {
+  claim (result is not none) == (text.size > 0 and symbols.is_binary(text) and not has_11(text))
+  claim if result is some(number) { symbols.spells(text, number.words) }
+  claim never panics
+
   if text.is_empty() { return none }
   digits = try symbols.read_words(text)
-  if words.is_spaced(digits) { trimmed(digits) } else { none }
+  proof spacing_of_text(text, digits)
+  if not words.is_spaced(digits) { return none }
+  spec found = digits
+  number = trimmed(digits)
+  proof same_digits(text, found, number.words)
+  number
 }
 
 // Returns the Fibonacci digits, the highest first. Zero is "0".
 pub fn Number.digits(self) -> Text {
+  claim symbols.is_binary(result), symbols.spells(result, @words)
+  claim result == "0" or (result.size > 0 and result[0] == '1')
+  claim never panics
+
   if @is_zero() { "0" } else { symbols.write(@words) }
 }
 
@@ -162,6 +175,8 @@ pub fn Number.digit_count(self) -> Int {
 
 // Whether the digit that's worth F(place + 2) is a one.
 pub fn Number.has_digit(self, place: Size) -> Bool {
+  claim result == words.has_digit(@words, place)
+
   (words.at(@words, place / 64) >> (place % 64)) & 1 == 1
 }
 
@@ -375,6 +390,10 @@ pub spec fn Number.value(self) -> Int { words.value(@words) }
 
 // Its digits, in the form that proofs/strings.stet describes.
 internal spec fn Number.string(self) -> Int { words.string(@words) }
+
+pub spec fn has_11(text: [u8]) -> Bool {
+  any at in 1..text.size { text[at - 1] == '1' and text[at] == '1' }
+}
 
 // Each number has just one form.
 pub proof fn equal_values_are_equal(a: Number, b: Number) {

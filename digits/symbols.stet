@@ -1,9 +1,15 @@
 // Reads and writes Fibonacci digits as text, the highest first, a word at a time.
 import masks
+import ./words as lists
+
+part proofs/symbols
 
 // There has to be a word at the top, and zeros at the start of that one are left out.
 pub simd fn write(words: [u64]) -> Text {
   require words.size > 0
+  claim is_binary(result), spells(result, words)
+  claim result.size > 0, words[words.size - 1] == 0 or result[0] == '1'
+  claim never panics
 
   top = words[words.size - 1]
   top_size = max(top.bit_width(), 1)
@@ -11,16 +17,33 @@ pub simd fn write(words: [u64]) -> Text {
 
   // The next word writes over whatever is left beyond the top one's digits.
   write_word(edit bytes, 0, top << (64 - top_size))
+  spec size = top_size + 64 * (words.size - 1)
+  prove every at in 0..top_size { bytes[at] == symbol_at(words, size - 1 - at) } by {
+    top_is_written(top, top_size - 1 - at)
+  }
+
   for i in 0..words.size - 1 {
+    invariant bytes.size == max(size, 64)
+    invariant every at in 0..top_size + 64 * i { bytes[at] == symbol_at(words, size - 1 - at) }
+
     write_word(edit bytes, top_size + 64 * i, words[words.size - 2 - i])
   }
 
   bytes.truncate(top_size + 64 * (words.size - 1))
+  proof all_is_written(bytes, words)
   bytes.into_text() else panic("zeros and ones are text")
 }
 
 inline fn write_word(edit bytes: [u8], start: Size, word: u64) {
   require start + 64 <= bytes.size
+  claim every at in 0..bytes.size {
+    bytes[at]
+      == if start <= at < start + 64 {
+        symbol(lists.has_one(word, start + 63 - at))
+      } else {
+        (old bytes)[at]
+      }
+  }
 
   var lowest_first = [u8(0); 64]
   for k in 0..64 {
@@ -32,29 +55,57 @@ inline fn write_word(edit bytes: [u8], start: Size, word: u64) {
 
 // Returns the words, which may have neighboring ones, or none if there's anything but 0 and 1.
 pub simd fn read_words(bytes: [u8]) -> List<u64>? {
+  claim (result is not none) == is_binary(bytes)
+  claim if result is some(found) { spells(bytes, found) }
+  claim never panics
+
   var words = List<u64>(), strays = [u8(0); 64]
   words.reserve_exact(bytes.size.ceil_div(64))
   for i in 0..bytes.size / 64 {
+    invariant words.size == i, has_read(bytes, words, strays)
+
     start = bytes.size - 64 * (i + 1)
+    spec (before, strays_before) = (words, strays)
     words.push(read_word(bytes[start..start + 64], edit strays))
+    proof word_is_read(bytes, bytes[start..start + 64], before, strays_before, words, strays)
   }
 
   top_size = bytes.size % 64
   if top_size > 0 {
     var padded = [u8('0'); 64]
     padded[64 - top_size..].copy_from(bytes[..top_size])
+    spec (before, strays_before) = (words, strays)
     words.push(read_word(padded, edit strays))
+    proof word_is_read(bytes, padded, before, strays_before, words, strays)
   }
 
+  proof all_is_read(bytes, words, strays)
   if masks.bitmask_x64(k => strays[k] > 1) != 0 { none } else { words }
 }
 
 // A symbol that isn't a digit leaves a number above 1 in `strays`.
 inline fn read_word(bytes: [u8], edit strays: [u8; 64]) -> u64 {
   require bytes.size == 64
+  claim is_word_of(bytes, result, old strays, strays)
 
   var digits = [u8(0); 64]
   for k in 0..64 { digits[k] = bytes[63 - k] ^ '0' }
   for k in 0..64 { strays[k] |= digits[k] }
   masks.bitmask_x64(k => digits[k] == 1)
+}
+
+pub spec fn is_binary(text: [u8]) -> Bool {
+  every byte in text { byte is '0' | '1' }
+}
+
+// Whether the text has a one in this place, counting from 0 at the right.
+pub spec fn has_digit(text: [u8], place: Int) -> Bool {
+  0 <= place < text.size and text[text.size - 1 - place] == '1'
+}
+
+// Whether the text and the words have their ones in just the same places.
+pub spec fn spells(text: [u8], words: [u64]) -> Bool {
+  every place in 0..max(text.size, 64 * words.size) {
+    has_digit(text, place) == lists.has_digit(words, place)
+  }
 }

@@ -90,7 +90,12 @@ spec fn is_spaced_above(word: u64, word_below: u64) -> Bool {
     and every bit in 1..64 { not (has_one(word, bit) and has_one(word, bit - 1)) }
 }
 
-spec fn has_one(word: u64, bit: Int) -> Bool { 0 <= bit < 64 and (word >> bit) & 1 == 1 }
+// Whether the digit in this place is a one, counting from 0 at the right.
+pub spec fn has_digit(words: [u64], place: Int) -> Bool {
+  place >= 0 and has_one(word_at(words, place / 64), place % 64)
+}
+
+pub spec fn has_one(word: u64, bit: Int) -> Bool { 0 <= bit < 64 and (word >> bit) & 1 == 1 }
 
 // The sum of the Fibonacci numbers that the digits stand for.
 pub spec fn value(words: [u64]) -> Int {

@@ -61,3 +61,43 @@ proof fn size_limits_value(number: Number) {
     words.order_from([u64.max_value(), u64.max_value()], number.words, number.words.size - 1)
   }
 }
+
+proof fn spacing_of_text(text: [u8], digits: [u64]) {
+  require symbols.spells(text, digits)
+  claim words.has_no_neighbors(digits) == not has_11(text),
+    words.has_no_neighbors(digits) == strings.is_spaced(words.string(digits))
+
+  words.spacing_of_words(digits)
+  limit = max(text.size, 64 * digits.size)
+  if words.has_no_neighbors(digits) {
+    prove every at in 1..text.size { not (text[at - 1] == '1' and text[at] == '1') } by {
+      words.digit_is_spaced(digits, text.size - at)
+      prove symbols.has_digit(text, text.size - at) == words.has_digit(digits, text.size - at)
+      prove symbols.has_digit(text, text.size - at - 1)
+        == words.has_digit(digits, text.size - at - 1)
+    }
+  }
+
+  if not has_11(text) {
+    prove every place in 1..64 * digits.size { not words.has_11_at(digits, place) } by {
+      prove symbols.has_digit(text, place) == words.has_digit(digits, place)
+      prove symbols.has_digit(text, place - 1) == words.has_digit(digits, place - 1)
+      at = text.size - place
+      prove at < 1 or not (text[at - 1] == '1' and text[at] == '1')
+    }
+
+    words.digits_are_spaced(digits)
+  }
+}
+
+proof fn same_digits(text: [u8], digits: [u64], kept: [u64]) {
+  require symbols.spells(text, digits), words.string(digits) == words.string(kept)
+  claim symbols.spells(text, kept)
+
+  words.same_string_same_words(digits, kept, max(digits.size, kept.size))
+  prove every place in 0..max(text.size, 64 * kept.size) {
+    symbols.has_digit(text, place) == words.has_digit(kept, place)
+  } by {
+    prove words.word_at(digits, place / 64) == words.word_at(kept, place / 64)
+  }
+}

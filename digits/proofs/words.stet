@@ -242,3 +242,30 @@ pub proof fn single_one(words: [u64], place: Int) {
   shift_of_sum(place % 64, 64 * (place / 64))
   multiply_both_sides(words[place / 64], 1 << (place % 64), 1 << (64 * (place / 64)))
 }
+
+pub spec fn has_11_at(words: [u64], place: Int) -> Bool {
+  has_digit(words, place) and has_digit(words, place - 1)
+}
+
+pub proof fn digit_is_spaced(words: [u64], place: Int) {
+  require has_no_neighbors(words), place >= 1
+  claim not has_11_at(words, place)
+
+  (index, bit) = (place / 64, place % 64)
+  if index < words.size {
+    prove is_spaced_above(words[index], word_at(words, index - 1))
+    prove bit == 0 or not (has_one(words[index], bit) and has_one(words[index], bit - 1))
+  }
+}
+
+pub proof fn digits_are_spaced(words: [u64]) {
+  require every place in 1..64 * words.size { not has_11_at(words, place) }
+  claim has_no_neighbors(words)
+
+  prove every i in 0..words.size { is_spaced_above(words[i], word_at(words, i - 1)) } by {
+    prove i == 0 or not has_11_at(words, 64 * i)
+    prove every bit in 1..64 { not (has_one(words[i], bit) and has_one(words[i], bit - 1)) } by {
+      prove not has_11_at(words, 64 * i + bit)
+    }
+  }
+}
