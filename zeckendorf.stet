@@ -6,6 +6,7 @@
 pub module
 
 import big { Nat }
+import cost
 import ./digits/carry
 import ./digits/chunks
 import ./digits/symbols
@@ -43,6 +44,7 @@ inline fn is_normal(digits: [u64]) -> Bool {
 
 internal fn trimmed(take digits: List<u64>) -> Number {
   claim result.string() == words.string(digits)
+  claim cost.steps() <= digits.size
 
   words.trim(edit digits)
   proof words.spacing_of_words(digits)
@@ -195,6 +197,8 @@ pub fn Number.trailing_zeros(self) -> Int? {
 // Returns -1, 0 or 1, as this number is less than, equal to or greater than the other.
 pub fn Number.compare(self, other: Number) -> Int {
   claim result == (@value() - other.value()).sign()
+  claim cost.steps() <= min(@words.size, other.words.size)
+  claim never panics
 
   proof order_of_numbers(self, other)
   if @words.size != other.words.size { return (@words.size - other.words.size).sign() }
@@ -214,6 +218,7 @@ pub fn Number.compare(self, other: Number) -> Int {
 pub fn Number.add(self, other: Number) -> Number {
   claim result.value() == @value() + other.value()
   claim carry.sum.calls.size + carry.short_sum.calls.size == 1
+  claim cost.steps() <= 2 * max(@words.size, other.words.size) + 31
   claim never panics
 
   proof {
@@ -241,6 +246,7 @@ pub fn Number.checked_sub(self, other: Number) -> Number? {
   claim (result is none) == (@value() < other.value())
   claim if result is some(rest) { rest.value() == @value() - other.value() }
   claim carry.difference.calls.size + carry.short_difference.calls.size <= 1
+  claim cost.steps() <= 3 * max(@words.size, other.words.size) + 30
   claim never panics
 
   if @compare(other) < 0 { return none }
@@ -250,6 +256,7 @@ pub fn Number.checked_sub(self, other: Number) -> Number? {
 // Returns the larger number minus the smaller.
 pub fn Number.abs_diff(self, other: Number) -> Number {
   claim result.value() == (@value() - other.value()).abs()
+  claim cost.steps() <= 3 * max(@words.size, other.words.size) + 30
   claim never panics
 
   proof {
@@ -268,6 +275,7 @@ pub fn Number.abs_diff(self, other: Number) -> Number {
 fn difference(larger: Number, smaller: Number) -> Number {
   proved require larger.value() >= smaller.value()
   claim result.value() == larger.value() - smaller.value()
+  claim cost.steps() <= 2 * larger.words.size + 30
   claim never panics
 
   proof {
