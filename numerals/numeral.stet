@@ -80,14 +80,28 @@ pub fn product(a: [Row], b: [Row], base: Base, splits_left: Size = max_splits) -
   decreases (splits_left, 1)
 
   (a_norm, b_norm) = (norm(a), norm(b))
-  if not is_exact(a_norm, b_norm, a.size + b.size, base) {
-    // allow(deep-input): there are at most max_splits levels.
-    if a_norm < b_norm { return split_product(b, a, base, splits_left) }
-    return split_product(a, b, base, splits_left)
+  if is_exact(a_norm, b_norm, a.size + b.size, base) {
+    if a.size <= max_rows_by_hand { return product_by_hand(b, a, base) }
+    if b.size <= max_rows_by_hand { return product_by_hand(a, b, base) }
+
+    // The bound was worked out by hand, so the transform has to bear it out.
+    estimate = transformed_product(a, b, base)
+    if estimate.error < max_error { return take estimate.digits }
   }
 
-  if a.size <= max_rows_by_hand { return product_by_hand(b, a, base) }
-  if b.size <= max_rows_by_hand { return product_by_hand(a, b, base) }
+  // allow(deep-input): there are at most max_splits levels.
+  if a_norm < b_norm { return split_product(b, a, base, splits_left) }
+  split_product(a, b, base, splits_left)
+}
+
+// What a transform found, and the most that any digit may have been changed by rounding it.
+type Estimate { digits: List<Row>, error: F64 }
+
+// A digit is rounded the wrong way if it's off by a half. Errors that large don't come alone, so
+// some of the others would be above this.
+const max_error = 0.125
+
+inline fn transformed_product(a: [Row], b: [Row], base: Base) -> Estimate {
   if base is :lucas { mirrored_product(a, b) } else { folded_product(a, b) }
 }
 
@@ -193,22 +207,23 @@ pub simd fn add_times(edit total: List<Row>, digits: [Row], factor: F64) {
 }
 
 // Modulo t^n - i, a polynomial's second n coefficients are the imaginary parts of its first n.
-simd fn folded_product(a: [Row], b: [Row]) -> List<Row> {
+simd fn folded_product(a: [Row], b: [Row]) -> Estimate {
   size = waves_for((a.size + b.size).ceil_div(2))
   var waves = waves_of(size, i => (row.at(a, i), row.at(a, size + i)))
   var digits = waves_of(size, i => (row.at(b, i), row.at(b, size + i)))
   fft.multiply(edit waves, edit digits)
   digits.truncate(a.size + b.size)
+  var errors = row.zero
   for i in 0..digits.size {
-    digits[i] = rounded(waves[if i < size { 2 * i } else { 2 * (i - size) + 1 }], size)
+    digits[i] = rounded(waves[if i < size { 2 * i } else { 2 * (i - size) + 1 }], size, edit errors)
   }
 
-  digits
+  Estimate { digits, error: largest_of(errors) }
 }
 
 // Modulo t^n - i, t^-j is -i t^(n - j). A mirrored polynomial has real values on the unit circle,
 // so both factors fit in one transform, as a + ib.
-simd fn mirrored_product(a: [Row], b: [Row]) -> List<Row> {
+simd fn mirrored_product(a: [Row], b: [Row]) -> Estimate {
   size = waves_for(a.size + b.size)
   var waves = waves_of(size, i => {
     var re = row.at(a, i), im = row.at(b, i)
@@ -218,9 +233,10 @@ simd fn mirrored_product(a: [Row], b: [Row]) -> List<Row> {
   })
 
   fft.multiply_parts(edit waves)
-  for i in 0..a.size + b.size { waves[i] = rounded(waves[2 * i], size) }
+  var errors = row.zero
+  for i in 0..a.size + b.size { waves[i] = rounded(waves[2 * i], size, edit errors) }
   waves.truncate(a.size + b.size)
-  waves
+  Estimate { digits: waves, error: largest_of(errors) }
 }
 
 inline fn waves_of(size: Size, wave: fn(Size) -> (Row, Row)) -> List<Row> {
@@ -235,11 +251,29 @@ inline fn waves_of(size: Size, wave: fn(Size) -> (Row, Row)) -> List<Row> {
   waves
 }
 
-// Returns the digits that a transform of this many waves has found.
-inline fn rounded(scaled: Row, size: Size) -> Row {
+// Returns the digits that a transform of this many waves has found, and keeps each lane's largest
+// error so far.
+inline fn rounded(scaled: Row, size: Size, edit errors: Row) -> Row {
+  scale = 1.0 / F64(8 * size)
   var digits = row.zero
-  for k in 0..8 { digits[k] = rounded_product(scaled[k], 1.0 / F64(8 * size)) }
+  for k in 0..8 {
+    digits[k] = rounded_product(scaled[k], scale)
+
+    // A huge float has no bits for a fraction, and would seem to have no error at all.
+    error = digits[k].abs().mul_add(F64.epsilon(), scaled[k].mul_add(scale, -digits[k]).abs())
+    errors[k] = if error > errors[k] { error } else { errors[k] }
+  }
+
   digits
+}
+
+inline fn largest_of(errors: Row) -> F64 {
+  var largest = 0.0
+  for error in errors {
+    largest = if error > largest { error } else { largest }
+  }
+
+  largest
 }
 
 fn waves_for(rows: Size) -> Size { 1 << u64(max(rows, fft.min_waves) - 1).bit_width() }

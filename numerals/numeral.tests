@@ -70,3 +70,62 @@ test "so is one on either side of the limit on a transform's error" {
     check_product(drawn(edit rng, 30, 1 << bits), same, base)
   }
 }
+
+// Each of these puts all of its weight on one of a transform's values, or on very few.
+const hard_signs: List<[F64; 4]> = [
+  [1.0, 1.0, 1.0, 1.0],
+  [1.0, -1.0, 1.0, -1.0],
+  [1.0, 1.0, -1.0, -1.0],
+]
+
+fn repeating(signs: [F64; 4], size: Size, digit: Int) -> List<Row> {
+  var eight = row.zero
+  for k in 0..8 { eight[k] = signs[k % 4] * F64(digit) }
+  List.filled(size, eight)
+}
+
+// Returns the largest digit that two numerals of this size can be full of, without being split.
+fn largest_unsplit(size: Size, base: Base) -> Int {
+  var digit = 0
+  for bit in reverse 0..30 {
+    length = F64(digit + (1 << bit)) * F64(8 * size).sqrt()
+    if is_exact(length, length, 2 * size, base) { digit += 1 << bit }
+  }
+
+  digit
+}
+
+test "at the limit, a transform's error is still far below what's allowed" {
+  var rng = random.new(1)
+  base = each(Base.all)
+  for size in [4, 16, 100, 1_024] {
+    digit = largest_unsplit(size, base)
+    var numerals = hard_signs.map(signs => repeating(signs, size, digit))
+    numerals.push(drawn(edit rng, size, digit))
+    for a in numerals {
+      for b in numerals {
+        expect transformed_product(a, b, base).error < max_error / 8.0
+      }
+    }
+  }
+}
+
+// This stands in for a slip in is_exact, by going on far past the limit.
+test "beyond the limit, a transform that rounds wrongly shows it by its error" {
+  var rng = random.new(1), wrong = 0
+  base = each(Base.all)
+  for bits in 18..27 {
+    for signs in hard_signs {
+      a = repeating(signs, 24, (1 << bits) - 1)
+      for b in [a, drawn(edit rng, 24, 1 << bits)] {
+        estimate = transformed_product(a, b, base)
+        if value_of(estimate.digits, base) != value_of(a, base).mul(value_of(b, base)) {
+          expect estimate.error >= max_error
+          wrong += 1
+        }
+      }
+    }
+  }
+
+  expect wrong > 0
+}
