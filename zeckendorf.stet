@@ -30,6 +30,9 @@ Number is Equal
 // A number prints in decimal. Call `digits` for its Fibonacci digits.
 pub Number is Shown {
   fn text(self) -> Text {
+    claim if @value() <= u64.max_value() { result == decimal(@value()) }
+    tested claim result == decimal(@value())
+
     if @to_u64() is some(small) { return "{small}" }
     plain.to_decimal(rebase.lucas_to_decimal.convert(lucas.of_words(@words)))
   }
@@ -103,6 +106,7 @@ pub fn Number.to_u64(self) -> u64? {
 }
 
 pub fn Number.from_big(value: Nat) -> Number {
+  claim if value.value() <= u64.max_value() { result.value() == value.value() }
   tested claim result.value() == value.value()
 
   if value.to_u64() is some(small) { return Number.from_u64(small) }
@@ -110,6 +114,7 @@ pub fn Number.from_big(value: Nat) -> Number {
 }
 
 pub fn Number.to_big(self) -> Nat {
+  claim if @value() <= u64.max_value() { result.value() == @value() }
   tested claim result.value() == @value()
 
   if @to_u64() is some(small) { return Nat.from_u64(small) }
@@ -119,6 +124,11 @@ pub fn Number.to_big(self) -> Nat {
 // Reads decimal digits, however many there are. Returns none if the text is empty or has anything
 // else in it, such as a sign.
 pub fn Number.parse_decimal(text: Str) -> Number? {
+  claim (result is not none) == (text.size > 0 and plain.is_decimal(text))
+  claim if text.size < 20 and result is some(number) { number.value() == value_of_digits(text, 10) }
+  tested claim if result is some(number) { number.value() == value_of_digits(text, 10) }
+
+  proof if text.size < 20 and plain.is_decimal(text) { short_decimal_fits(text) }
   if text.size < 20 { return Number.from_u64(try text.to_u64()) }
   trimmed(lucas.to_words(rebase.decimal_to_lucas.convert(try plain.of_decimal(text))))
 }
@@ -292,12 +302,19 @@ fn difference(larger: Number, smaller: Number) -> Number {
 
 // The time grows as n log n for n digits, or as n if one factor is small.
 pub fn Number.mul(self, other: Number) -> Number {
-  tested claim result.value() == @value() * other.value()
+  spec exact = @value() * other.value()
+  claim if exact <= u64.max_value() or min(@value(), other.value()) <= 2 { result.value() == exact }
+  tested claim result.value() == exact
 
   if @compare(other) < 0 { product(other, self) } else { product(self, other) }
 }
 
 fn product(larger: Number, smaller: Number) -> Number {
+  spec exact = larger.value() * smaller.value()
+  proved require larger.value() >= smaller.value()
+  claim if exact <= u64.max_value() or smaller.value() <= 2 { result.value() == exact }
+
+  proof scaling_keeps_order(1, smaller.value(), larger.value())
   if smaller.to_u64() is some(factor) {
     if larger.to_u64()?.checked_mul(factor) is some(small) { return Number.from_u64(small) }
     if factor <= chunks.max_factor { return larger.times(u16(factor)) }

@@ -29,8 +29,12 @@ pub simd fn to_nat(digits: [Row]) -> Nat {
 
 // Returns none if there's anything but decimal digits.
 pub simd fn of_decimal(text: [u8]) -> List<Row>? {
+  claim (result is not none) == is_decimal(text)
+
   var strays = [u8(0); 32]
   digits = List.filled_by(text.size.ceil_div(32), i => {
+    invariant has_no_strays(strays) == is_decimal(text[max(text.size - 32 * i, 0)..])
+
     end = text.size - 32 * i
     var symbols = [u8('0'); 32]
     if end >= 32 {
@@ -41,7 +45,9 @@ pub simd fn of_decimal(text: [u8]) -> List<Row>? {
 
     var ones = [u8(0); 32], hundreds = [u16(0); 16], eight = row.zero
     for k in 0..32 { ones[k] = symbols[31 - k] -% '0' }
+    spec before = strays
     for k in 0..32 { strays[k] = max(strays[k], ones[k]) }
+    proof strays_are_found(text, end, before, strays)
     for k in 0..16 { hundreds[k] = u16(ones[2 * k]) + 10 * u16(ones[2 * k + 1]) }
     for k in 0..8 {
       eight[k] = F64(i32(hundreds[2 * k]) + 100 * i32(hundreds[2 * k + 1]))
@@ -96,4 +102,29 @@ inline fn for_each_row(digits: [Row], base: Base, use: fn(Int, [u16; 8])) {
   }
 
   if borrow != 0 { panic("the numeral is negative") }
+}
+
+pub spec fn is_decimal(text: [u8]) -> Bool {
+  every byte in text { byte is '0'..='9' }
+}
+
+spec fn has_no_strays(strays: [u8; 32]) -> Bool {
+  every k in 0..32 { strays[k] <= 9 }
+}
+
+proof fn strays_are_found(text: [u8], end: Int, before: [u8; 32], strays: [u8; 32]) {
+  require 0 < end <= text.size, has_no_strays(before) == is_decimal(text[end..])
+  require every k in 0..32 {
+    (strays[k] <= 9) == (before[k] <= 9 and (k >= end or text[end - 1 - k] is '0'..='9'))
+  }
+
+  claim has_no_strays(strays) == is_decimal(text[max(end - 32, 0)..])
+
+  start = max(end - 32, 0)
+  if has_no_strays(strays) {
+    prove has_no_strays(before)
+    prove every at in start..end { text[at] is '0'..='9' } by { prove strays[end - 1 - at] <= 9 }
+  }
+
+  if is_decimal(text[start..]) { prove is_decimal(text[end..]) and has_no_strays(before) }
 }

@@ -101,3 +101,12 @@ proof fn same_digits(text: [u8], digits: [u64], kept: [u64]) {
     prove words.word_at(digits, place / 64) == words.word_at(kept, place / 64)
   }
 }
+
+proof fn short_decimal_fits(text: [u8]) {
+  require text.size < 20, plain.is_decimal(text)
+  decreases text.size
+  claim value_of_digits(text, 10) < pow10(text.size) <= pow10(19)
+
+  pow10_grows(text.size, 19)
+  if text.size > 0 { short_decimal_fits(text[..text.size - 1]) }
+}
