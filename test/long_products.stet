@@ -1,74 +1,6 @@
-// Multiplies and converts numbers of tens of millions of digits, where a transform's rounding is at
-// its worst, its roots are beyond their tables, and its digits have to be split. The results are
-// checked by their remainders modulo a prime.
-import big { Nat }
-import zeckendorf { Number }
-import ../numerals/lucas
-
-const prime = 2_147_483_647
-
-fn check(holds: Bool, operation: Str) {
-  if not holds { panic("{operation} gave a wrong result") }
-}
-
-// Goes a word at a time from the top, with what the digits so far are worth in their place and one
-// place lower.
-fn remainder(number: Number) -> Int {
-  var fibonacci = [0; 66], value = 0, lowered = 0
-  fibonacci[1] = 1
-  for i in 2..66 { fibonacci[i] = (fibonacci[i - 1] + fibonacci[i - 2]) % prime }
-  for word in reverse number.words {
-    (value, lowered) = (
-      (fibonacci[65] * value + fibonacci[64] * lowered) % prime,
-      (fibonacci[64] * value + fibonacci[63] * lowered) % prime,
-    )
-
-    var ones = word
-    while ones != 0 {
-      place = ones.trailing_zeros()
-      (value, lowered) = (value + fibonacci[place + 2], lowered + fibonacci[place + 1])
-      ones &= ones - 1
-    }
-
-    (value, lowered) = (value % prime, lowered % prime)
-  }
-
-  value
-}
-
-fn check_product(a: Number, b: Number) {
-  check(remainder(a.mul(b)) == remainder(a) * remainder(b) % prime, "mul")
-}
-
-fn repeating(pattern: Str, size: Size) -> Number {
-  Number.parse_digits(pattern.repeat(size / pattern.size)) else panic("not a number")
-}
-
-// A number whose Lucas digits are all as large as carrying leaves them, and have these signs in
-// turn.
-fn hardest(even: F64, odd: F64, size: Size) -> Number {
-  (a, b) = (1_103.0 * even, 1_103.0 * odd)
-  Number.from_words(lucas.to_words(List.filled(size / 128, [a, b, a, b, a, b, a, b])))
-    else panic("not a number")
-}
-
-fn check_binary(limb: u64, size: Size) {
-  value = Nat.from_limbs(List.filled(size, limb))
-  var expected = 0
-  for _ in 0..size { expected = Int(((i128(expected) << 64) + limb) % prime) }
-  number = Number.from_big(value)
-  check(remainder(number) == expected, "from_big")
-  check(number.to_big() == value, "to_big")
-}
-
-fn check_decimal(pattern: Str, size: Size) {
-  text = pattern.repeat(size / pattern.size)
-  var expected = 0
-  for digit in text.bytes { expected = (10 * expected + Int(digit - '0')) % prime }
-  number = Number.parse_decimal(text) else panic("not a number")
-  check(remainder(number) == expected, "parse_decimal")
-  check("{number}" == text, "text")
-}
+// Multiplies and converts long numbers whose digits repeat, so that rounding errors don't cancel.
+// slow/longest_products.stet goes on to larger sizes.
+import ../tests/long_numbers { check_product, repeating }
 
 fn main() {
   patterns = ["10", "100", "10100", "1000000000000000", "10101010101010100000000000000000"]
@@ -78,17 +10,9 @@ fn main() {
     }
   }
 
-  // The last two are on both sides of the length at which such digits are first split.
-  for size in [4_190_000, 40_000_000, 41_000_000] {
-    (steady, alternating) = (hardest(1.0, 1.0, size), hardest(-1.0, 1.0, size))
-    check_product(steady, steady)
-    check_product(alternating, steady)
-  }
+  // A transform this long has roots that are beyond their tables.
+  long_numbers.check_hardest_products(4_200_000)
 
-  // A binary or decimal digit is largest, once it's carried, if it was half of the radix.
-  for limb in [0x7fff_7fff_7fff_7fff, 0x7fff_8001_7fff_8001, u64.max_value()] {
-    check_binary(limb, 100_000)
-  }
-
-  for pattern in ["4999", "49995001", "9"] { check_decimal(pattern, 2_000_000) }
+  // At this length, a conversion's last products have to split their digits.
+  long_numbers.check_hardest_conversions(20_000)
 }

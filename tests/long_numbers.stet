@@ -1,0 +1,86 @@
+// Checks products and conversions of numbers that are too long for the tests' model, by their
+// remainders modulo a prime. The scripts in test/ and slow/ call these.
+import big { Nat }
+import zeckendorf { Number }
+import ../numerals/lucas
+
+const prime = 2_147_483_647
+
+fn check(holds: Bool, operation: Str) {
+  if not holds { panic("{operation} gave a wrong result") }
+}
+
+// Goes a word at a time from the top, with what the digits so far are worth in their place and one
+// place lower.
+fn remainder(number: Number) -> Int {
+  var fibonacci = [0; 66], value = 0, lowered = 0
+  fibonacci[1] = 1
+  for i in 2..66 { fibonacci[i] = (fibonacci[i - 1] + fibonacci[i - 2]) % prime }
+  for word in reverse number.words {
+    (value, lowered) = (
+      (fibonacci[65] * value + fibonacci[64] * lowered) % prime,
+      (fibonacci[64] * value + fibonacci[63] * lowered) % prime,
+    )
+
+    var ones = word
+    while ones != 0 {
+      place = ones.trailing_zeros()
+      (value, lowered) = (value + fibonacci[place + 2], lowered + fibonacci[place + 1])
+      ones &= ones - 1
+    }
+
+    (value, lowered) = (value % prime, lowered % prime)
+  }
+
+  value
+}
+
+pub fn check_product(a: Number, b: Number) {
+  check(remainder(a.mul(b)) == remainder(a) * remainder(b) % prime, "mul")
+}
+
+pub fn repeating(pattern: Str, size: Size) -> Number {
+  Number.parse_digits(pattern.repeat(size / pattern.size)) else panic("not a number")
+}
+
+// A number whose Lucas digits are all as large as carrying leaves them, and have these signs in
+// turn.
+fn hardest(even: F64, odd: F64, size: Size) -> Number {
+  (a, b) = (1_103.0 * even, 1_103.0 * odd)
+  Number.from_words(lucas.to_words(List.filled(size / 128, [a, b, a, b, a, b, a, b])))
+    else panic("not a number")
+}
+
+fn check_binary(limb: u64, size: Size) {
+  value = Nat.from_limbs(List.filled(size, limb))
+  var expected = 0
+  for _ in 0..size { expected = Int(((i128(expected) << 64) + limb) % prime) }
+  number = Number.from_big(value)
+  check(remainder(number) == expected, "from_big")
+  check(number.to_big() == value, "to_big")
+}
+
+fn check_decimal(pattern: Str, size: Size) {
+  text = pattern.repeat(size / pattern.size)
+  var expected = 0
+  for digit in text.bytes { expected = (10 * expected + Int(digit - '0')) % prime }
+  number = Number.parse_decimal(text) else panic("not a number")
+  check(remainder(number) == expected, "parse_decimal")
+  check("{number}" == text, "text")
+}
+
+// These digits give a transform its largest rounding errors.
+pub fn check_hardest_products(size: Size) {
+  (steady, alternating) = (hardest(1.0, 1.0, size), hardest(-1.0, 1.0, size))
+  check_product(steady, steady)
+  check_product(alternating, steady)
+}
+
+// A binary or decimal digit is largest, once it's carried, if it was half of the radix.
+pub fn check_hardest_conversions(limbs: Size) {
+  for limb in [0x7fff_7fff_7fff_7fff, 0x7fff_8001_7fff_8001, u64.max_value()] {
+    check_binary(limb, limbs)
+  }
+
+  for pattern in ["4999", "49995001", "9"] { check_decimal(pattern, 20 * limbs) }
+}
