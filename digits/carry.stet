@@ -131,13 +131,7 @@ inline fn add_bytes(first: u64, second: u64, count: Int, extra: Int) -> u64 {
     invariant has_bits_left(first, second, digits, pending, 8 * (count - i))
     invariant a == first.rotate_right(8 * (count - i)), b == second.rotate_right(8 * (count - i))
 
-    spec bits = 8 * (count - i - 1)
-    proof {
-      byte_comes_round(first, bits)
-      byte_comes_round(second, bits)
-    }
-
-    proof byte_is_added(first, second, digits, pending, bits)
+    proof byte_is_added(first, second, digits, pending, 8 * (count - i - 1))
     (a, b) = (a.rotate_left(8), b.rotate_left(8))
     step = window.step(pending, u8.wrap(a), u8.wrap(b))
     digits = (digits <<% 8) | u64(step.digits)
@@ -200,14 +194,8 @@ fn add(first: [u64], second: [u64], flip: u64, extra: Int) -> List<u64> {
     invariant above(first, second, flip, i).is_added(total, i, pending)
     invariant total[first.size] < if i == first.size { 1 } else { 32 }
 
-    add_word(
-      edit total,
-      i,
-      edit pending,
-      first[i],
-      words.at(second, i) ^ flip,
-      proof_only(above(first, second, flip, i + 1)),
-    )
+    spec done = above(first, second, flip, i + 1)
+    add_word(edit total, i, edit pending, first[i], words.at(second, i) ^ flip, proof_only(done))
   }
 
   spec before = total
@@ -241,16 +229,9 @@ simd fn add_by_blocks(edit total: [u64], first: [u64], second: [u64], flip: u64,
       added[k] ^= if top_start + k < first.size { flip } else { 0 }
     }
 
-    top = descent.add(block.load_padded(first, top_start), added)
-    proof lanes.block_is_added(
-      first,
-      sum.second,
-      top_start,
-      block.load_padded(first, top_start),
-      added,
-      top,
-      descent.state(),
-    )
+    eight = block.load_padded(first, top_start)
+    top = descent.add(eight, added)
+    proof block_is_added(sum, top_start, eight, added, top, descent)
   }
 
   prove every k in 0..8 { top[k] == sum.finished(top_start + k) } by {
@@ -268,15 +249,7 @@ simd fn add_by_blocks(edit total: [u64], first: [u64], second: [u64], flip: u64,
     var added = block.load_padded(second, start)
     for k in 0..8 { added[k] ^= flip }
     finished = descent.add(block.load(first, start), added)
-    proof lanes.block_is_added(
-      first,
-      sum.second,
-      start,
-      block.load(first, start),
-      added,
-      finished,
-      descent.state(),
-    )
+    proof block_is_added(sum, start, block.load(first, start), added, finished, descent)
     block.store(edit total, start, finished)
   }
 
@@ -346,24 +319,10 @@ inline fn Ascent.settle(edit self, finished: Block) -> Block {
   carries = (passing + 2 * starts + @carry) ^ passing
   @carry = carries >> 8
   for k in 0..8 {
-    invariant every j in 0..8 {
-      digits[j]
-        == if j < k {
-          from.after_words(finished, j).settled(finished[j])
-        } else {
-          digits_in(from, finished, j)
-        }
-    }
+    invariant from.has_settled(finished, digits, k)
 
     proof carries_cross_words(from, finished, starts, passing, k)
-    proof carry_comes_in(
-      from.after_words(finished, k),
-      finished[k],
-      digits[k],
-      filled[k],
-      carried[k],
-      (carries >> k) & 1,
-    )
+    proof carry_comes_in(from, finished, k, filled[k], carried[k], (carries >> k) & 1)
     with_carry = if (carries >> k) & 1 == 1 { carried[k] +% 1 } else { carried[k] }
     digits[k] = with_carry & (digits[k] | ~filled[k])
   }
@@ -428,10 +387,7 @@ fn carry_up(edit digits: [u64]) {
     (digits[i], carry) = carry_through(digits[i], words.at(digits, i + 1), carry)
   }
 
-  proof small_word_keeps_its_carry(
-    (old digits)[digits.size - 1],
-    carry_into(old digits, digits.size - 1),
-  )
+  proof top_word_keeps_its_carry(old digits)
   if carry != 0 { panic("there's no room for a carry") }
   proof words_are_settled(old digits, digits, 0)
 }

@@ -36,9 +36,12 @@ proof fn byte_is_added(first: u64, second: u64, digits: u64, pending: Pending, b
   spec (x, y) = (u8.wrap(first >> bits), u8.wrap(second >> bits))
   spec step = window.step(pending, x, y)
   claim has_bits_left(first, second, (digits <<% 8) | u64(step.digits), step.pending, bits)
+  claim comes_round(first, bits), comes_round(second, bits)
 
   strings.spacing_of_part(first, bits)
   window.step_is_right(first >> (bits + 8), second >> (bits + 8), digits, pending, x, y)
+  byte_comes_round(first, bits)
+  byte_comes_round(second, bits)
   byte_is_appended(first, bits)
   byte_is_appended(second, bits)
   free_place_is_filled(digits, u64(step.digits), 8, 51 - bits)
@@ -50,10 +53,17 @@ proof fn byte_is_appended(word: u64, bits: Int) {
   claim bits == 56 or Int(word) >> (bits + 8) == word >> (bits + 8)
 }
 
+// Rotating a word by one more byte brings the next byte down to its end.
+spec fn comes_round(word: u64, bits: Int) -> Bool {
+  require 0 <= bits <= 48
+
+  word.rotate_right(bits + 8).rotate_left(8) == word.rotate_right(bits)
+    and u8.wrap(word.rotate_right(bits)) == u8.wrap(word >> bits)
+}
+
 proof fn byte_comes_round(word: u64, bits: Int) {
   require 0 <= bits <= 48
-  claim word.rotate_right(bits + 8).rotate_left(8) == word.rotate_right(bits) by { cases bits }
-  claim u8.wrap(word.rotate_right(bits)) == u8.wrap(word >> bits) by { cases bits }
+  claim comes_round(word, bits) by { cases bits }
 }
 
 // The digits that are appended can't change the top one of those that were there.

@@ -322,6 +322,13 @@ proof fn small_word_keeps_its_carry(word: u64, carry: u64) {
   claim passes.carry_out(word, 0, carry) == 0 by bits
 }
 
+proof fn top_word_keeps_its_carry(digits: [u64]) {
+  require digits.last() is some(top) and top < 32
+  claim carry_into(digits, digits.size) == 0
+
+  small_word_keeps_its_carry(digits[digits.size - 1], carry_into(digits, digits.size - 1))
+}
+
 // What the pass up by blocks brings to one word from the word below.
 spec data Rising { spill: u64, carry: u64 }
 
@@ -406,20 +413,35 @@ proof fn carries_cross_words(
   }
 }
 
+// The first `count` words of a block have been settled, and the rest only moved to their places.
+spec fn Rising.has_settled(self, finished: Block, digits: Block, count: Int) -> Bool {
+  every k in 0..8 {
+    digits[k]
+      == if k < count {
+        @after_words(finished, k).settled(finished[k])
+      } else {
+        digits_in(self, finished, k)
+      }
+  }
+}
+
 proof fn carry_comes_in(
   from: Rising,
-  finished: u64,
-  digits: u64,
+  finished: Block,
+  k: Int,
   filled: u64,
   carried: u64,
   carry: u64,
 ) {
-  spec below_a_one = passes.below_a_one(digits, spill_from(finished))
+  require 0 <= k < 8
 
-  require digits == from.digits(finished), carry == from.carry, carry <= 1
+  spec (rising, digits) = (from.after_words(finished, k), digits_in(from, finished, k))
+  spec below_a_one = passes.below_a_one(digits, spill_from(finished[k]))
+
+  require digits == rising.digits(finished[k]), carry == rising.carry, carry <= 1
   require filled == digits | below_a_one, carried == filled +% (digits & below_a_one)
 
-  claim from.settled(finished)
+  claim rising.settled(finished[k])
     == (if carry == 1 { carried +% 1 } else { carried }) & (digits | ~filled)
 }
 
@@ -449,6 +471,29 @@ spec fn Addition.rising(self, index: Int) -> Rising {
 spec fn Addition.word(self, index: Int) -> u64 {
   opaque
   @rising(index).settled(@finished(index))
+}
+
+proof fn block_is_added(
+  sum: Addition,
+  start: Int,
+  first: Block,
+  second: Block,
+  finished: Block,
+  descent: Descent,
+) {
+  require sum.first.size == sum.second.size, start >= 0
+  require lanes.is_block_of(sum.first, start, first), lanes.is_block_of(sum.second, start, second)
+  require lanes.is_run(
+    lanes.state_at(sum.first, sum.second, 8 * start + 64),
+    first,
+    second,
+    finished,
+    descent.state(),
+  )
+  claim descent.state() == lanes.state_at(sum.first, sum.second, 8 * start)
+  claim every k in 0..8 { finished[k] == sum.finished(start + k) }
+
+  lanes.block_is_added(sum.first, sum.second, start, first, second, finished, descent.state())
 }
 
 proof fn block_is_settled(sum: Addition, start: Int, finished: Block, count: Int) {
