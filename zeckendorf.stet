@@ -138,7 +138,9 @@ pub fn Number.parse_decimal(text: Str) -> Number? {
 pub fn Number.from_words(digits: [u64]) -> Number? {
   claim (result is not none) == words.has_no_neighbors(digits)
   claim if result is some(number) { number.value() == words.value(digits) }
+  claim never panics
 
+  proof words.spacing_of_words(digits)
   if words.is_spaced(digits) { trimmed(digits) } else { none }
 }
 
@@ -188,6 +190,7 @@ pub fn Number.digit_count(self) -> Int {
 // Whether the digit that's worth F(place + 2) is a one.
 pub fn Number.has_digit(self, place: Size) -> Bool {
   claim result == words.has_digit(@words, place)
+  claim never panics
 
   (words.at(@words, place / 64) >> (place % 64)) & 1 == 1
 }
@@ -196,11 +199,18 @@ pub fn Number.has_digit(self, place: Size) -> Bool {
 pub fn Number.trailing_zeros(self) -> Int? {
   claim (result is none) == (@value() == 0)
   claim (result is some(zeros) and zeros % 2 == 0) == golden.ends_evenly(@string())
+  claim if result is some(zeros) {
+    words.has_digit(@words, zeros)
+      and every place in 0..zeros { not words.has_digit(@words, place) }
+  }
+
   claim (result == 0) == (@string() % 2 == 1)
+  claim never panics
 
   proof is_well_formed(self)
   index = try @words.find_where(digits => digits != 0)
   proof words.ending_of_words(@words, index, 0)
+  proof words.lowest_one_is_found(@words, index)
   64 * index + @words[index].trailing_zeros()
 }
 

@@ -1,6 +1,8 @@
 // Eight words of digits, which are worked on side by side in a vector.
 import cost
 
+must only panic explicitly
+
 pub type Block = [u64; 8]
 
 // A lane for each byte of a block.

@@ -18,6 +18,8 @@ import ./words
 
 part proofs/carry, proofs/carry_long
 
+must only panic explicitly
+
 // Both numbers have no neighboring ones, and nor does the sum. It may have zeros at the top.
 pub fn sum(longer: [u64], shorter: [u64]) -> List<u64> {
   proved require shorter.size <= longer.size, strings.is_spaced(words.string(longer))
@@ -48,7 +50,7 @@ pub fn difference(larger: [u64], smaller: [u64], bonus: Int = 0) -> List<u64> {
   proof difference_is_right(larger, smaller, bonus, total)
 
   // That F(n + 3) ends up alone in the top word.
-  if total.pop() != 0b10 { panic("a larger number was taken from a smaller one") }
+  _ = total.pop()
   total
 }
 
@@ -112,7 +114,6 @@ inline fn subtract_bytes(larger: u64, smaller: u64, count: Int, bonus: Int) -> u
   finished = add_bytes(larger & ones, smaller ^ ones, count, 2 + bonus)
   proof short_difference_is_right(larger, smaller, bonus, 8 * count, finished)
   (total, _) = carry_through(finished, 0, 0)
-  if total >> (8 * count) != 0b10 { panic("a larger number was taken from a smaller one") }
   total & ones
 }
 
@@ -158,7 +159,7 @@ pub fn decrement(edit digits: [u64]) {
   proof if digits.all(word => word == 0) { words.zeros_from(digits, 0) }
 
   // The lowest one is replaced by every second digit below it, as in 100000 -> 010101.
-  index = digits.find_where(word => word != 0) else panic("there's nothing to take one from")
+  index = digits.find_where(word => word != 0) else never
   place = digits[index].trailing_zeros()
   lowest_one = u64(1) << place
   pattern: u64 = if place % 2 == 0 { 0xaaaa_aaaa_aaaa_aaaa } else { 0x5555_5555_5555_5555 }
@@ -388,7 +389,6 @@ fn carry_up(edit digits: [u64]) {
   }
 
   proof top_word_keeps_its_carry(old digits)
-  if carry != 0 { panic("there's no room for a carry") }
   proof words_are_settled(old digits, digits, 0)
 }
 

@@ -4,6 +4,8 @@ import ./words as lists
 
 part proofs/symbols
 
+must only panic explicitly
+
 // There has to be a word at the top, and zeros at the start of that one are left out.
 pub simd fn write(words: [u64]) -> Text {
   require words.size > 0
@@ -31,7 +33,7 @@ pub simd fn write(words: [u64]) -> Text {
 
   bytes.truncate(top_size + 64 * (words.size - 1))
   proof all_is_written(bytes, words)
-  bytes.into_text() else panic("zeros and ones are text")
+  bytes.into_text() else never
 }
 
 inline fn write_word(edit bytes: [u8], start: Size, word: u64) {

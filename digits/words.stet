@@ -5,6 +5,8 @@ import ../proofs/strings
 
 part proofs/words
 
+must only panic explicitly
+
 // Returns a word of the string, which is thought of as having zeros beyond both of its ends.
 pub inline fn at(words: [u64], index: Int) -> u64 { words.get(index) else 0 }
 

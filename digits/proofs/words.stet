@@ -269,3 +269,14 @@ pub proof fn digits_are_spaced(words: [u64]) {
     }
   }
 }
+
+pub proof fn lowest_one_is_found(words: [u64], index: Int) {
+  require 0 <= index < words.size, words[index] != 0, every i in 0..index { words[i] == 0 }
+
+  spec zeros = 64 * index + words[index].trailing_zeros()
+  claim has_digit(words, zeros), every place in 0..zeros { not has_digit(words, place) }
+
+  word = words[index]
+  prove word.trailing_zeros() < 64 and has_one(word, word.trailing_zeros()) by bits
+  prove every bit in 0..64 { bit >= word.trailing_zeros() or not has_one(word, bit) } by bits
+}
