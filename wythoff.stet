@@ -202,10 +202,6 @@ fn excess_of_both(smaller: Number, larger: Number) -> Number? {
 
   proof {
     zeckendorf.is_well_formed(smaller)
-    zeckendorf.is_well_formed(larger)
-  }
-
-  proof {
     zeckendorf.order_of_numbers(smaller, larger)
     count_for_both(smaller.string(), larger.string())
   }

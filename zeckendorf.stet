@@ -38,7 +38,8 @@ pub Number is Shown {
   }
 }
 
-// This runs on each result, so a fault in the arithmetic can't hand out neighboring ones.
+// This runs on each result, so a fault in the code that uses floats can't hand out neighboring
+// ones. The rest of the arithmetic is proved never to fail it.
 inline fn is_normal(digits: [u64]) -> Bool {
   claim result == (digits.last() != 0 and words.has_no_neighbors(digits))
 
@@ -63,7 +64,12 @@ internal inline fn of_words(high: u64, low: u64) -> Number {
   if low != 0 { Number { words: [low] } } else { Number.zero() }
 }
 
-pub fn Number.zero() -> Number { Number { words: [] } }
+pub fn Number.zero() -> Number {
+  claim result.value() == 0
+  claim never panics
+
+  Number { words: [] }
+}
 
 // Returns the Fibonacci number F(index), where F(0) is 0 and F(1) and F(2) are both 1.
 pub fn Number.fibonacci(index: Size) -> Number {
@@ -77,7 +83,6 @@ pub fn Number.fibonacci(index: Size) -> Number {
   proof {
     words.single_one(digits, place)
     strings.single_one(place)
-    words.spacing_of_words(digits)
   }
 
   Number { words: digits }
@@ -128,7 +133,6 @@ pub fn Number.parse_decimal(text: Str) -> Number? {
   claim if text.size < 20 and result is some(number) { number.value() == value_of_digits(text, 10) }
   tested claim if result is some(number) { number.value() == value_of_digits(text, 10) }
 
-  proof if text.size < 20 and plain.is_decimal(text) { short_decimal_fits(text) }
   if text.size < 20 { return Number.from_u64(try text.to_u64()) }
   trimmed(lucas.to_words(rebase.decimal_to_lucas.convert(try plain.of_decimal(text))))
 }
@@ -172,6 +176,7 @@ pub fn Number.digits(self) -> Text {
 
 pub fn Number.is_zero(self) -> Bool {
   claim result == (@value() == 0)
+  claim never panics
 
   proof is_well_formed(self)
   @words.is_empty()
@@ -207,7 +212,6 @@ pub fn Number.trailing_zeros(self) -> Int? {
   claim (result == 0) == (@string() % 2 == 1)
   claim never panics
 
-  proof is_well_formed(self)
   index = try @words.find_where(digits => digits != 0)
   proof words.ending_of_words(@words, index, 0)
   proof words.lowest_one_is_found(@words, index)
@@ -281,7 +285,6 @@ pub fn Number.abs_diff(self, other: Number) -> Number {
 
   proof {
     is_well_formed(self)
-    is_well_formed(other)
     order_of_numbers(self, other)
   }
 
@@ -324,7 +327,6 @@ fn product(larger: Number, smaller: Number) -> Number {
   proved require larger.value() >= smaller.value()
   claim if exact <= u64.max_value() or smaller.value() <= 2 { result.value() == exact }
 
-  proof scaling_keeps_order(1, smaller.value(), larger.value())
   if smaller.to_u64() is some(factor) {
     if larger.to_u64()?.checked_mul(factor) is some(small) { return Number.from_u64(small) }
     if factor <= chunks.max_factor { return larger.times(u16(factor)) }
@@ -426,6 +428,7 @@ pub spec fn Number.value(self) -> Int { words.value(@words) }
 // Its digits, in the form that proofs/strings.stet describes.
 internal spec fn Number.string(self) -> Int { words.string(@words) }
 
+// Whether two neighboring symbols are both ones.
 pub spec fn has_11(text: [u8]) -> Bool {
   any at in 1..text.size { text[at - 1] == '1' and text[at] == '1' }
 }

@@ -193,7 +193,6 @@ fn add(first: [u64], second: [u64], flip: u64, extra: Int) -> List<u64> {
   proof passes.start_is_right(0)
   for i in reverse 0..first.size {
     invariant above(first, second, flip, i).is_added(total, i, pending)
-    invariant total[first.size] < if i == first.size { 1 } else { 32 }
 
     spec done = above(first, second, flip, i + 1)
     add_word(edit total, i, edit pending, first[i], words.at(second, i) ^ flip, proof_only(done))
@@ -311,9 +310,6 @@ inline fn Ascent.settle(edit self, finished: Block) -> Block {
   var starts: u64 = 0, passing: u64 = 0
   for k in 0..8 { starts |= u64(carried[k] < filled[k]) << k }
   for k in 0..8 { passing |= u64(carried[k] == u64.max_value()) << k }
-  prove every k in 0..8 {
-    digits[k] == digits_in(from, finished, k) and spills[k] == spill_from(finished[k])
-  }
 
   prove every k in 0..8 { starts_or_passes(digits[k], spills[k], starts, passing, k) }
   proof carries_cross_words(from, finished, starts, passing, 8)
@@ -379,16 +375,19 @@ fn carry_up(edit digits: [u64]) {
 
   var carry: u64 = 0
   for i in 0..digits.size {
-    invariant carry == carry_into(old digits, i)
+    // The words below this one are settled, and the rest are as they were.
     invariant every j in 0..digits.size {
       digits[j] == if j < i { settled_at(old digits, j) } else { (old digits)[j] }
     }
+
+    invariant carry == carry_into(old digits, i)
 
     proof no_word_clashes(old digits, i)
     (digits[i], carry) = carry_through(digits[i], words.at(digits, i + 1), carry)
   }
 
-  proof top_word_keeps_its_carry(old digits)
+  // The top word is too small for a carry to leave it.
+  prove carry == 0
   proof words_are_settled(old digits, digits, 0)
 }
 

@@ -138,6 +138,8 @@ const extra_if_even: u32 = 1 << 30
 
 // Replaces the marked values by their digits, and adds the digits that their marks call for.
 simd fn sum_of_digits(edit words: [u64], edit extras: [u64], size: Size) -> List<u64> {
+  claim result.size == size + 1
+
   var extras_above = [u32(0); 16]
   for start in reverse 0..words.size by 8 {
     invariant every k in 0..16 { extras_above[k] & ~extra_if_even == 0 }
@@ -154,6 +156,7 @@ simd fn sum_of_digits(edit words: [u64], edit extras: [u64], size: Size) -> List
       lower[k] = if k == 15 { extras_above[0] } else { own[k + 1] }
     }
 
+    // Each extra digit is alone in its chunk, as the sum below needs.
     prove every k in 0..16 { lower[k] & ~extra_if_even == 0 }
     prove every k in 0..8 { lanes.has_no_aligned_11(joined(lower)[k]) }
     block.store(edit words, start, joined(digits))

@@ -20,12 +20,9 @@ pub simd fn write(words: [u64]) -> Text {
   // The next word writes over whatever is left beyond the top one's digits.
   write_word(edit bytes, 0, top << (64 - top_size))
   spec size = top_size + 64 * (words.size - 1)
-  prove every at in 0..top_size { bytes[at] == symbol_at(words, size - 1 - at) } by {
-    top_is_written(top, top_size - 1 - at)
-  }
+  prove every at in 0..top_size { bytes[at] == symbol_at(words, size - 1 - at) }
 
   for i in 0..words.size - 1 {
-    invariant bytes.size == max(size, 64)
     invariant every at in 0..top_size + 64 * i { bytes[at] == symbol_at(words, size - 1 - at) }
 
     write_word(edit bytes, top_size + 64 * i, words[words.size - 2 - i])
@@ -81,7 +78,6 @@ pub simd fn read_words(bytes: [u8]) -> List<u64>? {
     proof word_is_read(bytes, padded, before, strays_before, words, strays)
   }
 
-  proof all_is_read(bytes, words, strays)
   if masks.bitmask_x64(k => strays[k] > 1) != 0 { none } else { words }
 }
 

@@ -96,14 +96,12 @@ fn long_digits_of(number: u64) -> (u64, u64) {
   proof rest_fits(number, top >> 18, 82, left)
   next = if left >= fibonacci[66] { take_digits(edit left, 64) } else { 0 }
   high |= next
-  proof if below_82 < fibonacci[66] { none_are_chosen(left, 64) }
   proof more_are_chosen(number, top >> 18, below_82, next, 18, 64, left)
   prove is_chosen(number, high, 64, left) by {
     prove top | next == ((top >> 18) << 18) + next by bits
   }
 
   spec below_64 = left
-  proof rest_fits(number, high, 64, left)
   upper = take_digits(edit left, 50)
   spec below_50 = left
   middle = take_digits(edit left, 36)
@@ -142,7 +140,6 @@ inline fn take_digits(edit left: u64, place: Int) -> u64 {
 
   // Whether it's too high can't be predicted, so there's no branch.
   is_high = u64(worth > left)
-  prove guess == guess_for(left, place) and worth == raised(guess, place)
   proof {
     chunk_is_chosen(left, place, guess - is_high)
     short_digits_are_right(guess - is_high)

@@ -44,14 +44,7 @@ pub fn trim(edit words: List<u64>) {
   claim words.last() != 0, string(words) == string(old words)
   claim cost.steps() <= old words.size - words.size
 
-  while words.last() == 0 {
-    invariant words.size <= old words.size
-    invariant every i in 0..old words.size { word_at(words, i) == (old words)[i] }
-
-    _ = words.pop()
-  }
-
-  proof same_words_from(words, old words, 0)
+  while words.last() == 0 { _ = words.pop() }
 }
 
 // Moves every digit up by one or two places. The result may have zeros at the top.

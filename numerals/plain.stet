@@ -119,12 +119,4 @@ proof fn strays_are_found(text: [u8], end: Int, before: [u8; 32], strays: [u8; 3
   }
 
   claim has_no_strays(strays) == is_decimal(text[max(end - 32, 0)..])
-
-  start = max(end - 32, 0)
-  if has_no_strays(strays) {
-    prove has_no_strays(before)
-    prove every at in start..end { text[at] is '0'..='9' } by { prove strays[end - 1 - at] <= 9 }
-  }
-
-  if is_decimal(text[start..]) { prove is_decimal(text[end..]) and has_no_strays(before) }
 }

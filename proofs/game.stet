@@ -53,7 +53,6 @@ proof fn partner_is_unique(x: Int, y: Int) {
   if fits_formula(x, y) {
     other = partner_of(x)
     floor_is_unique((x - y).abs(), min(x, y))
-    floor_is_unique((x - other).abs(), min(x, other))
     floor_grows((x - y).abs(), (x - other).abs())
     floor_grows((x - other).abs(), (x - y).abs())
     if y < x <= other { is_not_in_both(x, y, other - x) }
@@ -67,12 +66,7 @@ proof fn partner_fits(x: Int) {
 
   floor_is_found(x)
   m = floor_phi(x) - x
-  golden.phi_keeps_sign(m + x, -x)
-  golden.phi_keeps_sign(m + x + 1, -x)
-  golden.phi_keeps_sign(-x, m)
-  golden.phi_keeps_sign(-x - 1, m + 1)
   golden.has_a_sign(x, -m - 1)
-  golden.has_a_sign(x + 1, -m - 1)
 }
 
 // No pile but the empty one is both a smaller and a larger pile.
@@ -80,8 +74,6 @@ proof fn is_not_in_both(x: Int, m: Int, n: Int) {
   require 0 <= m < x, n >= 0, golden.is_floor(x - m, m)
   claim not golden.is_floor(n, x)
 
-  golden.phi_keeps_sign(-x, m)
-  golden.phi_keeps_sign(-x - 1, m + 1)
   golden.has_a_sign(x, -m)
   golden.sum_is_positive(x, -m, 0, m - n)
   golden.sum_is_positive(-x - 1, m + 1, x + 1, -n)
@@ -104,8 +96,6 @@ proof fn count_is_unique(x: Int, y: Int, from: Piles, count: Int) {
   claim (left.0 >= 0 and left.1 >= 0 and fits_formula(left.0, left.1))
     == (count == count_to_win(x, y, from))
 
-  partner_fits(x)
-  partner_fits(y)
   if x >= count { partner_is_unique(y, x - count) }
   if y >= count { partner_is_unique(x, y - count) }
   floor_is_unique((x - y).abs(), min(x, y) - count)
@@ -122,18 +112,13 @@ proof fn some_count_is_positive(x: Int, y: Int) {
   require x >= 0, y >= 0
   claim fits_formula(x, y) == has_no_count(x, y)
 
-  partner_is_unique(x, y)
   partner_is_unique(y, x)
-  floor_is_unique((x - y).abs(), min(x, y))
 
   // If the smaller pile's partner is too large to reach, the piles differ by less than those two
   // do.
   smaller = min(x, y)
   partner_fits(smaller)
-  if partner_of(smaller) > max(x, y) {
-    floor_is_unique(partner_of(smaller) - smaller, smaller)
-    floor_grows((x - y).abs(), partner_of(smaller) - smaller)
-  }
+  if partner_of(smaller) > max(x, y) { floor_is_unique(partner_of(smaller) - smaller, smaller) }
 }
 
 proof fn formula_is_right(x: Int, y: Int) {
@@ -142,6 +127,8 @@ proof fn formula_is_right(x: Int, y: Int) {
   claim loses(x, y) == fits_formula(x, y)
 
   some_count_is_positive(x, y)
+
+  // The theorem holds for every smaller position, so just one count of each kind leaves a lost one.
   prove every n in 1..x + 1 { loses(x - n, y) == (n == count_to_win(x, y, :first)) } by {
     formula_is_right(x - n, y)
     count_is_unique(x, y, :first, n)
@@ -157,9 +144,6 @@ proof fn formula_is_right(x: Int, y: Int) {
     count_is_unique(x, y, :both, n)
   }
 
-  partner_fits(x)
-  partner_fits(y)
-  unfold loses(x, y)
   (a, b, c) = (count_to_win(x, y, :first), count_to_win(x, y, :second), count_to_win(x, y, :both))
   prove if a > 0 { loses(x - a, y) }
   prove if b > 0 { loses(x, y - b) }

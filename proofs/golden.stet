@@ -28,12 +28,7 @@ pub proof fn sum_is_positive(a: Int, b: Int, c: Int, d: Int) {
   decreases disagreement(a, b) + disagreement(c, d)
   claim if is_positive(a, b) and is_positive(c, d) { is_positive(a + c, b + d) }
 
-  if disagreement(a, b) + disagreement(c, d) > 0 {
-    phi_keeps_sign(a, b)
-    phi_keeps_sign(c, d)
-    phi_keeps_sign(a + c, b + d)
-    sum_is_positive(b, a + b, d, c + d)
-  }
+  if disagreement(a, b) + disagreement(c, d) > 0 { sum_is_positive(b, a + b, d, c + d) }
 }
 
 // Whether m <= n phi < m + 1.
@@ -46,17 +41,10 @@ pub proof fn sign_by_squares(m: Int, n: Int) {
   claim is_positive(m, -n) == (m * m > m * n + n * n)
   claim is_positive(-m, n) == (m * m < m * n + n * n)
 
-  has_a_sign(m, -n)
+  // Multiplying by phi turns m - n phi into -(n - (m - n) phi), and m^2 - mn - n^2 changes sign
+  // too.
   phi_keeps_sign(m, -n)
-  phi_keeps_sign(-m, n)
-  if n == 0 {
-    scaling_keeps_order(0, m, m)
-  } else if m < n {
-    scaling_keeps_order(m, n, m)
-    scaling_keeps_order(0, n, n)
-  } else {
-    sign_by_squares(n, m - n)
-  }
+  if 0 < n <= m { sign_by_squares(n, m - n) }
 }
 
 // Whether the lowest one has an even number of zeros below it. That's false for zero.
@@ -77,10 +65,9 @@ pub proof fn error_is_small(n: Int) {
   if n > 0 {
     error_is_small(n / 2)
     above = worth(n / 2)
+
+    // Appending a digit d turns an error e into -(e + d) / phi, so each bound is multiplied by phi.
     phi_keeps_sign(digits.value + 1, -digits.lowered)
-    phi_keeps_sign(-digits.value - 1, digits.lowered + 1)
-    phi_keeps_sign(digits.value + 2, -digits.lowered - 1)
-    phi_keeps_sign(-digits.value, digits.lowered)
     sum_is_positive(above.value + 1, -above.lowered, 1, 0)
     sum_is_positive(-above.value - 1, above.lowered + 1, 1, 0)
     has_a_sign(above.value + 2, -above.lowered - 1)
@@ -94,7 +81,6 @@ pub proof fn shift_multiplies_by_phi(n: Int) {
   claim is_floor(value(n), value(2 * n) - if ends_evenly(n) { 1 } else { 0 })
 
   error_is_small(2 * n)
-  has_a_sign(value(2 * n), -value(n))
   has_a_sign(value(2 * n) - 1, -value(n))
   sum_is_positive(-value(2 * n) - 1, value(n) + 1, 2, -1)
 }
@@ -139,14 +125,12 @@ pub proof fn multiple_is_exact(n: Int, power: Int) {
   claim is_spaced(multiple(n, power)), is_floor(value(n), times_phi), times_phi >= 0
 
   shift_multiplies_by_phi(n)
-  prove is_spaced(2 * n) and is_spaced(4 * n) and is_spaced(n / 2)
-  prove value(4 * n) == value(2 * n) + value(n) and value(n / 2) + n % 2 == value(2 * n) - value(n)
+
+  // Rounding down takes one from the digits that have been moved.
   if n > 0 {
     previous_is_one_less(2 * n)
     previous_is_one_less(4 * n)
   }
-
-  if n > 1 { previous_is_one_less(n / 2) }
 }
 
 // A string's ending is that of its low digits, unless they're all zeros.
@@ -157,8 +141,6 @@ pub proof fn ending_of_joined(high: Int, low: Int, places: Int) {
   claim ends_evenly(strings.joined(high, low, places)) == ends_evenly(low)
   claim previous(strings.joined(high, low, places)) == strings.joined(high, previous(low), places)
 
-  strings.last_digit_of_joined(high, low, places)
-  strings.last_digit_of_joined(high, previous(low), places)
   if low % 2 == 0 { ending_of_joined(high, low / 2, places - 1) }
 }
 
@@ -177,8 +159,6 @@ pub proof fn ending_of_zeros(high: Int, places: Int) {
 
   if places > 0 {
     ending_of_zeros(high, places - 1)
-    strings.last_digit_of_joined(high, 0, places)
-    strings.last_digit_of_joined(previous(high), low, places)
     filler_alternates(ends_evenly(high), 64 - places)
   }
 }

@@ -12,7 +12,6 @@ proof fn partner_is_shifted(n: Int) {
   smaller = min(n, partner_digits(n))
   golden.error_is_small(smaller)
   golden.has_a_sign(strings.value(smaller), -strings.worth(smaller).lowered)
-  prove max(n, partner_digits(n)) == 2 * smaller
   partner_is_unique(strings.value(n), strings.value(partner_digits(n)))
 }
 
@@ -35,12 +34,10 @@ proof fn errors_are_compared(a: Int, b: Int) {
     (even, odd) = if a % 2 == 0 { (x, y) } else { (y, x) }
     golden.error_is_small(a)
     golden.error_is_small(b)
-    golden.has_a_sign(odd.value + 2, -odd.lowered - 1)
     golden.sum_is_positive(even.value + 2, -even.lowered - 1, -odd.value - 2, odd.lowered + 1)
     golden.has_a_sign(even.value - odd.value, odd.lowered - even.lowered)
   } else if a != b {
     errors_are_compared(b / 2, a / 2)
-    golden.phi_keeps_sign(x.value - y.value, y.lowered - x.lowered)
   }
 }
 
@@ -56,7 +53,6 @@ proof fn count_for_both(smaller: Int, larger: Int) {
 
   (low, high) = (strings.value(2 * smaller), strings.value(2 * larger))
   strings.order_is_kept(smaller, larger)
-  prove strings.is_spaced(2 * smaller) and strings.value(4 * smaller) == low + x
   errors_are_compared(2 * larger, 2 * smaller)
   golden.error_is_small(2 * smaller)
   golden.error_is_small(2 * larger)
@@ -133,10 +129,7 @@ proof fn longer_partner_is_larger(pile: Number, other: Number, size: Int, other_
   claim pile.value() < partner_of(other.value())
 
   zeckendorf.is_well_formed(pile)
-  zeckendorf.is_well_formed(other)
   partner_is_shifted(other.string())
-  shift_of_sum(size, other_size - size)
-  scaling_keeps_order(1, 1 << (other_size - size), 1 << size)
   strings.order_is_kept(pile.string(), 2 * other.string())
 }
 
@@ -180,6 +173,8 @@ proof fn counts_are_wins(position: Position) {
     position.is_won_by(move) == (0 < move.count.value() == count_to_win(x, y, move.from))
   } by {
     count_is_unique(x, y, move.from, move.count.value())
+
+    // What the move leaves is lost just if it fits the formula.
     (first, second) = left_after(x, y, move.from, move.count.value())
     if first >= 0 and second >= 0 { formula_is_right(first, second) }
   }

@@ -16,7 +16,6 @@ internal proof fn order_of_numbers(a: Number, b: Number) {
   claim if a.words.size > b.words.size { a.value() > b.value() }
 
   is_well_formed(a)
-  is_well_formed(b)
   strings.order_is_kept(a.string(), b.string())
   if a.words.size < b.words.size { words.order_from(a.words, b.words, b.words.size - 1) }
   if a.words.size > b.words.size { words.order_from(b.words, a.words, a.words.size - 1) }
@@ -45,7 +44,6 @@ proof fn short_words_are_spaced(high: u64, low: u64) {
   claim words.has_no_neighbors([low]) == strings.is_spaced(low)
 
   words.spacing_of_words([low, high])
-  words.spacing_of_words([low])
 }
 
 proof fn size_limits_value(number: Number) {
@@ -54,8 +52,6 @@ proof fn size_limits_value(number: Number) {
   claim if number.words.size > 2 { number.value() > u64.max_value() }
 
   is_well_formed(number)
-  unfold words.string_from(number.words, 0) 3
-  prove strings.is_spaced(1 << 128) and strings.value(1 << 128) > u64.max_value()
   strings.order_is_kept(number.string(), 1 << 128)
   if number.words.size > 2 {
     words.order_from([u64.max_value(), u64.max_value()], number.words, number.words.size - 1)
@@ -72,22 +68,10 @@ proof fn spacing_of_text(text: [u8], digits: [u64]) {
   if words.has_no_neighbors(digits) {
     prove every at in 1..text.size { not (text[at - 1] == '1' and text[at] == '1') } by {
       words.digit_is_spaced(digits, text.size - at)
-      prove symbols.has_digit(text, text.size - at) == words.has_digit(digits, text.size - at)
-      prove symbols.has_digit(text, text.size - at - 1)
-        == words.has_digit(digits, text.size - at - 1)
     }
   }
 
-  if not has_11(text) {
-    prove every place in 1..64 * digits.size { not words.has_11_at(digits, place) } by {
-      prove symbols.has_digit(text, place) == words.has_digit(digits, place)
-      prove symbols.has_digit(text, place - 1) == words.has_digit(digits, place - 1)
-      at = text.size - place
-      prove at < 1 or not (text[at - 1] == '1' and text[at] == '1')
-    }
-
-    words.digits_are_spaced(digits)
-  }
+  if not has_11(text) { words.digits_are_spaced(digits) }
 }
 
 proof fn same_digits(text: [u8], digits: [u64], kept: [u64]) {
@@ -95,18 +79,4 @@ proof fn same_digits(text: [u8], digits: [u64], kept: [u64]) {
   claim symbols.spells(text, kept)
 
   words.same_string_same_words(digits, kept, max(digits.size, kept.size))
-  prove every place in 0..max(text.size, 64 * kept.size) {
-    symbols.has_digit(text, place) == words.has_digit(kept, place)
-  } by {
-    prove words.word_at(digits, place / 64) == words.word_at(kept, place / 64)
-  }
-}
-
-proof fn short_decimal_fits(text: [u8]) {
-  require text.size < 20, plain.is_decimal(text)
-  decreases text.size
-  claim value_of_digits(text, 10) < pow10(text.size) <= pow10(19)
-
-  pow10_grows(text.size, 19)
-  if text.size > 0 { short_decimal_fits(text[..text.size - 1]) }
 }

@@ -35,10 +35,7 @@ proof fn ending_of_joined(high: Int, low: Int, places: Int) {
   decreases places
   claim ending(joined(high, low, places)) == ending_after(ending(high), low, places)
 
-  if places > 0 {
-    strings.last_digit_of_joined(high, low, places)
-    ending_of_joined(high, low / 2, places - 1)
-  }
+  if places > 0 { ending_of_joined(high, low / 2, places - 1) }
 }
 
 pub proof fn clash_stays(high: Int, low: Int, places: Int) {
@@ -46,10 +43,7 @@ pub proof fn clash_stays(high: Int, low: Int, places: Int) {
   decreases places
   claim if ending(high) is :clash { ending(joined(high, low, places)) is :clash }
 
-  if places > 0 {
-    strings.last_digit_of_joined(high, low, places)
-    clash_stays(high, low / 2, places - 1)
-  }
+  if places > 0 { clash_stays(high, low / 2, places - 1) }
 }
 
 pub proof fn ending_of_spaced(n: Int) {
@@ -117,7 +111,6 @@ pub proof fn word_is_settled(high: Int, word: u64, above: u64, carry: u64) {
     == (settled(high, carry_out(word, above, carry) == 1) << 64) + settled_word(word, above, carry)
 
   bits_are_settled(high, word, above, carry, 0)
-  prove has_carry_at(word, above, carry, 0) == (carry == 1) by bits
 }
 
 spec fn has_carry_at(word: u64, above: u64, carry: u64, bit: Int) -> Bool {
@@ -236,11 +229,8 @@ proof fn digits_are_appended(finished: Int, held: Int, digits: Int, count: Int, 
   } else {
     low = digits - (1 << count)
     prove finished % 2 == 0 and ending(finished + 1) is :one | :under_11
-    prove worth(finished + 1) == worth(finished).plus(worth(1))
-    ending_of_joined(finished + 1, low, count)
     strings.worth_of_joined(finished + 1, low, count)
     strings.worth_of_joined(1, low, count)
-    cases count
   }
 }
 
@@ -268,11 +258,9 @@ pub proof fn step_is_right(
   )
   claim digits < 1 << count or finished % 2 == 0
 
-  unfold is_partial_sum(a, b, finished, held)
   digits_are_appended(finished, held, digits, count, next)
   strings.worth_of_joined(a, x, count)
   strings.worth_of_joined(b, y, count)
-  cases count
 }
 
 // The same for the last four digits, which take in the held ones and `extra`, and leave none held.
@@ -292,7 +280,6 @@ pub proof fn last_step_is_right(a: Int, b: Int, finished: Int, held: Int, extra:
   claim is_ready(16 * finished + digits, value(a) + value(b) + extra)
   claim digits < 16 or finished % 2 == 0
 
-  unfold is_partial_sum(a, b, finished, held)
   digits_are_appended(finished, held, digits, 4, 0)
 }
 
@@ -304,11 +291,6 @@ pub proof fn start_is_right(a: Int) {
   strings.spacing_of_joined(a / 16, a % 16, 4)
   strings.worth_of_joined(a / 16, a % 16, 4)
   ending_of_spaced(a / 16)
-  prove every low in 0..16 {
-    if is_spaced(low) {
-      low <= 0b1010 and is_held(4 * low) and held_worth(4 * low) == worth(low)
-    }
-  }
 }
 
 // Digits with no neighboring ones can go on top of a string without making a clash.
@@ -318,7 +300,6 @@ pub proof fn spaced_top_is_harmless(high: Int, low: Int, places: Int) {
   decreases places
   claim ending(joined(high, low, places)) == ending(low)
 
-  strings.last_digit_of_joined(high, low, places)
   if places > 1 {
     spaced_top_is_harmless(high, low / 2, places - 1)
   } else {

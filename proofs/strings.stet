@@ -48,7 +48,6 @@ pub proof fn worth_of_joined(high: Int, low: Int, places: Int) {
   decreases places
   claim worth(joined(high, low, places)) == worth(high).up(places).plus(worth(low))
 
-  last_digit_of_joined(high, low, places)
   if places > 1 {
     worth_of_joined(high, low / 2, places - 1)
     one_place_higher(worth(high), places - 1)
@@ -61,11 +60,6 @@ pub proof fn last_digit_of_joined(high: Int, low: Int, places: Int) {
   claim joined(high, low, places) / 2 == joined(high, low / 2, places - 1)
   claim joined(high, low, places) % 2 == low % 2
   claim 1 << places == 2 * (1 << (places - 1))
-
-  shift_of_sum(1, places - 1)
-  multiply_both_sides(1 << places, 2 * (1 << (places - 1)), high)
-  mul_nonnegative(high, 1 << (places - 1))
-  prove joined(high, low, places) == 2 * joined(high, low / 2, places - 1) + low % 2
 }
 
 // The same, for a string whose low digits are those of a word, from one of its bits up.
@@ -76,7 +70,6 @@ pub proof fn next_bit(high: Int, word: u64, bit: Int) {
   claim digits >= 0, digits / 2 == joined(high, Int(word) >> (bit + 1), 63 - bit)
   claim digits % 2 == (word >> bit) & 1
 
-  last_digit_of_joined(high, Int(word) >> bit, 64 - bit)
   prove (Int(word) >> bit) / 2 == Int(word) >> (bit + 1)
 }
 
@@ -86,17 +79,6 @@ proof fn one_place_higher(digits: Worth, places: Int) {
   claim digits.up(places + 1).lowered == digits.up(places).value
 
   prove every i in 2..94 { fibonacci[i] == fibonacci[i - 1] + fibonacci[i - 2] }
-
-  multiply_both_sides(
-    fibonacci[places + 2],
-    fibonacci[places + 1] + fibonacci[places],
-    digits.value,
-  )
-  multiply_both_sides(
-    fibonacci[places + 1],
-    fibonacci[places] + fibonacci[places - 1],
-    digits.lowered,
-  )
 }
 
 pub proof fn spacing_of_joined(high: Int, low: Int, places: Int) {
@@ -105,21 +87,14 @@ pub proof fn spacing_of_joined(high: Int, low: Int, places: Int) {
   claim is_spaced(joined(high, low, places))
     == (is_spaced(high) and is_spaced(low) and (high % 2 == 0 or low < 1 << (places - 1)))
 
-  last_digit_of_joined(high, low, places)
-  if places > 1 {
-    last_digit_of_joined(high, low / 2, places - 1)
-    spacing_of_joined(high, low / 2, places - 1)
-  }
+  if places > 1 { spacing_of_joined(high, low / 2, places - 1) }
 }
 
 pub proof fn spacing_of_word(word: u64) {
   decreases word
   claim is_spaced(word) == (word & (word >> 1) == 0)
 
-  if word > 0 {
-    spacing_of_word(word >> 1)
-    prove (word & (word >> 1) == 0) == (word & 3 != 3 and (word >> 1) & (word >> 2) == 0) by bits
-  }
+  if word > 0 { spacing_of_word(word >> 1) }
 }
 
 // Strings with no neighboring ones are in the same order as their values, so no two have one value.
@@ -151,7 +126,6 @@ pub proof fn spacing_of_part(word: u64, bits: Int) {
   spacing_of_word(word)
   spacing_of_word(top)
   spacing_of_word(byte)
-  prove top & (top >> 1) == 0 by bits
 }
 
 // F(0) is 0, and F(1) is 1.
@@ -165,10 +139,7 @@ pub proof fn single_one(place: Int) {
   claim is_number(1 << place, nth_fibonacci(place + 2))
   claim worth(1 << place).lowered == nth_fibonacci(place + 1)
 
-  if place > 0 {
-    single_one(place - 1)
-    last_digit_of_joined(1, 0, place)
-  }
+  if place > 0 { single_one(place - 1) }
 }
 
 // This says less than worth_of_joined, but for any number of places.
@@ -177,11 +148,7 @@ pub proof fn parts_add_up(high: Int, low: Int, places: Int) {
   decreases places
   claim worth(joined(high, low, places)) == worth(joined(high, 0, places)).plus(worth(low))
 
-  if places > 0 {
-    last_digit_of_joined(high, low, places)
-    last_digit_of_joined(high, 0, places)
-    parts_add_up(high, low / 2, places - 1)
-  }
+  if places > 0 { parts_add_up(high, low / 2, places - 1) }
 }
 
 // A string and its opposite add up to a row of ones, which is worth F(places + 3) - 2.
@@ -192,8 +159,5 @@ pub proof fn worth_of_flipped(n: Int, places: Int) {
   spec both = worth(n).plus(worth((1 << places) - 1 - n))
   claim both.value == value(2 * (1 << places)) - 2, both.lowered == value(1 << places) - 1
 
-  if places > 0 {
-    last_digit_of_joined(1, 0, places)
-    worth_of_flipped(n / 2, places - 1)
-  }
+  if places > 0 { worth_of_flipped(n / 2, places - 1) }
 }

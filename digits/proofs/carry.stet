@@ -25,7 +25,6 @@ proof fn first_byte_is_next(first: u64, second: u64, bits: Int) {
 
   strings.spacing_of_part(first, bits)
   window.holding_is_right(first >> bits)
-  prove (first >> bits) / 16 == first >> (bits + 4) by bits
   prove (first >> (bits + 4)) >> (59 - bits) == first >> 63 by bits
 }
 
@@ -41,7 +40,6 @@ proof fn byte_is_added(first: u64, second: u64, digits: u64, pending: Pending, b
   strings.spacing_of_part(first, bits)
   window.step_is_right(first >> (bits + 8), second >> (bits + 8), digits, pending, x, y)
   byte_comes_round(first, bits)
-  byte_comes_round(second, bits)
   byte_is_appended(first, bits)
   byte_is_appended(second, bits)
   free_place_is_filled(digits, u64(step.digits), 8, 51 - bits)
@@ -63,7 +61,7 @@ spec fn comes_round(word: u64, bits: Int) -> Bool {
 
 proof fn byte_comes_round(word: u64, bits: Int) {
   require 0 <= bits <= 48
-  claim comes_round(word, bits) by { cases bits }
+  claim comes_round(word, bits)
 }
 
 // The digits that are appended can't change the top one of those that were there.
@@ -94,7 +92,6 @@ proof fn short_sum_is_right(high: u64, low: u64, finished: u64, added: Int) {
   )
   passes.word_is_settled(high, finished, high, 0)
   passes.word_is_settled(0, high, 0, carry)
-  prove passes.carry_out(high, 0, carry) == 0 by bits
 }
 
 // Whether `larger - smaller + bonus` is a number that has no more digits than `larger`.
@@ -123,9 +120,7 @@ proof fn complement_subtracts(larger: Int, smaller: Int, bonus: Int, places: Int
   strings.order_is_kept(larger, one)
   strings.order_is_kept(total, 2 * one)
   strings.order_is_kept(total, 4 * one)
-  prove 2 * one <= total < 4 * one
   if total >= 3 * one { strings.spacing_of_joined(3, total - 3 * one, places) }
-  strings.spacing_of_joined(2, rest, places)
   strings.parts_add_up(2, rest, places)
 }
 
@@ -154,5 +149,4 @@ proof fn short_difference_is_right(
   is_settled(finished, strings.value(larger) + strings.value(smaller ^ ones) + 2 + bonus)
   passes.word_is_settled(0, finished, 0, 0)
   complement_subtracts(larger, smaller, bonus, places, passes.settled(finished, false))
-  cases places
 }

@@ -36,8 +36,6 @@ proof fn all_is_flipped(second: [u64], size: Int, index: Int) {
   if index < size {
     all_is_flipped(second, size, index + 1)
     shift_of_sum(64, 64 * (size - index - 1))
-    word = words.word_at(second, index)
-    prove word ^ u64.max_value() == u64.max_value() - word by bits
   }
 }
 
@@ -53,12 +51,9 @@ proof fn difference_is_right(larger: [u64], smaller: [u64], bonus: Int, total: [
 
   size = larger.size
   all_is_flipped(smaller, size, 0)
-  words.string_is_below(larger, 0)
   words.string_is_below(total[..size], 0)
   words.top_word_is_above(total, 0)
-  if size == 0 {
-    strings.order_is_kept(words.string(total), 0b10)
-  } else {
+  if size > 0 {
     complement_subtracts(
       words.string(larger),
       words.string(smaller),
@@ -155,7 +150,6 @@ proof fn top_byte_is_added(
   claim step.digits < 512
 
   finished = words.string_from(before, index) / 16
-  unfold passes.is_partial_sum(done.first, done.second, finished, window.held(pending))
   strings.spacing_of_part(first, 56)
   window.step_is_right(
     done.first,
@@ -165,7 +159,6 @@ proof fn top_byte_is_added(
     u8(first >> 56),
     u8(second >> 56),
   )
-  words.same_words_from(before, total, index + 1)
   spill_is_added(before[index], u64(step.digits) >> 4)
 }
 
@@ -209,13 +202,11 @@ proof fn next_byte_is_added(
     x,
     y,
   )
-  strings.last_digit_of_joined(top, kept, places)
   byte_is_appended(first, 8 * byte)
   byte_is_appended(second, 8 * byte)
   kept_digits_grow(digits, step.digits, places)
   byte_is_joined(done.first, first >> bits, 64 - bits, x)
   byte_is_joined(done.second, second >> bits, 64 - bits, y)
-  byte_is_joined(top, kept, places, step.digits)
 }
 
 proof fn kept_digits_grow(digits: u64, next: u64, places: Int) {
@@ -232,9 +223,6 @@ proof fn byte_is_joined(high: Int, low: Int, places: Int, byte: Int) {
   require places >= 0
   claim strings.joined(high, 256 * low + byte, places + 8)
     == 256 * strings.joined(high, low, places) + byte
-
-  shift_of_sum(8, places)
-  multiply_both_sides(1 << (places + 8), 256 * (1 << places), high)
 }
 
 proof fn words_are_finished(
@@ -257,7 +245,6 @@ proof fn words_are_finished(
   claim window.finish(pending, extra) < 32
 
   window.finish_is_right(done.first, done.second, words.string(before) / 16, pending, extra)
-  words.same_words_from(before, total, 1)
   spill_is_added(before[0], window.finish(pending, extra))
 }
 
@@ -292,8 +279,6 @@ proof fn no_word_clashes(digits: [u64], index: Int) {
     no_word_clashes(digits, index - 1)
     passes.clash_stays(words.string_from(digits, index), words.word_at(digits, index - 1), 64)
   }
-
-  is_settled(words.string_from(digits, index), strings.value(words.string_from(digits, index)))
 }
 
 proof fn words_are_settled(digits: [u64], settled: [u64], index: Int) {
@@ -320,13 +305,6 @@ proof fn words_are_settled(digits: [u64], settled: [u64], index: Int) {
 proof fn small_word_keeps_its_carry(word: u64, carry: u64) {
   require word < 32, carry <= 1
   claim passes.carry_out(word, 0, carry) == 0 by bits
-}
-
-proof fn top_word_keeps_its_carry(digits: [u64]) {
-  require digits.last() is some(top) and top < 32
-  claim carry_into(digits, digits.size) == 0
-
-  small_word_keeps_its_carry(digits[digits.size - 1], carry_into(digits, digits.size - 1))
 }
 
 // What the pass up by blocks brings to one word from the word below.
@@ -403,9 +381,7 @@ proof fn carries_cross_words(
   claim from.after_words(finished, count).spill
     == if count == 0 { from.spill } else { spill_from(finished[count - 1]) }
 
-  prove every k in 0..8 { not (has_bit(starts, k) and has_bit(passes_on, k)) }
   prove starts & passes_on == 0 by bits
-  prove carries < 512 and carries & 1 == from.carry by bits
   if count > 0 {
     carries_cross_words(from, finished, starts, passes_on, count - 1)
     (digits, above) = (digits_in(from, finished, count - 1), spill_from(finished[count - 1]))
@@ -504,10 +480,7 @@ proof fn block_is_settled(sum: Addition, start: Int, finished: Block, count: Int
     sum.rising(start).after_words(finished, k).settled(finished[k]) == sum.word(start + k)
   }
 
-  if count > 0 {
-    block_is_settled(sum, start, finished, count - 1)
-    unfold sum.word(start + count - 1)
-  }
+  if count > 0 { block_is_settled(sum, start, finished, count - 1) }
 }
 
 // What the pass up has still to settle when it comes to a word.
@@ -550,7 +523,6 @@ proof fn blocks_are_settled(sum: Addition, total: [u64], index: Int) {
   if index + 1 < total.size {
     blocks_are_settled(sum, total, index + 1)
   } else {
-    prove finished == 0
     small_word_keeps_its_carry(from.digits(finished), from.carry)
   }
 }

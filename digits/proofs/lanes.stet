@@ -22,20 +22,10 @@ proof fn states_are_ordered(state: u8) {
   claim ordered_states[place(state)] == state & 63
   claim successor(state) == ordered_states[min(place(state) + 1, 15)], successor(state) < 64
   claim place(successor(state)) == min(place(state) + 1, 15)
-
-  prove every n in 0..64 {
-    places[n] == 16
-      or (ordered_states[places[n]] == n
-        and successors[n] == ordered_states[min(places[n] + 1, 15)]
-        and successors[n] < 64
-        and place(successors[n]) == min(places[n] + 1, 15))
-  }
 }
 
 proof fn low_bits_decide(state: u8, input: u8) {
   claim next_state(state, input) == next_state(state & 63, input)
-
-  prove (state +% input) & 63 == ((state & 63) +% input) & 63 by bits
 }
 
 proof fn step_keeps_order(low: u8, high: u8, input: u8) {
@@ -45,7 +35,6 @@ proof fn step_keeps_order(low: u8, high: u8, input: u8) {
   states_are_ordered(low)
   states_are_ordered(high)
   low_bits_decide(low, input)
-  low_bits_decide(high, input)
   prove every a in 0..16 {
     every b in 0..16 {
       every n in 0..14 {
@@ -92,7 +81,6 @@ proof fn three_steps_narrow(state: u8, a: u8, b: u8, c: u8) {
     }
   }
 
-  prove is_narrow(a, b, c)
   three_steps_keep_order(first_state, state, a, b, c)
   three_steps_keep_order(state, ordered_states[15], a, b, c)
   states_are_ordered(lowest)
@@ -147,9 +135,7 @@ proof fn lane_has_two_ends(added: Lane, low: u8) {
 
   prove every j in 0..4 { is_input(added.input(j)) } by bits
   (first, a, b, c) = (added.input(0), added.input(1), added.input(2), added.input(3))
-  prove added.after(low, 4) == after_three(next_state(low, first), a, b, c)
   prove added.after(high, 4) == after_three(next_state(high, first), a, b, c)
-  states_are_ordered(low)
   step_keeps_order(low, high, first)
   three_steps_keep_order(next_state(low, first), next_state(high, first), a, b, c)
   three_steps_narrow(next_state(low, first), a, b, c)
@@ -165,8 +151,6 @@ spec fn chosen(lowest: u8, is_high: Bool) -> u8 {
 proof fn lane_ignores_top_bits(added: Lane, state: u8) {
   claim every count in 1..5 { added.after(state, count) == added.after(state & 63, count) }
   claim added.finished(state, 4) == added.finished(state & 63, 4)
-
-  low_bits_decide(state, added.input(0))
 }
 
 pub spec fn Descent.is_valid(self) -> Bool { @is_next <= 1 and place(@lowest[63]) < 16 }
@@ -196,8 +180,6 @@ pub spec fn has_no_aligned_11(word: u64) -> Bool { word & (word >> 1) & 0x5555_5
 proof fn lane_is_valid(first: Block, second: Block, k: Int) {
   require 0 <= k < 64, has_no_aligned_11(first[(63 - k) / 8])
   claim lane(first, second, k).is_valid()
-
-  byte_has_no_11(first[(63 - k) / 8], (63 - k) % 8)
 }
 
 proof fn byte_has_no_11(word: u64, index: Int) {
@@ -270,8 +252,6 @@ proof fn starts_are_right(
     lane_has_two_ends(added, low)
     lane_ignores_top_bits(added, low)
     choice_is_carried(always, if_high, from.is_next, count - 1)
-  } else {
-    prove starts_high_at(always, if_high, from.is_next, 0) == (from.is_next == 1) by bits
   }
 }
 

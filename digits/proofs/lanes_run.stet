@@ -68,7 +68,6 @@ proof fn zeros_change_nothing(first: [u64], second: [u64], index: Int) {
 
   zeros = Lane { first: 0, second: 0 }
   prove zeros.after(0, 4) == 0 and zeros.finished(0, 4) == 0
-  if index >= 8 * first.size { prove lane_at(first, second, index) == zeros }
 }
 
 pub spec fn is_block_of(list: [u64], start: Int, eight: Block) -> Bool {
@@ -94,11 +93,6 @@ proof fn lanes_follow_lists(
     lanes_follow_lists(first, second, start, a, b, count - 1)
     zeros_change_nothing(first, second, 8 * start + 64 - count)
   }
-
-  if count < 64 {
-    prove (8 * start + 63 - count) / 8 == start + (63 - count) / 8
-    prove (8 * start + 63 - count).floor_mod(8) == (63 - count) % 8
-  }
 }
 
 // One call of Descent.add does its block's share of the pass.
@@ -119,7 +113,6 @@ pub proof fn block_is_added(
     word_is_added(first, second, start, finished, k)
   }
 
-  unfold is_run(state_at(first, second, 8 * start + 64), a, b, finished, end)
   lanes_follow_lists(first, second, start, a, b, 64)
   prove every n in 0..64 {
     block.byte(finished, n) == finished_byte(first, second, 8 * start + n)
@@ -139,11 +132,7 @@ proof fn word_is_added(first: [u64], second: [u64], start: Int, finished: Block,
   word_is_its_bytes(finished[k])
   prove every n in 0..8 {
     u8.wrap(finished[k] >> (8 * n)) == finished_byte(first, second, 8 * (start + k) + n)
-  } by {
-    prove block.byte(finished, 8 * k + n) == u8.wrap(finished[k] >> (8 * n))
   }
-
-  unfold finished_word(first, second, start + k)
 }
 
 // The digits that finished ones stand for, where an aligned 11 is 100.
@@ -180,7 +169,6 @@ proof fn pair_is_added(a: Int, b: Int, finished: Int, state: u8, x: u8, y: u8) {
   }
 
   prove is_right_entry(state & 63, x, y)
-  low_bits_decide(state, pair_values[x | (y << 2)])
   (held, next_held) = (window.held(pending_in(state)), window.held(pending_in(next)))
   passes.step_is_right(a, b, finished, held, x, y, decoded(next >> 6), 2, next_held)
 }
@@ -202,7 +190,6 @@ proof fn pairs_are_added(a: Int, b: Int, finished: Int, state: u8, added: Lane, 
     pairs_are_added(a, b, finished, state, added, count - 1)
     (x, y) = ((added.first >> left) & 3, (added.second >> left) & 3)
     before = added.finished(state, count - 1)
-    prove x < 3 by bits
     pair_is_added(
       joined(a, Int(added.first) >> (left + 2), 2 * count - 2),
       joined(b, Int(added.second) >> (left + 2), 2 * count - 2),
@@ -212,7 +199,6 @@ proof fn pairs_are_added(a: Int, b: Int, finished: Int, state: u8, added: Lane, 
       y,
     )
     pair_is_decoded(before, added.after(state, count), count)
-    cases count
   }
 }
 
@@ -242,8 +228,6 @@ proof fn bytes_make_words(list: [u64], index: Int) {
     prove every n in 0..8 {
       byte_at(list, 8 * index + n) == u8.wrap(list[index] >> (8 * n))
     }
-
-    unfold bytes_from(list, 8 * index) 8
   }
 }
 
@@ -283,9 +267,6 @@ proof fn bytes_are_added(first: [u64], second: [u64], index: Int) {
       lane_at(first, second, index),
       4,
     )
-  } else {
-    passes.start_is_right(0)
-    zeros_change_nothing(first, second, index)
   }
 }
 
@@ -302,7 +283,6 @@ pub proof fn lists_are_added(first: [u64], second: [u64]) {
 
   bytes_are_added(first, second, 0)
   bytes_make_words(first, 0)
-  bytes_make_words(second, 0)
 }
 
 // A word's digits go below those of the words above it, where any carry up finds a free place.
@@ -323,7 +303,6 @@ pub proof fn word_is_finished(first: [u64], second: [u64], index: Int) {
     zeros_change_nothing(first, second, 8 * index + n)
   }
 
-  unfold finished_word(first, second, index)
   bytes_are_decoded(
     finished_byte(first, second, 8 * index),
     finished_byte(first, second, 8 * index + 1),
@@ -347,19 +326,4 @@ proof fn bytes_are_decoded(a: u8, b: u8, c: u8, d: u8, e: u8, f: u8, g: u8, h: u
       + (decoded(f) << 40)
       + (decoded(g) << 48)
       + (decoded(h) << 56)
-
-  word = word_of(a, b, c, d, e, f, g, h)
-  prove word & (word >> 1) & 0x5555_5555_5555_5555 == word_of(
-    elevens(a),
-    elevens(b),
-    elevens(c),
-    elevens(d),
-    elevens(e),
-    elevens(f),
-    elevens(g),
-    elevens(h),
-  ) by bits
-  prove every n in 0..256 { decoded(u64(n)) == n + elevens(u8(n)) }
 }
-
-spec fn elevens(byte: u8) -> u8 { byte & (byte >> 1) & 0x55 }

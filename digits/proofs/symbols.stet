@@ -7,17 +7,6 @@ spec fn symbol(is_one: Bool) -> u8 {
 
 spec fn symbol_at(words: [u64], place: Int) -> u8 { symbol(lists.has_digit(words, place)) }
 
-proof fn top_is_written(top: u64, bit: Int) {
-  spec size = max(top.bit_width(), 1)
-
-  require 0 <= bit < 64
-
-  claim bit >= size
-    or lists.has_one(top << (64 - size), bit + 64 - size) == lists.has_one(top, bit) by bits
-  claim bit < size or not lists.has_one(top, bit) by bits
-  claim top == 0 or lists.has_one(top, size - 1) by bits
-}
-
 proof fn all_is_written(text: [u8], words: [u64]) {
   require words.size > 0
 
@@ -28,13 +17,6 @@ proof fn all_is_written(text: [u8], words: [u64]) {
 
   claim is_binary(text), top == 0 or text[0] == '1'
   claim spells(text, words)
-
-  top_is_written(top, 0)
-  prove every place in 0..64 * words.size {
-    has_digit(text, place) == lists.has_digit(words, place)
-  } by {
-    top_is_written(top, place % 64)
-  }
 }
 
 // The text is taken to have zeros before it.
@@ -74,38 +56,4 @@ proof fn word_is_read(
   require is_word_of(bytes, words[before.size], strays_before, strays)
   require every k in 0..64 { bytes[63 - k] == byte_at(text, 64 * before.size + k) }
   claim has_read(text, words, strays)
-
-  start = 64 * before.size
-  unfold has_read(text, before, strays_before)
-  prove every place in start..start + 64 {
-    lists.has_digit(words, place) == (byte_at(text, place) == '1')
-      and (strays[place - start] <= 1)
-        == (strays_before[place - start] <= 1 and byte_at(text, place) is '0' | '1')
-  } by {
-    prove bytes[63 - (place - start)] == byte_at(text, place)
-  }
-
-  prove every place in 0..start {
-    lists.has_digit(words, place) == lists.has_digit(before, place)
-  }
-
-  if is_clean(strays) {
-    prove is_clean(strays_before)
-  } else if is_clean(strays_before) {
-    prove any k in 0..64 { byte_at(text, start + k) is not '0' | '1' }
-  }
-
-  unfold has_read(text, words, strays)
-}
-
-proof fn all_is_read(text: [u8], words: [u64], strays: [u8; 64]) {
-  require has_read(text, words, strays), 64 * words.size >= text.size
-  claim spells(text, words), is_clean(strays) == is_binary(text)
-
-  unfold has_read(text, words, strays)
-  if is_clean(strays) {
-    prove every at in 0..text.size { text[at] is '0' | '1' } by {
-      prove byte_at(text, text.size - 1 - at) is '0' | '1'
-    }
-  }
 }

@@ -70,12 +70,10 @@ pub proof fn step_is_right(a: Int, b: Int, finished: Int, pending: Pending, firs
   )
   claim next.digits < 512, next.digits < 256 or finished % 2 == 0
 
-  unfold passes.is_partial_sum(a, b, finished, held(pending))
   pending_has_its_digits(pending)
   byte_is_near(first)
   byte_is_near(second)
   entries_are_right()
-  prove has_right_entries(held(pending))
   prove is_right_entry(held(pending), byte_values[first] + byte_values[second])
   passes.step_is_right(
     a,
@@ -98,7 +96,6 @@ pub proof fn finish_is_right(a: Int, b: Int, finished: Int, pending: Pending, ex
   )
   claim finish(pending, extra) < 32, finish(pending, extra) < 16 or finished % 2 == 0
 
-  unfold passes.is_partial_sum(a, b, finished, held(pending))
   prove every n in 0..933 {
     not passes.is_held(held_digits[n])
       or every more in 0..4 { passes.is_last_step(held_digits[n], more, endings[n][more]) }
@@ -112,8 +109,4 @@ pub proof fn holding_is_right(a: Int) {
   claim a % 16 <= 0b1010 and passes.is_partial_sum(a, 0, a / 16, held(holding(u8(a % 16))))
 
   passes.start_is_right(a)
-  unfold passes.is_partial_sum(a, 0, a / 16, 4 * (a % 16))
-  prove every n in 0..11 {
-    not passes.is_held(4 * n) or held_digits[holdings[n]] == 4 * n
-  }
 }

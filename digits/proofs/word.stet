@@ -23,9 +23,8 @@ proof fn byte_is_weighed(digits: u64, byte: Int, lowest: Int) {
   }
 
   (next, low) = (u8.wrap(digits >> (8 * byte)), digits % (1 << (8 * byte)))
-  prove digits % (1 << (8 * byte + 8)) == strings.joined(next, low, 8 * byte) by { cases byte }
+  prove digits % (1 << (8 * byte + 8)) == strings.joined(next, low, 8 * byte)
   if byte > 0 { strings.worth_of_joined(next, low, 8 * byte) }
-  cases byte
 }
 
 // Digits from `place` up have been chosen for a number, and what's left of it fits below them.
@@ -63,7 +62,6 @@ proof fn rest_fits(number: Int, digits: Int, place: Int, left: Int) {
   claim 0 <= left < fibonacci[place + 2], digits >= 0
   claim place > 0 or strings.is_number(digits, number)
 
-  unfold is_chosen(number, digits, place, left)
   places_are_worth(place)
 }
 
@@ -84,21 +82,14 @@ proof fn more_are_chosen(
   unfold is_chosen(number, top, place + count, left)
   unfold is_chosen(left, next, place, rest)
   (moved, room) = (strings.joined(next, 0, place), count - top % 2)
-  strings.last_digit_of_joined(1, 0, place + count)
   strings.last_digit_of_joined(top, next, count)
-  mul_nonnegative(next, 1 << place)
   if place > 0 { strings.spacing_of_joined(next, 0, place) }
   strings.single_one(place + room)
   strings.order_is_kept(moved, 1 << (place + room))
   shift_of_sum(room, place)
   scaling_keeps_order(next, 1 << room, 1 << place)
-  prove next < 1 << room and moved < 1 << (place + count)
-  strings.spacing_of_joined(top, next, count)
   strings.parts_add_up(top, moved, place + count)
-  shift_of_sum(count, place)
   multiply_both_sides(1 << (place + count), (1 << count) * (1 << place), top)
-  prove strings.joined(strings.joined(top, next, count), 0, place)
-    == strings.joined(top, moved, place + count)
 }
 
 // Each of the highest ten digits is a one if it fits.
@@ -111,9 +102,8 @@ proof fn one_is_chosen(number: u64, high: u64, left: u64, place: Int) {
 
   (top, digit) = (high >> (place - 63), if fits { 1 } else { 0 })
   places_are_worth(place)
-  unfold is_chosen(number, top, place + 1, left)
   strings.last_digit_of_joined(1, 0, place + 1)
-  prove is_chosen(left, digit, place, rest) by { unfold is_chosen(left, digit, place, rest) }
+  prove is_chosen(left, digit, place, rest)
   more_are_chosen(number, top, left, digit, 1, place, rest)
   prove (high | (u64(fits) << (place - 64))) >> (place - 64) == 2 * top + digit by bits
 }
@@ -156,7 +146,6 @@ proof fn short_digits_are_right(n: Int) {
 
   if n > 0 {
     entries_extend()
-    prove extends_an_entry(n)
     short_digits_are_right(lowered_of(n) - digits % 2)
   }
 }
@@ -183,8 +172,6 @@ proof fn guess_is_close(left: Int, place: Int) {
   claim 0 <= n < 6765,
     raised(guess, place) <= fibonacci[place + 20],
     raised(n, place) <= left < raised(n + 1, place)
-
-  cases place
 }
 
 proof fn chunk_is_chosen(left: Int, place: Int, n: Int) {
@@ -196,8 +183,6 @@ proof fn chunk_is_chosen(left: Int, place: Int, n: Int) {
   short_digits_are_right(n)
   places_are_worth(place)
   strings.worth_of_joined(short_digits[n], 0, place)
-  unfold is_chosen(left, short_digits[n], place, left - raised(n, place))
-  cases place
 }
 
 proof fn last_chunk_is_joined(number: Int, upper: u64, left: Int) {
@@ -209,7 +194,6 @@ proof fn last_chunk_is_joined(number: Int, upper: u64, left: Int) {
   short_digits_are_right(left)
   more_are_chosen(number, upper, left, short_digits[left], 18, 0, 0)
   prove digits == strings.joined(upper, short_digits[left], 18)
-  rest_fits(number, digits, 0, 0)
 }
 
 proof fn chunks_are_joined(
@@ -233,6 +217,4 @@ proof fn chunks_are_joined(
   more_are_chosen(number, high, below_64, upper, 14, 50, below_50)
   more_are_chosen(number, from_50, below_50, middle, 14, 36, below_36)
   more_are_chosen(number, from_36, below_36, last, 36, 0, 0)
-  prove low == (Int(upper) << 50) + (Int(middle) << 36) + last by bits
-  rest_fits(number, strings.joined(from_36, last, 36), 0, 0)
 }

@@ -19,18 +19,6 @@ proof fn next_digit(words: [u64], index: Int, bit: Int, weight: Int, next: Int) 
       + if has_one(words[index], bit) { weight } else { 0 }
 
   strings.next_bit(string_from(words, index + 1), words[index], bit)
-  last_digit_is_worth(digits_from(words, index, bit), weight, next)
-}
-
-proof fn last_digit_is_worth(n: Int, weight: Int, next: Int) {
-  require n >= 0
-  claim worth_at(n, weight, next)
-    == worth_at(n / 2, next, weight + next) + if n % 2 == 1 { weight } else { 0 }
-
-  (digits, above) = (strings.worth(n), strings.worth(n / 2))
-  digit = if n % 2 == 1 { 1 } else { 0 }
-  multiply_both_sides(digits.value, above.value + above.lowered + digit, next - weight)
-  multiply_both_sides(digits.lowered, above.value + digit, 2 * weight - next)
 }
 
 pub proof fn spacing_of_words(words: [u64]) {
@@ -59,8 +47,6 @@ proof fn spacing_above(word: u64, word_below: u64) {
     == (strings.is_spaced(word) and (word % 2 == 0 or word_below < 1 << 63))
 
   strings.spacing_of_word(word)
-  prove is_spaced_above(word, word_below)
-    == (word & (word >> 1) == 0 and (word % 2 == 0 or word_below < 1 << 63)) by bits
 }
 
 // Two lists that have the same words from some index up have the same digits there.
@@ -127,7 +113,6 @@ proof fn lowered_from(words: [u64], moved: [u64], index: Int) {
     lowered_from(words, moved, index + 1)
     (word, above) = (word_at(words, index), word_at(words, index + 1))
     prove (word >> 1) | (above <<% 63) == word / 2 + (Int(above % 2) << 63)
-    prove string_from(words, index + 1) % 2 == above % 2
   }
 }
 
@@ -165,7 +150,6 @@ pub proof fn previous_of_words(words: [u64], less: [u64], lowest: Int, index: In
     ending_of_words(words, lowest, index + 1)
     golden.ending_of_zeros(string_from(words, index + 1), 64)
   } else {
-    same_words_from(words, less, index + 1)
     golden.ending_of_joined(string_from(words, index + 1), words[index], 64)
   }
 }
@@ -173,8 +157,6 @@ pub proof fn previous_of_words(words: [u64], less: [u64], lowest: Int, index: In
 pub proof fn zeros_from(words: [u64], index: Int) {
   require index >= 0, every i in index..words.size { words[i] == 0 }
   claim string_from(words, index) == 0
-
-  same_words_from(words, [], index)
 }
 
 pub proof fn each_word_is_spaced(words: [u64]) {
@@ -208,11 +190,6 @@ pub proof fn top_word_is_above(words: [u64], index: Int) {
   if index < top {
     top_word_is_above(words, index + 1)
     shift_of_sum(64, 64 * (top - index - 1))
-    multiply_both_sides(
-      1 << (64 * (top - index)),
-      (1 << 64) * (1 << (64 * (top - index - 1))),
-      words[top],
-    )
   }
 }
 
@@ -224,12 +201,9 @@ pub proof fn width_of_words(words: [u64]) {
 
   (size, top) = (words.size - 1, words[words.size - 1])
   bits = 64 - top.leading_zeros()
-  prove top < 1 << bits <= 2 * top by bits
   top_word_is_above(words, 0)
   string_is_below(words[..size], 0)
   shift_of_sum(bits, 64 * size)
-  scaling_keeps_order(top, 1 << bits, 1 << (64 * size))
-  scaling_keeps_order(1 << bits, 2 * top, 1 << (64 * size))
 }
 
 pub proof fn single_one(words: [u64], place: Int) {
@@ -239,8 +213,6 @@ pub proof fn single_one(words: [u64], place: Int) {
 
   top_word_is_above(words, 0)
   zeros_from(words[..place / 64], 0)
-  shift_of_sum(place % 64, 64 * (place / 64))
-  multiply_both_sides(words[place / 64], 1 << (place % 64), 1 << (64 * (place / 64)))
 }
 
 pub spec fn has_11_at(words: [u64], place: Int) -> Bool {
@@ -250,12 +222,6 @@ pub spec fn has_11_at(words: [u64], place: Int) -> Bool {
 pub proof fn digit_is_spaced(words: [u64], place: Int) {
   require has_no_neighbors(words), place >= 1
   claim not has_11_at(words, place)
-
-  (index, bit) = (place / 64, place % 64)
-  if index < words.size {
-    prove is_spaced_above(words[index], word_at(words, index - 1))
-    prove bit == 0 or not (has_one(words[index], bit) and has_one(words[index], bit - 1))
-  }
 }
 
 pub proof fn digits_are_spaced(words: [u64]) {
@@ -277,6 +243,5 @@ pub proof fn lowest_one_is_found(words: [u64], index: Int) {
   claim has_digit(words, zeros), every place in 0..zeros { not has_digit(words, place) }
 
   word = words[index]
-  prove word.trailing_zeros() < 64 and has_one(word, word.trailing_zeros()) by bits
   prove every bit in 0..64 { bit >= word.trailing_zeros() or not has_one(word, bit) } by bits
 }
