@@ -280,6 +280,7 @@ pub fn Number.checked_sub(self, other: Number) -> Number? {
 // Returns the larger number minus the smaller.
 pub fn Number.abs_diff(self, other: Number) -> Number {
   claim result.value() == (@value() - other.value()).abs()
+  claim carry.difference.calls.size + carry.short_difference.calls.size == 1
   claim cost.steps() <= 3 * max(@words.size, other.words.size) + 30
   claim never panics
 
