@@ -72,26 +72,50 @@ Printing in decimal takes about as long as `to_big`, and `parse_decimal` as long
 bench/load.stet times a mixed batch of calls.
 
 ## What's proved, and what isn't
+Products and long conversions use floats, and are tested. Everything else is proved, for numbers of
+any length.
+
 **Proved**
-- Whatever the digits are, `add` and `checked_sub` make at most one pass down the words and one pass
-  up, each rounded up to a block of eight words. That count leaves out the plain scans that compare
-  the inputs, and clear, trim and test the result. Short numbers take one call of a routine of their
-  own in place of those passes, and its seven steps or fewer aren't counted.
-- The test for neighboring ones is exact, within a word and across two, and `from_words` refuses just
-  the words that have them.
+- Sums, differences and comparisons match ordinary integers, on all three routes: short, by words and
+  by blocks. `checked_sub` refuses just when the other number is larger.
+- Two numbers are `==` just if they have the same value.
+- `mul_phi`, `mul_phi_squared` and `div_phi` are exact. The shifts, `fibonacci` and the calls that ask
+  about digits do what they say.
+- `from_u64`, `to_u64`, `from_words`, `parse_digits` and `digits` keep the value, and refuse just what
+  isn't a number or doesn't fit.
+- The game's claims start from its rules, and Wythoff's formula is proved from those. `is_losing` and
+  `partner` are right, and `after` makes just the legal moves. `winning_move` gives a move whenever one
+  wins, and it's legal and leaves a losing position. `winning_moves` lists all such moves, in order.
+- None of those calls can panic, unless memory runs out. So none of them ever makes neighboring ones.
+- For numbers of up to n words, `add` takes at most 2n + 31 steps, and `checked_sub` and `abs_diff`
+  3n + 30. That counts every scan and the short routines, however far a carry goes. Of those steps,
+  the carries get at most one pass down and one pass up, each rounded up to a block of eight words,
+  or one call of a short routine. A step is one iteration of a loop, as Stet counts them, and a
+  short loop with a fixed count, such as one over a block's lanes, adds none.
+- `parse_decimal` refuses just the text that's empty or has anything but digits.
+- The routes that use no floats give the right value. Those are `mul` if the product fits in a u64 or
+  a factor is at most 2, `to_big`, `from_big` and printing if the number fits in a u64, and
+  `parse_decimal` for up to 19 digits.
+
+The claims are on the functions in zeckendorf.stet and wythoff.stet. The mathematics is in proofs/,
+and digits/proofs/ ties it to the tables and the vector code.
 
 **Checked at run time**
-- Each number goes through that test as it's made. A fault in the arithmetic would panic, and not
-  return neighboring ones.
+- Each number is tested for neighboring ones as it's made, by a test that's proved exact. A fault in
+  a product or a long conversion would panic, and not return them.
+- Before each transform, a bound on its rounding error is computed from the digits. Afterward, its
+  results have to be within an eighth of whole numbers. If either check fails, the digits are split
+  and multiplied again. The bound was worked out by hand, and the second check is strong evidence
+  that it held, but not a proof.
 
 **Only tested**
-- Sums, differences, products, comparisons and conversions match ordinary integers. They're compared
-  with a plain model on small, random and patterned numbers, and by remainders at a million digits.
-  Every step that the tables can take is compared with the two rules, and every run of steps is
-  checked to leave only carries that the pass up can settle.
-- Products and conversions use floats, and the bounds on their rounding errors were worked out by
-  hand. Before each transform, its bound is computed from the digits, and they're split if it's too
-  high. That's tested with digits on both sides of the bound.
-- Golden-ratio multiples are exact. They're compared with an integer square root.
-- A move is suggested whenever one wins, and it's legal and leaves a losing position. Moves are
-  compared with a full search for piles below 100, and with Wythoff's formula for large ones.
+- All other products, and conversions to and from binary and decimal, match ordinary integers and
+  don't panic. They're compared with a plain model on small, random and patterned numbers. Longer
+  ones are checked by remainders, with the digits that round worst: products up to 4.2 million digits
+  by the scripts in test/, and up to 41 million by slow/longest_products.stet.
+- The floats outside the transform, which carry digits and turn them back into Fibonacci ones, have
+  bounds that were worked out by hand, and aren't measured as the transform's are.
+
+`stet add` counts 4 calls of `panic` and 55 unproved guards in this package, since it doesn't use the
+claims. The four panics are all in the code that uses floats, and no guard can fail in the calls
+that are proved not to panic.

@@ -1,4 +1,4 @@
-// A researcher's batch of calls, in the three parts that TICKET.md describes. Each part prints a
+// A researcher's batch of calls, in three parts. Each part prints a
 // checksum of its answers, and logs its time. Name parts as arguments to run only those.
 import random
 import zeckendorf { Number }
