@@ -72,8 +72,8 @@ Printing in decimal takes about as long as `to_big`, and `parse_decimal` as long
 bench/load.stet times a mixed batch of calls.
 
 ## What's proved, and what isn't
-Products and long conversions use floats, and are tested. Everything else is proved, for numbers of
-any length.
+Products and long conversions use floats, and are tested. Every other answer is proved, for numbers
+of any length.
 
 **Proved**
 - Sums, differences and comparisons match ordinary integers, on all three routes: short, by words and
@@ -87,11 +87,10 @@ any length.
   `partner` are right, and `after` makes just the legal moves. `winning_move` gives a move whenever one
   wins, and it's legal and leaves a losing position. `winning_moves` lists all such moves, in order.
 - None of those calls can panic, unless memory runs out. So none of them ever makes neighboring ones.
-- For numbers of up to n words, `add` takes at most 2n + 31 steps, and `checked_sub` and `abs_diff`
-  3n + 30. That counts every scan and the short routines, however far a carry goes. Of those steps,
-  the carries get at most one pass down and one pass up, each rounded up to a block of eight words,
-  or one call of a short routine. A step is one iteration of a loop, as Stet counts them, and a
-  short loop with a fixed count, such as one over a block's lanes, adds none.
+- Whatever the digits are, `add`, `checked_sub` and `abs_diff` make at most one pass down the words
+  and one pass up, each rounded up to a block of eight words. For short numbers, that's at most seven
+  lookups and two words of carries. The test for neighbors takes one step for each word. Those claims
+  count the calls that do the work, so they wouldn't see a new loop that makes none of them.
 - `parse_decimal` refuses just the text that's empty or has anything but digits.
 - The routes that use no floats give the right value. Those are `mul` if the product fits in a u64 or
   a factor is at most 2, `to_big`, `from_big` and printing if the number fits in a u64, and
@@ -113,6 +112,8 @@ and digits/proofs/ ties it to the tables and the vector code.
   don't panic. They're compared with a plain model on small, random and patterned numbers. Longer
   ones are checked by remainders, with the digits that round worst: products up to 4.2 million digits
   by the scripts in test/, and up to 41 million by slow/longest_products.stet.
+- All the work of a sum or a difference, with the scans that compare, clear and trim, is the same
+  however far a carry goes, give or take two steps for each word. test/fixed_work.sh counts it.
 - The floats outside the transform, which carry digits and turn them back into Fibonacci ones, have
   bounds that were worked out by hand, and aren't measured as the transform's are.
 

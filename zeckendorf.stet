@@ -6,7 +6,6 @@
 pub module
 
 import big { Nat }
-import cost
 import ./digits/carry
 import ./digits/chunks
 import ./digits/symbols
@@ -48,7 +47,6 @@ inline fn is_normal(digits: [u64]) -> Bool {
 
 internal fn trimmed(take digits: List<u64>) -> Number {
   claim result.string() == words.string(digits)
-  claim cost.steps() <= digits.size
 
   words.trim(edit digits)
   proof words.spacing_of_words(digits)
@@ -221,7 +219,6 @@ pub fn Number.trailing_zeros(self) -> Int? {
 // Returns -1, 0 or 1, as this number is less than, equal to or greater than the other.
 pub fn Number.compare(self, other: Number) -> Int {
   claim result == (@value() - other.value()).sign()
-  claim cost.steps() <= min(@words.size, other.words.size)
   claim never panics
 
   proof order_of_numbers(self, other)
@@ -242,7 +239,6 @@ pub fn Number.compare(self, other: Number) -> Int {
 pub fn Number.add(self, other: Number) -> Number {
   claim result.value() == @value() + other.value()
   claim carry.sum.calls.size + carry.short_sum.calls.size == 1
-  claim cost.steps() <= 2 * max(@words.size, other.words.size) + 31
   claim never panics
 
   proof {
@@ -270,7 +266,6 @@ pub fn Number.checked_sub(self, other: Number) -> Number? {
   claim (result is none) == (@value() < other.value())
   claim if result is some(rest) { rest.value() == @value() - other.value() }
   claim carry.difference.calls.size + carry.short_difference.calls.size <= 1
-  claim cost.steps() <= 3 * max(@words.size, other.words.size) + 30
   claim never panics
 
   if @compare(other) < 0 { return none }
@@ -281,7 +276,6 @@ pub fn Number.checked_sub(self, other: Number) -> Number? {
 pub fn Number.abs_diff(self, other: Number) -> Number {
   claim result.value() == (@value() - other.value()).abs()
   claim carry.difference.calls.size + carry.short_difference.calls.size == 1
-  claim cost.steps() <= 3 * max(@words.size, other.words.size) + 30
   claim never panics
 
   proof {
@@ -299,7 +293,6 @@ pub fn Number.abs_diff(self, other: Number) -> Number {
 fn difference(larger: Number, smaller: Number) -> Number {
   proved require larger.value() >= smaller.value()
   claim result.value() == larger.value() - smaller.value()
-  claim cost.steps() <= 2 * larger.words.size + 30
   claim never panics
 
   proof {

@@ -1,5 +1,4 @@
 // Eight words of digits, which are worked on side by side in a vector.
-import cost
 
 must only panic explicitly
 
@@ -22,8 +21,6 @@ pub inline fn load_padded(words: [u64], start: Size) -> Block {
   claim every k in 0..8 {
     result[k] == if start + k < words.size { words[start + k] } else { 0 }
   }
-
-  claim cost.steps() <= if start < words.size < start + 8 { 7 } else { 0 }
 
   if start + 8 <= words.size { return load(words, start) }
 

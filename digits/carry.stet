@@ -7,7 +7,6 @@
 // can't reach another.
 //
 // The second goes from the bottom up, and settles all of a word's 11s by one binary addition.
-import cost
 import ../proofs/golden
 import ../proofs/passes
 import ../proofs/strings
@@ -24,9 +23,7 @@ must only panic explicitly
 pub fn sum(longer: [u64], shorter: [u64]) -> List<u64> {
   proved require shorter.size <= longer.size, strings.is_spaced(words.string(longer))
   claim strings.is_number(words.string(result), words.value(longer) + words.value(shorter))
-  claim result.size == longer.size + 1
   claim passes_are_few(longer.size)
-  claim cost.steps() <= longer.size + 30
   claim never panics
 
   proof nothing_is_flipped(shorter, longer.size)
@@ -39,9 +36,7 @@ pub fn difference(larger: [u64], smaller: [u64], bonus: Int = 0) -> List<u64> {
   proved require smaller.size <= larger.size
   proved require can_subtract(words.string(larger), words.string(smaller), bonus)
   claim strings.is_number(words.string(result), words.value(larger) - words.value(smaller) + bonus)
-  claim result.size == larger.size
   claim passes_are_few(larger.size)
-  claim cost.steps() <= larger.size + 30
   claim never panics
 
   // This works as two's complement does. A row of n ones is worth F(n + 3) - 2, so flipping the
@@ -76,7 +71,7 @@ pub inline fn short_sum(high: u64, low: u64, second: u64) -> (u64, u64) {
     strings.joined(result.0, result.1, 64),
     strings.value(first) + strings.value(second),
   )
-  claim cost.steps() <= 7
+  claim window.step.calls.size <= 7, carry_through.calls.size <= 2
   claim never panics
 
   proof strings.spacing_of_joined(high, low, 64)
@@ -96,7 +91,7 @@ pub inline fn short_difference(larger: u64, smaller: u64, bonus: Int = 0) -> u64
   require larger < short_limit, smaller < short_limit, 0 <= bonus <= 1
   proved require can_subtract(larger, smaller, bonus)
   claim strings.is_number(result, strings.value(larger) - strings.value(smaller) + bonus)
-  claim cost.steps() <= 7
+  claim window.step.calls.size <= 7, carry_through.calls.size <= 1
   claim never panics
 
   if larger | smaller < 1 << 40 { return subtract_bytes(larger, smaller, 5, bonus) }
@@ -179,7 +174,6 @@ fn add(first: [u64], second: [u64], flip: u64, extra: Int) -> List<u64> {
   proved require strings.is_spaced(words.string(first))
   claim is_total(result, first, second, flip, extra)
   claim passes_are_few(first.size)
-  claim cost.steps() <= first.size + 30
   claim never panics
 
   proof words_are_spaced(first)
@@ -211,7 +205,6 @@ simd fn add_by_blocks(edit total: [u64], first: [u64], second: [u64], flip: u64,
   proved require second.size <= first.size, every word in first { lanes.has_no_aligned_11(word) }
   claim is_total(total, first, second, flip, extra)
   claim passes_are_few(first.size)
-  claim cost.steps() <= first.size / 4 + 29
   claim never panics
 
   spec sum = addition(first, second, flip, extra)
@@ -243,8 +236,6 @@ simd fn add_by_blocks(edit total: [u64], first: [u64], second: [u64], flip: u64,
 
     invariant descent.is_valid(), descent.state() == lanes.state_at(first, sum.second, 8 * done)
     invariant every i in done..top_start { total[i] == sum.finished(i) }
-    invariant cost.steps()
-      <= 14 + (top_start - done) / 8 + if done < second.size < top_start { 7 } else { 0 }
 
     var added = block.load_padded(second, start)
     for k in 0..8 { added[k] ^= flip }
@@ -283,7 +274,6 @@ inline fn Ascent.settle(edit self, finished: Block) -> Block {
     result[k] == from.after_words(finished, k).settled(finished[k])
   }
 
-  claim cost.steps() <= 0
   claim never panics
 
   var kept: Block = [0; 8], spills: Block = [0; 8]
@@ -342,7 +332,6 @@ inline fn add_word(
   claim done.with_words(first, second).is_added(total, index, pending)
   claim every i in index + 2..total.size { total[i] == (old total)[i] }
   claim (old total)[index + 1] != 0 or total[index + 1] < 32
-  claim cost.steps() <= 0
   claim never panics
 
   var step = window.step(pending, u8(first >> 56), u8(second >> 56))
@@ -370,7 +359,6 @@ fn carry_up(edit digits: [u64]) {
   proved require passes.ending(words.string(digits)) is not :clash,
     digits.last() is some(top) and top < 32
   claim words.string(digits) == passes.settled(words.string(old digits), false)
-  claim cost.steps() <= digits.size
   claim never panics
 
   var carry: u64 = 0

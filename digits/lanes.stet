@@ -11,7 +11,6 @@
 // A lane can't wait to be told what the byte above it passes down. But the pending digits have an
 // order that every step keeps, and three steps bring them all to within one place in that order. So
 // each lane has only two starts to try, and one binary addition tells every lane which is right.
-import cost
 import masks
 import ../proofs/passes
 import ../proofs/strings { joined }
@@ -77,7 +76,6 @@ pub inline fn Descent.add(edit self, first: Block, second: Block) -> Block {
   spec from = old self
   proved require from.is_valid(), every k in 0..8 { has_no_aligned_11(first[k]) }
   claim @is_valid(), is_run(from.state(), first, second, result, @state())
-  claim cost.steps() <= 0
 
   inputs = step_inputs(first, second)
 

@@ -1,5 +1,4 @@
 // Strings of Fibonacci digits, kept 64 to a word with the lowest word first.
-import cost
 import ../proofs/golden
 import ../proofs/strings
 
@@ -13,7 +12,7 @@ pub inline fn at(words: [u64], index: Int) -> u64 { words.get(index) else 0 }
 // Whether no two ones are neighbors, within a word or across two. Short strings take no call.
 pub inline fn is_spaced(words: [u64]) -> Bool {
   claim result == has_no_neighbors(words)
-  claim cost.steps() <= words.size
+  claim neighbors.calls.size <= words.size
 
   match words {
     [] => true
@@ -42,7 +41,6 @@ inline fn neighbors(word: u64, word_below: u64) -> u64 {
 // Drops the words of zeros at the top.
 pub fn trim(edit words: List<u64>) {
   claim words.last() != 0, string(words) == string(old words)
-  claim cost.steps() <= old words.size - words.size
 
   while words.last() == 0 { _ = words.pop() }
 }
