@@ -117,6 +117,7 @@ and digits/proofs/ ties it to the tables and the vector code.
 - The floats outside the transform, which carry digits and turn them back into Fibonacci ones, have
   bounds that were worked out by hand, and aren't measured as the transform's are.
 
-`stet add` counts 4 calls of `panic` and 55 unproved guards in this package, since it doesn't use the
-claims. The four panics are all in the code that uses floats, and no guard can fail in the calls
-that are proved not to panic.
+`stet add` counts 4 calls of `panic` and 56 unproved guards in this package, since it doesn't use the
+claims. The four panics are all in the code that uses floats. A module that says `must not panic`
+can make any of the calls that are proved not to, which test/must_not_panic.sh tries. It can't call
+`mul`, `to_big`, `from_big` or `parse_decimal`, or print a number in decimal.

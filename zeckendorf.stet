@@ -46,16 +46,27 @@ inline fn is_normal(digits: [u64]) -> Bool {
 }
 
 internal fn trimmed(take digits: List<u64>) -> Number {
+  proved require strings.is_spaced(words.string(digits))
   claim result.string() == words.string(digits)
+  claim never panics
 
   words.trim(edit digits)
   proof words.spacing_of_words(digits)
   Number { words: digits }
 }
 
+// Like trimmed, for digits that floats worked out, so it panics if two ones are neighbors. It's
+// kept apart so that an importer's `must not panic` can see that the other calls never do.
+fn trimmed_unproved(take digits: List<u64>) -> Number {
+  words.trim(edit digits)
+  Number { words: digits }
+}
+
 // Most numbers that callers use are this short, and this makes one without any loop.
 internal inline fn of_words(high: u64, low: u64) -> Number {
+  proved require strings.is_spaced(strings.joined(high, low, 64))
   claim result.string() == strings.joined(high, low, 64)
+  claim never panics
 
   proof short_words_are_spaced(high, low)
   if high != 0 { return Number { words: [low, high] } }
@@ -113,7 +124,7 @@ pub fn Number.from_big(value: Nat) -> Number {
   tested claim result.value() == value.value()
 
   if value.to_u64() is some(small) { return Number.from_u64(small) }
-  trimmed(lucas.to_words(rebase.binary_to_lucas.convert(plain.of_nat(value))))
+  trimmed_unproved(lucas.to_words(rebase.binary_to_lucas.convert(plain.of_nat(value))))
 }
 
 pub fn Number.to_big(self) -> Nat {
@@ -132,7 +143,7 @@ pub fn Number.parse_decimal(text: Str) -> Number? {
   tested claim if result is some(number) { number.value() == value_of_digits(text, 10) }
 
   if text.size < 20 { return Number.from_u64(try text.to_u64()) }
-  trimmed(lucas.to_words(rebase.decimal_to_lucas.convert(try plain.of_decimal(text))))
+  trimmed_unproved(lucas.to_words(rebase.decimal_to_lucas.convert(try plain.of_decimal(text))))
 }
 
 // Returns the number that has these words, the lowest first, or none if two ones are neighbors.
@@ -327,7 +338,7 @@ fn product(larger: Number, smaller: Number) -> Number {
   }
 
   digits = numeral.product(lucas.of_words(larger.words), lucas.of_words(smaller.words), :lucas)
-  trimmed(lucas.to_words(digits))
+  trimmed_unproved(lucas.to_words(digits))
 }
 
 fn Number.times(self, factor: u16) -> Number {
@@ -335,7 +346,7 @@ fn Number.times(self, factor: u16) -> Number {
     0 => Number.zero()
     1 => copy self
     2 => @add(self)
-    else => trimmed(chunks.times(@words, @digit_count(), factor))
+    else => trimmed_unproved(chunks.times(@words, @digit_count(), factor))
   }
 }
 
