@@ -89,8 +89,8 @@ of any length.
 - None of those calls can panic, unless memory runs out. So none of them ever makes neighboring ones.
 - Whatever the digits are, `add`, `checked_sub` and `abs_diff` make at most one pass down the words
   and one pass up, each rounded up to a block of eight words. For short numbers, that's at most seven
-  steps down and two up. The test for neighbors takes one step for each word. Those claims count the
-  calls that do the work, so they wouldn't see a new loop that makes none of them.
+  steps down and two up. The test for neighbors takes one step for each word. The claims count only
+  those steps, so they wouldn't see a new loop that does some other kind of work.
 - `parse_decimal` refuses just the text that's empty or has anything but digits.
 - The routes that use no floats give the right value. Those are `mul` if the product fits in a u64 or
   a factor is at most 2, `to_big`, `from_big` and printing if the number fits in a u64, and

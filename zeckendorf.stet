@@ -250,6 +250,7 @@ pub fn Number.compare(self, other: Number) -> Int {
 pub fn Number.add(self, other: Number) -> Number {
   claim result.value() == @value() + other.value()
   claim carry.sum.calls.size + carry.short_sum.calls.size == 1
+  claim carry.passes_are_few(max(@words.size, other.words.size))
   claim never panics
 
   proof {
@@ -277,6 +278,7 @@ pub fn Number.checked_sub(self, other: Number) -> Number? {
   claim (result is none) == (@value() < other.value())
   claim if result is some(rest) { rest.value() == @value() - other.value() }
   claim carry.difference.calls.size + carry.short_difference.calls.size <= 1
+  claim carry.passes_are_few(max(@words.size, other.words.size))
   claim never panics
 
   if @compare(other) < 0 { return none }
@@ -287,6 +289,7 @@ pub fn Number.checked_sub(self, other: Number) -> Number? {
 pub fn Number.abs_diff(self, other: Number) -> Number {
   claim result.value() == (@value() - other.value()).abs()
   claim carry.difference.calls.size + carry.short_difference.calls.size == 1
+  claim carry.passes_are_few(max(@words.size, other.words.size))
   claim never panics
 
   proof {

@@ -139,10 +139,11 @@ inline fn add_bytes(first: u64, second: u64, count: Int, extra: Int) -> u64 {
   (digits <<% 4) | window.finish(pending, extra)
 }
 
-// There's one pass down and one pass up, which take either a word or a block at a time.
-spec fn passes_are_few(size: Int) -> Bool {
-  add_word.calls.size + 8 * Descent.add.calls.size <= size + 7
-    and (size + 1) * carry_up.calls.size + 8 * Ascent.settle.calls.size <= size + 8
+// There's one pass down and one pass up, for this many words. This counts the steps that every
+// route is made of: a byte or a block on the way down, and a word or a block on the way up.
+pub spec fn passes_are_few(size: Int) -> Bool {
+  window.step.calls.size + 64 * Descent.add.calls.size <= 8 * (size + 7)
+    and carry_through.calls.size + 8 * Ascent.settle.calls.size <= size + 8
 }
 
 // Takes one from a number that has no neighboring ones, and isn't zero.
@@ -204,7 +205,7 @@ simd fn add_by_blocks(edit total: [u64], first: [u64], second: [u64], flip: u64,
   require total.size == first.size + 1, 0 <= extra <= 3
   proved require second.size <= first.size, every word in first { lanes.has_no_aligned_11(word) }
   claim is_total(total, first, second, flip, extra)
-  claim passes_are_few(first.size)
+  claim 8 * Descent.add.calls.size <= first.size + 7, 8 * Ascent.settle.calls.size <= first.size + 8
   claim never panics
 
   spec sum = addition(first, second, flip, extra)
