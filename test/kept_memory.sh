@@ -3,8 +3,8 @@
 # came from were. `stet eval --cost` counts the heap, the same on every run.
 set -eu
 
-calls="abs_diff"
-sizes="1"
+calls="abs_diff checked_sub from_words parse_digits parse_decimal after winning_move winning_moves"
+sizes="1 200 4000 15000 17000"
 
 for call in $calls; do
   for size in $sizes; do

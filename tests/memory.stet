@@ -1,15 +1,37 @@
 // The calls whose memory test/kept_memory.sh counts.
 import zeckendorf { Number }
+import ../wythoff { Move, Position }
 
-pub type Call = abs_diff
+// Each of these can get a short number from a long input.
+pub type Call =
+  | abs_diff
+  | checked_sub
+  | from_words
+  | parse_digits
+  | parse_decimal
+  | after
+  | winning_move
+  | winning_moves
 
 const long_size = 32_768
 
 // Returns a number of `size` digits, which the call gets from something longer.
 fn shortened(call: Call, size: Size) -> Number? {
   (long, short) = (Number.fibonacci(long_size + 1), Number.fibonacci(size + 1))
+  position = Position { first: wythoff.partner(long).add(short), second: long }
   match call {
     :abs_diff => long.abs_diff(long.add(short))
+    :checked_sub => long.add(short).checked_sub(long)
+    :from_words => Number.from_words(short.words + List.filled(long_size / 64, u64(0)))
+    :parse_digits => Number.parse_digits(short.digits().pad_start(long_size, '0'))
+    :parse_decimal => Number.parse_decimal("{short}".pad_start(long_size / 4, '0'))
+    :after => position.after(Move { from: :first, count: wythoff.partner(long) })?.first
+    :winning_move => position.winning_move()?.count
+    :winning_moves => {
+      // A copy would have no spare room, so the move is taken out of its list.
+      var moves = position.winning_moves()
+      moves.remove(0).count
+    }
   }
 }
 
