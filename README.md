@@ -114,6 +114,8 @@ and digits/proofs/ ties it to the tables and the vector code.
   by the scripts in test/, and up to 41 million by slow/longest_products.stet.
 - All the work of a sum or a difference, with the scans that compare, clear and trim, is the same
   however far a carry goes, give or take two steps for each word. test/fixed_work.sh counts it.
+- A number holds at most about twice the memory that its digits need, even if it's a small difference
+  of long ones. test/kept_memory.sh counts it.
 - The floats outside the transform, which carry digits and turn them back into Fibonacci ones, have
   bounds that were worked out by hand, and aren't measured as the transform's are.
 

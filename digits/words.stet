@@ -38,11 +38,14 @@ inline fn neighbors(word: u64, word_below: u64) -> u64 {
   word & ((word <<% 1) | (word_below >> 63))
 }
 
-// Drops the words of zeros at the top.
+// Drops the words of zeros at the top. If that's most of a long list, it frees their memory too,
+// since a caller may keep many small differences of long numbers.
 pub fn trim(edit words: List<u64>) {
   claim words.last() != 0, string(words) == string(old words)
 
+  size = words.size
   while words.last() == 0 { _ = words.pop() }
+  if size - words.size > max(words.size, 8) { words.shrink_to_fit() }
 }
 
 // Moves every digit up by one or two places. The result may have zeros at the top.
