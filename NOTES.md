@@ -8,6 +8,10 @@
 - **Must a product be worked out in Fibonacci digits?** SPEC.md only says how a sum is. A product is
   worked out on chunks of digits, by a Fourier transform if both factors are long, because that's
   much faster. Its last carries are settled by an ordinary sum.
+- **May products and long conversions rest on floats?** SPEC.md says that every result matches ordinary
+  integers. These do so only as far as some bounds that were worked out by hand are right. If one that
+  turns chunks back into digits were wrong, the answer could be wrong with no panic. Checking each
+  answer by a remainder would catch that, but would slow those calls, so it isn't done.
 
 ## Rules that must always hold
 1. No number that I get back has two neighboring ones, so equal numbers have equal digits.
