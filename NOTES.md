@@ -1,17 +1,7 @@
 # Notes
 
 ## Open questions
-- **Should there be negative numbers?** SPEC.md speaks only of sums of Fibonacci numbers, so a number
-  is zero or more. Subtracting a larger number gives none, and `abs_diff` gives the distance.
-- **Which game?** SPEC.md doesn't name it. It's taken to be Wythoff's: a move takes one or more
-  counters from one pile, or equally many from both, and whoever takes the last counter wins.
-- **Must a product be worked out in Fibonacci digits?** SPEC.md only says how a sum is. A product is
-  worked out on chunks of digits, by a Fourier transform if both factors are long, because that's
-  much faster. Its last carries are settled by an ordinary sum.
-- **May products and long conversions rest on floats?** SPEC.md says that every result matches ordinary
-  integers. These do so only as far as some bounds that were worked out by hand are right. If one that
-  turns chunks back into digits were wrong, the answer could be wrong with no panic. Checking each
-  answer by a remainder would catch that, but would slow those calls, so it isn't done.
+None.
 
 ## Rules that must always hold
 1. No number that I get back has two neighboring ones, so equal numbers have equal digits.
@@ -21,11 +11,20 @@
 5. A golden-ratio multiple is exact at every size.
 6. A suggested move is legal, and leaves my opponent in a losing position.
 7. If I can win, I'm given a move.
+8. A number that I make from terms or loose digits is exactly their total. My terms are refused just
+   when their total is negative.
+9. The usual, lazy and signed forms each keep their own spacing rule, and read back as the same number.
 
 ## Other rules
 - Digits that are read may begin with zeros. Empty text, spaces and signs are refused.
-- Digits with neighboring ones are refused, and not repaired.
-- Zero's digits are `0`, though its digit count is 0.
+- `parse_digits` and `from_words` refuse neighboring ones. Only loose digits and terms are repaired.
+- Zero's digits are `0`, and so is its lazy form, though its digit count is 0 and it has no terms.
 - `fibonacci` counts from F(0) = 0, and digit places count from 0 at the right.
+- Reading terms or loose digits, and writing a form, take time in step with the input, the output and
+  the largest index, however far carries travel.
+- A few terms need only a few times the memory of a number as long as their largest index, and a small
+  total keeps little of it.
+- Products and long conversions may rest on floats, with no check by remainders, so long as README.md
+  says that they're only tested.
 - If several moves win, the one from the first pile is suggested, then the second, then both.
 - Two empty piles are a losing position.
