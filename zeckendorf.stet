@@ -8,7 +8,9 @@ pub module
 import big { Nat }
 import ./digits/carry
 import ./digits/chunks
+import ./digits/loose
 import ./digits/symbols
+import ./digits/terms
 import ./digits/word
 import ./digits/words
 import ./numerals/lucas
@@ -25,6 +27,10 @@ part proofs/numbers
 pub type Number { pub readonly words: List<u64> } where is_normal(words)
 
 Number is Equal
+
+// `Term { count, index }` is worth count times F(index). An index may be negative, and then F(-n)
+// is F(n) for odd n, and -F(n) for even n.
+pub type Term = terms.Term
 
 // A number prints in decimal. Call `digits` for its Fibonacci digits.
 pub Number is Shown {
@@ -155,6 +161,17 @@ pub fn Number.from_words(digits: [u64]) -> Number? {
 
   proof words.spacing_of_words(digits)
   if words.is_spaced(digits) { trimmed(digits) } else { none }
+}
+
+// Returns the total of some terms, or none if that's negative. They may be in any order, and an
+// index may repeat.
+pub fn Number.from_terms(given: [Term]) -> Number? {
+  claim (result is none) == (terms.total(given) < 0)
+  claim if result is some(number) { number.value() == terms.total(given) }
+  claim never panics
+
+  (added, subtracted) = loose.of_terms(given)
+  trimmed(added).checked_sub(trimmed(subtracted))
 }
 
 // Reads Fibonacci digits such as "10101", which may begin with zeros. Returns none if the text is

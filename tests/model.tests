@@ -1,6 +1,6 @@
 // What Fibonacci digits mean, worked out a digit at a time in ordinary integers. Nothing here calls
 // the package.
-import big { Nat }
+import big { Integer, Nat }
 
 // Adds up the Fibonacci numbers that a text of digits uses.
 pub fn value_of(digits: Str) -> Nat {
@@ -37,6 +37,16 @@ pub fn digits_of(value: Nat) -> Text {
 
 expect digits_of(Nat.from_u64(100)) == "1000010100"  // 89 + 8 + 3
 expect value_of("1000010100") == Nat.from_u64(100)
+
+// Steps up or down from F(0) and F(1), by the rule that each is the sum of the two before it.
+pub fn fibonacci(index: Int) -> Integer {
+  var current = Integer.from_int(0), next = Integer.from_int(1)
+  for _ in 0..index { (current, next) = (next, current.add(next)) }
+  for _ in index..0 { (current, next) = (next.sub(current), current) }
+  current
+}
+
+expect fibonacci(-7) == Integer.from_int(13) and fibonacci(-8) == Integer.from_int(-21)
 
 // n phi rounded down, as (n + sqrt(5 n^2)) / 2.
 pub fn times_phi(n: Nat) -> Nat { n.add(n.mul(n).mul(Nat.from_u64(5)).sqrt()).shr(1) }

@@ -1,0 +1,83 @@
+// Repairs digits that may be far larger than one, by a fixed number of ordinary sums.
+//
+// The digits' lowest bits make one string of zeros and ones, their next bits make another, and so
+// on. Each such string is a *plane*, and is worth twice as much as the one before. A sum's second
+// number may have neighboring ones, so the total takes two sums for each plane, from the top: one
+// to double what's there, and one to add the plane. Only one plane is held at a time.
+import ../proofs/strings
+import ./carry
+import ./terms { Term }
+import ./words
+
+// The digit in a place that's worth F(place + 2).
+type Digit { place: Int, count: i128 }
+
+// Returns the words of two numbers, where the terms' total is the first minus the second.
+pub fn of_terms(given: [Term]) -> (List<u64>, List<u64>) {
+  claim strings.is_spaced(words.string(result.0)), strings.is_spaced(words.string(result.1))
+  claim words.value(result.0) - words.value(result.1) == terms.total(given)
+  claim never panics
+
+  (added, subtracted) = gathered(given)
+  (repaired(added), repaired(subtracted))
+}
+
+// Adds up the counts in each place. Returns the positive digits, and the sizes of the negative
+// ones, each with the lowest place first.
+fn gathered(given: [Term]) -> (List<Digit>, List<Digit>) {
+  // This is a radix sort, so its time is linear.
+  var sorted = copy given
+  sorted.sort_by_int(term => place_of(term))
+
+  var added = List<Digit>(), subtracted = List<Digit>(), count: i128 = 0
+  for at, term in sorted {
+    place = place_of(term)
+    count += count_in_place(term)
+    if at + 1 < sorted.size and place_of(sorted[at + 1]) == place { continue }
+    if count > 0 { added.push(Digit { place, count }) }
+    if count < 0 { subtracted.push(Digit { place, count: -count }) }
+    count = 0
+  }
+
+  (added, subtracted)
+}
+
+// F(0) and F(1) have no places of their own, so they share that of F(2).
+fn place_of(term: Term) -> Int {
+  if term.index > 2 { term.index - 2 } else if term.index < -2 { -2 - term.index } else { 0 }
+}
+
+fn count_in_place(term: Term) -> i128 {
+  if term.index == 0 { return 0 }
+  if term.index < 0 and term.index % 2 == 0 { -i128(term.count) } else { term.count }
+}
+
+fn repaired(digits: [Digit]) -> List<u64> {
+  var width = 0
+  for digit in digits {
+    while digit.count >> width > 0 { width += 1 }
+  }
+
+  var total = List<u64>()
+  for bit in reverse 0..width { add_plane(edit total, plane_of(digits, bit)) }
+  total
+}
+
+// A plane ends at its highest one, so a large count in a low place makes only short ones.
+fn plane_of(digits: [Digit], bit: Int) -> List<u64> {
+  top = digits.find_last_where(digit => (digit.count >> bit) & 1 == 1) else return []
+  var plane = List.filled(digits[top].place / 64 + 1, u64(0))
+  for digit in digits[..top + 1] {
+    plane[digit.place / 64] |= u64((digit.count >> bit) & 1) << (digit.place % 64)
+  }
+
+  plane
+}
+
+// Doubles the total, and adds the plane.
+fn add_plane(edit total: List<u64>, plane: [u64]) {
+  total = carry.sum(total, total)
+  total.grow_to(plane.size, 0)
+  total = carry.sum(total, plane)
+  words.trim(edit total)
+}
