@@ -191,6 +191,17 @@ pub fn Number.parse_digits(text: Str) -> Number? {
   number
 }
 
+// Like parse_digits, but each digit may be from 0 to 9, and ones may be neighbors. So "0200" is
+// twice 3. Returns none if the text is empty or has anything else in it.
+pub fn Number.parse_loose_digits(text: Str) -> Number? {
+  claim (result is not none) == (text.size > 0 and plain.is_decimal(text))
+  claim if result is some(number) { number.value() == loose.value(text) }
+  claim never panics
+
+  if text.is_empty() or not text.bytes.all(symbol => symbol.is_digit()) { return none }
+  trimmed(loose.of_text(text))
+}
+
 // Returns the Fibonacci digits, the highest first. Zero is "0".
 pub fn Number.digits(self) -> Text {
   claim symbols.is_binary(result), symbols.spells(result, @words)

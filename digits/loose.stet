@@ -6,6 +6,7 @@
 // to double what's there, and one to add the plane. Only one plane is held at a time.
 import ../proofs/strings
 import ./carry
+import ./symbols
 import ./terms { Term }
 import ./words
 
@@ -74,10 +75,34 @@ fn plane_of(digits: [Digit], bit: Int) -> List<u64> {
   plane
 }
 
+// Returns the words of the number that some digits from 0 to 9 are worth, the highest digit first.
+pub fn of_text(text: [u8]) -> List<u64> {
+  proved require every symbol in text { symbol is '0'..='9' }
+  claim strings.is_number(words.string(result), value(text))
+  claim never panics
+
+  var total = List<u64>()
+  for bit in reverse 0..4 {
+    plane = symbols.read_words(text.map(symbol => '0' | (((symbol - '0') >> bit) & 1))) else never
+    add_plane(edit total, plane)
+  }
+
+  total
+}
+
 // Doubles the total, and adds the plane.
 fn add_plane(edit total: List<u64>, plane: [u64]) {
   total = carry.sum(total, total)
   total.grow_to(plane.size, 0)
   total = carry.sum(total, plane)
   words.trim(edit total)
+}
+
+// What a text of digits is worth. Its last digit counts F(2), the one before that F(3), and so on.
+pub spec fn value(text: [u8]) -> Int {
+  range_list(0, text.size).sum(place => digit_at(text, place) * strings.nth_fibonacci(place + 2))
+}
+
+spec fn digit_at(text: [u8], place: Int) -> Int {
+  if 0 <= place < text.size { Int(text[text.size - 1 - place]) - Int('0') } else { 0 }
 }

@@ -2,11 +2,11 @@
 // the package.
 import big { Integer, Nat }
 
-// Adds up the Fibonacci numbers that a text of digits uses.
+// Adds up the Fibonacci numbers that a text of digits uses, each as many times as its digit says.
 pub fn value_of(digits: Str) -> Nat {
   var total = Nat.zero(), weight = Nat.from_u64(1), next = Nat.from_u64(2)
   for digit in reverse digits.bytes {
-    if digit == '1' { total = total.add(weight) }
+    for _ in 0..Int(digit - '0') { total = total.add(weight) }
     weight = weight.add(next)
     swap(edit weight, edit next)
   }
