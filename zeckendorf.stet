@@ -211,6 +211,22 @@ pub fn Number.digits(self) -> Text {
   if @is_zero() { "0" } else { symbols.write(@words) }
 }
 
+// Returns the usual form: a term with a count of 1 for each one in the digits, the highest first.
+pub fn Number.terms(self) -> List<Term> {
+  claim terms.is_usual(result), terms.total(result) == @value()
+  claim never panics
+
+  terms.usual(@words)
+}
+
+// Returns how many terms the usual form has, without making it.
+pub fn Number.term_count(self) -> Int {
+  claim result == @terms().size
+  claim never panics
+
+  terms.count(@words)
+}
+
 pub fn Number.is_zero(self) -> Bool {
   claim result == (@value() == 0)
   claim never panics
@@ -234,7 +250,7 @@ pub fn Number.has_digit(self, place: Size) -> Bool {
   claim result == words.has_digit(@words, place)
   claim never panics
 
-  (words.at(@words, place / 64) >> (place % 64)) & 1 == 1
+  words.is_one(@words, place)
 }
 
 // Returns how many zeros are below the lowest one, or none for zero.

@@ -1,8 +1,40 @@
 // A number as a sum of Fibonacci numbers, which may have repeats, neighbors and minus signs.
 import ../proofs/strings
+import ./words
 
 // This is worth count times F(index). Either may be negative.
 pub data Term { count: Int, index: Int }
+
+// Returns a term for each one in the digits, the highest first.
+pub fn usual(digits: [u64]) -> List<Term> {
+  proved require words.has_no_neighbors(digits)
+  claim is_usual(result), total(result) == words.value(digits)
+  claim never panics
+
+  var found = List<Term>(), place = 64 * digits.size
+  found.reserve_exact(count(digits))
+  while words.one_below(digits, place) is some(next) {
+    found.push(Term { count: 1, index: next + 2 })
+    place = next
+  }
+
+  found
+}
+
+// Returns how many terms `usual` would give.
+pub fn count(digits: [u64]) -> Int {
+  claim never panics
+
+  var ones = 0
+  for word in digits { ones += word.count_ones() }
+  ones
+}
+
+// Whether each count is 1, and the indexes fall by 2 or more, and stop at 2 or above.
+pub spec fn is_usual(terms: [Term]) -> Bool {
+  (every term in terms { term.count == 1 and term.index >= 2 })
+    and every i in 1..terms.size { terms[i - 1].index - terms[i].index >= 2 }
+}
 
 // What the terms are worth, for use in claims.
 pub spec fn total(terms: [Term]) -> Int { terms.sum(term => term.count * fibonacci(term.index)) }

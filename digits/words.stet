@@ -9,6 +9,29 @@ must only panic explicitly
 // Returns a word of the string, which is thought of as having zeros beyond both of its ends.
 pub inline fn at(words: [u64], index: Int) -> u64 { words.get(index) else 0 }
 
+// Whether the digit in this place is a one. There are none below place 0.
+pub inline fn is_one(words: [u64], place: Int) -> Bool {
+  claim result == has_digit(words, place)
+
+  place >= 0 and (at(words, place / 64) >> (place % 64)) & 1 == 1
+}
+
+// Returns the place of the highest one that's below `limit`, or none if there are only zeros there.
+pub fn one_below(words: [u64], limit: Int) -> Int? {
+  claim if result is some(place) { place < limit and has_digit(words, place) }
+  claim every place in (result else -1) + 1..limit { not has_digit(words, place) }
+
+  var end = limit
+  while end > 0 {
+    (index, bit) = ((end - 1) / 64, (end - 1) % 64)
+    digits = at(words, index) <<% (63 - bit)
+    if digits != 0 { return end - 1 - digits.leading_zeros() }
+    end = 64 * index
+  }
+
+  none
+}
+
 // Whether no two ones are neighbors, within a word or across two. Short strings take no call.
 pub inline fn is_spaced(words: [u64]) -> Bool {
   claim result == has_no_neighbors(words)
