@@ -227,6 +227,24 @@ pub fn Number.term_count(self) -> Int {
   terms.count(@words)
 }
 
+// Returns the lazy form, whose digits begin with a one and have no two neighboring zeros. Zero is
+// "0". `parse_loose_digits` reads it.
+pub fn Number.lazy_digits(self) -> Text {
+  claim symbols.is_binary(result), not has_00(result), loose.value(result) == @value()
+  claim if @value() == 0 { result == "0" } else { result.size > 0 and result[0] == '1' }
+  claim never panics
+
+  if @is_zero() { return "0" }
+
+  // A row of n ones is worth F(n + 3) - 2. Take the shortest that's worth at least this number, and
+  // cross out the usual digits of what it has to spare. No two of those are neighbors.
+  one = Number.from_u64(1)
+  next = @add(one)
+  size = next.digit_count() - 1
+  spare = difference(Number.fibonacci(size + 3), next.add(one))
+  symbols.write_flipped(spare.words, size)
+}
+
 pub fn Number.is_zero(self) -> Bool {
   claim result == (@value() == 0)
   claim never panics
@@ -483,6 +501,11 @@ internal spec fn Number.string(self) -> Int { words.string(@words) }
 // Whether two neighboring symbols are both ones.
 pub spec fn has_11(text: [u8]) -> Bool {
   any at in 1..text.size { text[at - 1] == '1' and text[at] == '1' }
+}
+
+// Whether two neighboring symbols are both zeros.
+pub spec fn has_00(text: [u8]) -> Bool {
+  any at in 1..text.size { text[at - 1] == '0' and text[at] == '0' }
 }
 
 // Each number has just one form.

@@ -52,6 +52,17 @@ inline fn write_word(edit bytes: [u8], start: Size, word: u64) {
   for k in 0..64 { bytes[start + k] = lowest_first[63 - k] }
 }
 
+// Writes the lowest `size` digits, with ones for zeros and zeros for ones.
+pub fn write_flipped(words: [u64], size: Int) -> Text {
+  require size >= 0
+  claim result.size == size, is_binary(result)
+  claim every place in 0..size { has_digit(result, place) != lists.has_digit(words, place) }
+  claim never panics
+
+  bytes = List.filled_by(size, at => if lists.is_one(words, size - 1 - at) { u8('0') } else { '1' })
+  bytes.into_text() else never
+}
+
 // Returns the words, which may have neighboring ones, or none if there's anything but 0 and 1.
 pub simd fn read_words(bytes: [u8]) -> List<u64>? {
   claim (result is not none) == is_binary(bytes)

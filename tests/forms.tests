@@ -1,6 +1,7 @@
 import random
 import zeckendorf { Number, Term }
-import ./samples { drawn, patterns, written }
+import ./model
+import ./samples { drawn, patterns, value_of, written }
 
 fn plus(index: Int) -> Term { Term { count: 1, index } }
 
@@ -41,4 +42,34 @@ test "the usual form matches the digits, and reads back" { check_many(check_usua
 test "so does that of a long number" (seed: u64) {
   var rng = random.new(seed)
   check_usual(drawn(edit rng, 600))
+}
+
+test "the lazy form has no neighboring zeros" {
+  expect Number.from_u64(100).lazy_digits() == "101101111"
+  expect Number.from_u64(4).lazy_digits() == "101"
+  expect Number.from_u64(8).lazy_digits() == "1011"
+  expect Number.zero().lazy_digits() == "0"
+}
+
+fn check_lazy(number: Number) {
+  text = number.lazy_digits()
+  expect text.bytes.all(symbol => symbol is '0' | '1') and not text.contains("00")
+  expect text.starts_with("1") or text == "0"
+  expect model.value_of(text) == value_of(number)
+  expect Number.parse_loose_digits(text) == number
+}
+
+test "the lazy form keeps its rule, and reads back" { check_many(check_lazy) }
+
+test "so does the lazy form of a long number" (seed: u64) {
+  var rng = random.new(seed)
+  check_lazy(drawn(edit rng, 600))
+}
+
+test "the least and the greatest lazy forms of each length are written as they were read" {
+  pattern = each("10", "1")
+  for size in 1..200 {
+    text = pattern.repeat(size)[..size]
+    expect Number.parse_loose_digits(text)?.lazy_digits() == text
+  }
 }
