@@ -9,6 +9,7 @@ import big { Nat }
 import ./digits/carry
 import ./digits/chunks
 import ./digits/loose
+import ./digits/signed
 import ./digits/symbols
 import ./digits/terms
 import ./digits/word
@@ -243,6 +244,16 @@ pub fn Number.lazy_digits(self) -> Text {
   size = next.digit_count() - 1
   spare = difference(Number.fibonacci(size + 3), next.add(one))
   symbols.write_flipped(spare.words, size)
+}
+
+// Returns the signed form, or far-difference form, the highest term first. Each count is 1 or -1.
+// Indexes differ by at least 4 if their signs are the same, and by at least 3 if not. No sum of
+// Fibonacci numbers with signs has fewer terms.
+pub fn Number.signed_terms(self) -> List<Term> {
+  claim signed.is_far_apart(result), terms.total(result) == @value()
+  claim never panics
+
+  signed.of_words(@words)
 }
 
 pub fn Number.is_zero(self) -> Bool {

@@ -1,9 +1,11 @@
+import big { Integer }
 import random
 import zeckendorf { Number, Term }
 import ./model
-import ./samples { drawn, patterns, value_of, written }
+import ./samples { drawn, number_of, patterns, value_of, written }
 
 fn plus(index: Int) -> Term { Term { count: 1, index } }
+fn minus(index: Int) -> Term { Term { count: -1, index } }
 
 // Runs a check on every small number, and on long ones with each of the tests' patterns. Those end
 // in each way, since the last digits can decide the first term of a form.
@@ -71,5 +73,68 @@ test "the least and the greatest lazy forms of each length are written as they w
   for size in 1..200 {
     text = pattern.repeat(size)[..size]
     expect Number.parse_loose_digits(text)?.lazy_digits() == text
+  }
+}
+
+test "the signed form may overshoot, and take some away" {
+  expect Number.from_u64(100).signed_terms() == [plus(11), plus(7), minus(3)]
+  expect Number.from_u64(4).signed_terms() == [plus(5), minus(2)]
+  expect Number.from_u64(8).signed_terms() == [plus(6)]
+  expect Number.zero().signed_terms().is_empty()
+}
+
+fn check_signed(number: Number) {
+  form = number.signed_terms()
+  for at, term in form {
+    expect term.count.abs() == 1 and term.index >= 2
+    if at > 0 {
+      before = form[at - 1]
+      expect before.index - term.index >= if before.count == term.count { 4 } else { 3 }
+    }
+  }
+
+  expect Number.from_terms(form) == number
+}
+
+test "the signed form keeps its rule, and reads back" { check_many(check_signed) }
+
+test "so does the signed form of a long number" (seed: u64) {
+  var rng = random.new(seed)
+  check_signed(drawn(edit rng, 600))
+}
+
+// Terms that are as close as they may be put a number on the edge between two first terms.
+test "any list that keeps the rule is the signed form of its total" (seed: u64) {
+  var rng = random.new(seed), form = List<Term>(), total = Integer.from_int(0)
+  var count = 1, index = rng.between(2, 300)
+  (turns, skips) = (rng.float(), rng.float() * 0.2)
+  while index >= 2 {
+    form.push(Term { count, index })
+    total = total.add(model.fibonacci(index).mul_int(count))
+    is_turning = rng.chance(turns)
+    if is_turning { count = -count }
+    index -= if is_turning { 3 } else { 4 }
+    if rng.chance(skips) { index -= rng.between(1, 5) }
+  }
+
+  expect number_of(total.magnitude).signed_terms() == form
+}
+
+test "no sum with signs has fewer terms" {
+  // This finds the shortest sums by trying every one, with repeats, and terms up to F(19) = 4,181.
+  steps = List.filled_by(18, i => model.fibonacci(i + 2).to_int() else panic("it's small"))
+  var fewest = Map.of_pairs([(0, 0)]), newest: List<Int> = [0]
+  for size in 1..=6 {
+    for total in replace(edit newest, []) {
+      for next in steps.flat_map(step => [total + step, total - step]) {
+        if fewest.has(next) { continue }
+        fewest[next] = size
+        newest.push(next)
+      }
+    }
+  }
+
+  for value in 0..=1_500 {
+    expect fewest.get(value) == Number.from_u64(u64(value)).signed_terms().size
   }
 }
