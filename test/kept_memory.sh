@@ -4,6 +4,7 @@
 set -eu
 
 calls="abs_diff checked_sub from_words parse_digits parse_decimal after winning_move winning_moves"
+calls="$calls from_terms parse_loose_digits"
 sizes="1 200 4000 15000 17000"
 
 for call in $calls; do

@@ -11,7 +11,7 @@ cd "$work/importer"
 stet add "$package" local/zeckendorf
 
 cat > src/safe.stet <<'END'
-import local/zeckendorf { Number }
+import local/zeckendorf { Number, Term }
 import local/zeckendorf/wythoff { Move, Position }
 
 must not panic
@@ -24,6 +24,14 @@ pub fn make(value: u64, index: Size, words: [u64], digits: Str) -> List<Number?>
     Number.from_words(words),
     Number.parse_digits(digits),
   ]
+}
+
+pub fn repair(terms: [Term], digits: Str) -> List<Number?> {
+  [Number.from_terms(terms), Number.parse_loose_digits(digits)]
+}
+
+pub fn forms(a: Number) -> (List<Term>, Int, Text, List<Term>) {
+  (a.terms(), a.term_count(), a.lazy_digits(), a.signed_terms())
 }
 
 pub fn calculate(a: Number, b: Number) -> List<Number?> {
@@ -77,6 +85,7 @@ fn main() {
   Console.print("{b}")
 
   _ = safe.make(second.to_u64() else 0, text.size, a.words, text)
+  _ = safe.repair(safe.forms(b).0, text)
   _ = safe.calculate(a, b)
   _ = safe.ask(a, b, text.size)
   _ = safe.play(Position { first: a, second: b }, Move { from: :both, count: a })
