@@ -10,6 +10,8 @@ import ./symbols
 import ./terms { Term }
 import ./words
 
+part proofs/loose
+
 // The digit in a place that's worth F(place + 2).
 type Digit { place: Int, count: i128 }
 
@@ -26,12 +28,26 @@ pub fn of_terms(given: [Term]) -> (List<u64>, List<u64>) {
 // Adds up the counts in each place. Returns the positive digits, and the sizes of the negative
 // ones, each with the lowest place first.
 fn gathered(given: [Term]) -> (List<Digit>, List<Digit>) {
+  claim is_gathered(result.0), is_gathered(result.1)
+  claim worth(result.0) - worth(result.1) == terms.total(given)
+  claim never panics
+
   // This is a radix sort, so its time is linear.
   var sorted = copy given
   sorted.sort_by_int(term => place_of(term))
 
   var added = List<Digit>(), subtracted = List<Digit>(), count: i128 = 0
   for at, term in sorted {
+    invariant -(at << 63) <= count <= at << 63, at < sorted.size or count == 0
+    invariant is_gathered(added), is_gathered(subtracted)
+    invariant at == sorted.size or every digit in added { digit.place < place_of(sorted[at]) }
+    invariant at == sorted.size or every digit in subtracted { digit.place < place_of(sorted[at]) }
+    invariant terms.total(sorted[..at])
+      == worth(added)
+        - worth(subtracted)
+        + if at < sorted.size { count * strings.nth_fibonacci(place_of(sorted[at]) + 2) } else { 0 }
+
+    proof term_is_placed(term)
     place = place_of(term)
     count += count_in_place(term)
     if at + 1 < sorted.size and place_of(sorted[at + 1]) == place { continue }
@@ -54,22 +70,46 @@ fn count_in_place(term: Term) -> i128 {
 }
 
 fn repaired(digits: [Digit]) -> List<u64> {
+  proved require is_gathered(digits)
+  claim strings.is_number(words.string(result), worth(digits))
+  claim never panics
+
   var width = 0
-  for digit in digits {
+  for at, digit in digits {
+    invariant 0 <= width <= 127, every i in 0..at { digits[i].count >> width == 0 }
+
     while digit.count >> width > 0 { width += 1 }
   }
 
   var total = List<u64>()
-  for bit in reverse 0..width { add_plane(edit total, plane_of(digits, bit)) }
+  for bit in reverse 0..width {
+    invariant strings.is_number(words.string(total), worth_from(digits, bit))
+
+    proof plane_is_next(digits, bit)
+    add_plane(edit total, plane_of(digits, bit))
+  }
+
   total
 }
 
 // A plane ends at its highest one, so a large count in a low place makes only short ones.
 fn plane_of(digits: [Digit], bit: Int) -> List<u64> {
+  proved require is_gathered(digits), 0 <= bit < 127
+  claim words.value(result) == worth_of_plane(digits, bit)
+  claim never panics
+
   top = digits.find_last_where(digit => (digit.count >> bit) & 1 == 1) else return []
   var plane = List.filled(digits[top].place / 64 + 1, u64(0))
-  for digit in digits[..top + 1] {
+  proof words.zeros_from(plane, 0)
+  for at, digit in digits[..top + 1] {
+    invariant words.value(plane) == worth_of_plane(digits[..at], bit)
+    invariant every place in 0..64 * plane.size {
+      if words.has_digit(plane, place) { at > 0 and place <= digits[at - 1].place }
+    }
+
+    spec before = plane
     plane[digit.place / 64] |= u64((digit.count >> bit) & 1) << (digit.place % 64)
+    proof words.one_is_added(before, plane, digit.place, (digit.count >> bit) & 1 == 1)
   }
 
   plane
@@ -83,7 +123,11 @@ pub fn of_text(text: [u8]) -> List<u64> {
 
   var total = List<u64>()
   for bit in reverse 0..4 {
+    invariant strings.is_number(words.string(total), text_from(text, bit, text.size))
+
     plane = symbols.read_words(text.map(symbol => '0' | (((symbol - '0') >> bit) & 1))) else never
+    proof text_plane_is_next(text, plane, bit, text.size)
+    proof words.all_are_below(plane, text.size)
     add_plane(edit total, plane)
   }
 
@@ -92,8 +136,14 @@ pub fn of_text(text: [u8]) -> List<u64> {
 
 // Doubles the total, and adds the plane.
 fn add_plane(edit total: List<u64>, plane: [u64]) {
+  proved require strings.is_spaced(words.string(total))
+  claim strings.is_number(words.string(total), 2 * words.value(old total) + words.value(plane))
+  claim never panics
+
   total = carry.sum(total, total)
+  spec doubled = total
   total.grow_to(plane.size, 0)
+  proof words.same_words_from(doubled, total, 0)
   total = carry.sum(total, plane)
   words.trim(edit total)
 }

@@ -2,7 +2,7 @@
 import ../proofs/golden
 import ../proofs/strings
 
-part proofs/words
+part proofs/words, proofs/places
 
 must only panic explicitly
 

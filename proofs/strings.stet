@@ -130,6 +130,8 @@ pub proof fn spacing_of_part(word: u64, bits: Int) {
 
 // F(0) is 0, and F(1) is 1.
 pub spec fn nth_fibonacci(index: Int) -> Int {
+  claim result >= 0, (result > 0) == (index > 0)
+
   if index <= 1 { max(index, 0) } else { nth_fibonacci(index - 1) + nth_fibonacci(index - 2) }
 }
 

@@ -1,0 +1,64 @@
+// What a list of words is worth, a digit at a time from the lowest.
+part of words
+
+// What the digits below this place are worth.
+pub spec fn value_below(words: [u64], place: Int) -> Int {
+  decreases place
+  claim result >= 0
+
+  if place <= 0 { return 0 }
+  digit = if has_digit(words, place - 1) { strings.nth_fibonacci(place + 1) } else { 0 }
+  value_below(words, place - 1) + digit
+}
+
+pub proof fn zeros_add_nothing(words: [u64], low: Int, high: Int) {
+  require low <= high, every place in low..high { not has_digit(words, place) }
+  decreases high - low
+  claim value_below(words, high) == value_below(words, low)
+
+  if low < high { zeros_add_nothing(words, low, high - 1) }
+}
+
+pub proof fn all_are_below(words: [u64], limit: Int) {
+  require every place in limit..64 * words.size { not has_digit(words, place) }
+  claim value_below(words, limit) == value(words)
+
+  if words.size > 0 { value_is_split(words, words.size - 1, 64) }
+  zeros_add_nothing(words, min(limit, 64 * words.size), max(limit, 64 * words.size))
+}
+
+proof fn value_is_split(words: [u64], index: Int, bit: Int) {
+  require 0 <= index < words.size, 0 <= bit <= 64
+  decreases (index, bit)
+
+  spec place = 64 * index + bit
+  spec (weight, next) = (strings.nth_fibonacci(place + 2), strings.nth_fibonacci(place + 3))
+  claim value(words)
+    == value_below(words, place) + worth_at(digits_from(words, index, bit), weight, next)
+
+  if bit > 0 {
+    value_is_split(words, index, bit - 1)
+    next_digit(words, index, bit - 1, strings.nth_fibonacci(place + 1), weight)
+  } else if index > 0 {
+    value_is_split(words, index - 1, 64)
+  }
+}
+
+// A number that had a zero in this place now has a one, if `is_set`.
+pub proof fn one_is_added(before: [u64], after: [u64], place: Int, is_set: Bool) {
+  require after.size == before.size, 0 <= place < 64 * before.size, not has_digit(before, place)
+  require every other in 0..64 * before.size {
+    has_digit(after, other) == if other == place { is_set } else { has_digit(before, other) }
+  }
+
+  claim value(after) == value(before) + if is_set { strings.nth_fibonacci(place + 2) } else { 0 }
+
+  prove every limit in 0..=64 * before.size {
+    value_below(after, limit)
+      == value_below(before, limit)
+        + if is_set and place < limit { strings.nth_fibonacci(place + 2) } else { 0 }
+  }
+
+  all_are_below(before, 64 * before.size)
+  all_are_below(after, 64 * before.size)
+}
