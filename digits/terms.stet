@@ -9,24 +9,50 @@ pub data Term { count: Int, index: Int }
 pub fn usual(digits: [u64]) -> List<Term> {
   proved require words.has_no_neighbors(digits)
   claim is_usual(result), total(result) == words.value(digits)
+  claim result.size == words.ones_below(digits, 64 * digits.size)
   claim never panics
 
   var found = List<Term>(), place = 64 * digits.size
   found.reserve_exact(count(digits))
+  proof words.all_are_below(digits, place)
   while words.one_below(digits, place) is some(next) {
+    invariant 0 <= place <= 64 * digits.size, is_usual(found)
+    invariant if found.last() is some(last) {
+      last.index == place + 2 and words.has_digit(digits, place)
+    }
+
+    invariant total(found) + words.value_below(digits, place) == words.value(digits)
+    invariant found.size + words.ones_below(digits, place)
+      == words.ones_below(digits, 64 * digits.size)
+
+    proof {
+      words.digit_is_spaced(digits, next + 1)
+      words.zeros_add_nothing(digits, next + 1, place)
+      words.zeros_are_not_counted(digits, next + 1, place)
+    }
+
     found.push(Term { count: 1, index: next + 2 })
     place = next
   }
 
+  proof words.zeros_add_nothing(digits, 0, place)
+  proof words.zeros_are_not_counted(digits, 0, place)
   found
 }
 
 // Returns how many terms `usual` would give.
 pub fn count(digits: [u64]) -> Int {
+  claim result == words.ones_below(digits, 64 * digits.size)
   claim never panics
 
   var ones = 0
-  for word in digits { ones += word.count_ones() }
+  for i, word in digits {
+    invariant ones == words.ones_below(digits, 64 * i), 0 <= ones <= 64 * i
+
+    proof words.word_is_counted(digits, i, 0)
+    ones += word.count_ones()
+  }
+
   ones
 }
 

@@ -23,7 +23,10 @@ pub fn one_below(words: [u64], limit: Int) -> Int? {
 
   var end = limit
   while end > 0 {
+    invariant end <= limit, every place in end..limit { not has_digit(words, place) }
+
     (index, bit) = ((end - 1) / 64, (end - 1) % 64)
+    proof top_one_is_found(at(words, index), bit)
     digits = at(words, index) <<% (63 - bit)
     if digits != 0 { return end - 1 - digits.leading_zeros() }
     end = 64 * index

@@ -62,3 +62,59 @@ pub proof fn one_is_added(before: [u64], after: [u64], place: Int, is_set: Bool)
   all_are_below(before, 64 * before.size)
   all_are_below(after, 64 * before.size)
 }
+
+// Digits with no neighboring ones are worth less than a one in the place above them.
+pub proof fn value_below_is_small(words: [u64], place: Int) {
+  require has_no_neighbors(words), place >= -1
+  decreases place + 1
+  claim value_below(words, place) < strings.nth_fibonacci(place + 2)
+
+  if place > 0 {
+    value_below_is_small(words, place - 1)
+    value_below_is_small(words, place - 2)
+    if place > 1 { digit_is_spaced(words, place - 1) }
+  }
+}
+
+// This is the step of one_below, which moves a word's digits up until `bit` is the highest.
+proof fn top_one_is_found(word: u64, bit: Int) {
+  require 0 <= bit < 64
+
+  spec moved = word <<% (63 - bit)
+  spec top = if moved == 0 { -1 } else { bit - moved.leading_zeros() }
+  claim moved == 0 or has_one(word, top) by bits
+  claim every other in 0..64 { not (top < other <= bit and has_one(word, other)) } by bits
+}
+
+// How many ones are below this place.
+pub spec fn ones_below(words: [u64], place: Int) -> Int {
+  decreases place
+
+  if place <= 0 { return 0 }
+  ones_below(words, place - 1) + if has_digit(words, place - 1) { 1 } else { 0 }
+}
+
+pub proof fn zeros_are_not_counted(words: [u64], low: Int, high: Int) {
+  require low <= high, every place in low..high { not has_digit(words, place) }
+  decreases high - low
+  claim ones_below(words, high) == ones_below(words, low)
+
+  if low < high { zeros_are_not_counted(words, low, high - 1) }
+}
+
+pub proof fn word_is_counted(words: [u64], index: Int, bit: Int) {
+  require 0 <= index < words.size, 0 <= bit < 64
+  decreases 64 - bit
+  claim ones_below(words, 64 * index + 64)
+    == ones_below(words, 64 * index + bit) + (words[index] >> bit).count_ones()
+
+  last_bit_is_counted(words[index] >> bit)
+  if bit < 63 {
+    word_is_counted(words, index, bit + 1)
+    prove (words[index] >> bit) >> 1 == words[index] >> (bit + 1) by bits
+  }
+}
+
+proof fn last_bit_is_counted(word: u64) {
+  claim word.count_ones() == (word >> 1).count_ones() + (word & 1) by bits
+}
