@@ -242,8 +242,12 @@ pub fn Number.lazy_digits(self) -> Text {
   one = Number.from_u64(1)
   next = @add(one)
   size = next.digit_count() - 1
+  proof is_well_formed(next)
+  proof top_limits_value(next, size)
   spare = difference(Number.fibonacci(size + 3), next.add(one))
-  symbols.write_flipped(spare.words, size)
+  text = symbols.write_flipped(spare.words, size)
+  proof flipped_is_lazy(text, spare)
+  text
 }
 
 // Returns the signed form, or far-difference form, the highest term first. Each count is 1 or -1.
@@ -525,6 +529,17 @@ pub proof fn equal_values_are_equal(a: Number, b: Number) {
 
   order_of_numbers(a, b)
   if a.value() == b.value() { words.same_string_same_words(a.words, b.words, a.words.size) }
+}
+
+// Each of the three forms reads back as the same number.
+pub proof fn forms_read_back(number: Number) {
+  claim Number.from_terms(number.terms()) == number
+  claim Number.from_terms(number.signed_terms()) == number
+  claim Number.parse_loose_digits(number.lazy_digits()) == number
+
+  prove every other: Number { other.value() != number.value() or other == number } by {
+    equal_values_are_equal(other, number)
+  }
 }
 
 // Whether m <= n phi < m + 1. A ratio x that isn't negative is at most phi just if x^2 <= x + 1.

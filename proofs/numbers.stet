@@ -80,3 +80,37 @@ proof fn same_digits(text: [u8], digits: [u64], kept: [u64]) {
 
   words.same_string_same_words(digits, kept, max(digits.size, kept.size))
 }
+
+// A number is at least its highest one, and less than the one above that.
+proof fn top_limits_value(number: Number, top: Int) {
+  require top >= 0, 1 << top <= number.string() < 1 << (top + 1)
+  claim strings.nth_fibonacci(top + 2) <= number.value() < strings.nth_fibonacci(top + 3)
+
+  is_well_formed(number)
+  strings.single_one(top)
+  strings.single_one(top + 1)
+  strings.order_is_kept(number.string(), 1 << top)
+  strings.order_is_kept(number.string(), 1 << (top + 1))
+}
+
+proof fn flipped_is_lazy(text: [u8], spare: Number) {
+  require text.size > 0,
+    symbols.is_binary(text),
+    spare.value() < strings.nth_fibonacci(text.size + 1)
+  require every place in 0..text.size {
+    symbols.has_digit(text, place) != words.has_digit(spare.words, place)
+  }
+
+  claim loose.value(text) == strings.nth_fibonacci(text.size + 3) - 2 - spare.value()
+  claim text[0] == '1', not has_00(text)
+
+  limit = max(text.size, 64 * spare.words.size)
+  words.all_are_below(spare.words, limit)
+  words.high_digits_are_zeros(spare.words, text.size - 1, limit)
+  words.all_are_below(spare.words, text.size)
+  loose.value_of_flipped(text, spare.words)
+  prove symbols.has_digit(text, text.size - 1)
+  prove every at in 1..text.size { not (text[at - 1] == '0' and text[at] == '0') } by {
+    words.digit_is_spaced(spare.words, text.size - at)
+  }
+}

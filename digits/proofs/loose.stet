@@ -66,3 +66,19 @@ proof fn text_plane_is_next(text: [u8], plane: [u64], bit: Int, size: Int) {
 
   if size > 0 { text_plane_is_next(text, plane, bit, size - 1) }
 }
+
+// A text and its opposite add up to a row of ones.
+pub proof fn value_of_flipped(text: [u8], digits: [u64]) {
+  require symbols.is_binary(text)
+  require every place in 0..text.size {
+    symbols.has_digit(text, place) != words.has_digit(digits, place)
+  }
+
+  claim value(text) + words.value_below(digits, text.size)
+    == strings.nth_fibonacci(text.size + 3) - 2
+
+  prove every size in 0..=text.size {
+    text_from(text, 0, size) + words.value_below(digits, size)
+      == strings.nth_fibonacci(size + 3) - 2
+  }
+}

@@ -118,3 +118,13 @@ pub proof fn word_is_counted(words: [u64], index: Int, bit: Int) {
 proof fn last_bit_is_counted(word: u64) {
   claim word.count_ones() == (word >> 1).count_ones() + (word & 1) by bits
 }
+
+// A number that's less than a one in some place has no ones from there up.
+pub proof fn high_digits_are_zeros(words: [u64], low: Int, high: Int) {
+  require 0 <= low <= high, value_below(words, high) < strings.nth_fibonacci(low + 2)
+  decreases high - low
+  claim every place in low..high { not has_digit(words, place) }
+  claim strings.nth_fibonacci(low + 2) <= strings.nth_fibonacci(high + 2)
+
+  if low < high { high_digits_are_zeros(words, low, high - 1) }
+}
