@@ -170,6 +170,7 @@ pub fn Number.from_terms(given: [Term]) -> Number? {
   claim (result is none) == (terms.total(given) < 0)
   claim if result is some(number) { number.value() == terms.total(given) }
   claim never panics
+  claim terminates
 
   (added, subtracted) = loose.of_terms(given)
   trimmed(added).checked_sub(trimmed(subtracted))
@@ -256,6 +257,7 @@ pub fn Number.lazy_digits(self) -> Text {
 pub fn Number.signed_terms(self) -> List<Term> {
   claim signed.is_far_apart(result), terms.total(result) == @value()
   claim never panics
+  claim terminates
 
   signed.of_words(@words)
 }

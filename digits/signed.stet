@@ -25,6 +25,7 @@ pub fn of_words(digits: [u64]) -> List<Term> {
     invariant -3 <= place <= 64 * digits.size, not has_overshot or place >= 1
     invariant is_begun(found, left_at(digits, place, has_overshot), number)
     invariant run.is_right(digits, place)
+    decreases (place + 3, if has_overshot { 0 } else { 1 })
 
     spec left = left_at(digits, place, has_overshot)
     if has_overshot {
