@@ -243,7 +243,6 @@ pub fn Number.lazy_digits(self) -> Text {
   one = Number.from_u64(1)
   next = @add(one)
   size = next.digit_count() - 1
-  proof is_well_formed(next)
   proof top_limits_value(next, size)
   spare = difference(Number.fibonacci(size + 3), next.add(one))
   text = symbols.write_flipped(spare.words, size)

@@ -32,7 +32,6 @@ pub fn of_words(digits: [u64]) -> List<Term> {
       // 100 less 10 is 1, so each 10 at the top only moves the debt down two places.
       while words.is_one(digits, place - 1) {
         invariant -1 <= place <= 64 * digits.size, left_at(digits, place, true) == left
-        invariant run.is_right(digits, place)
 
         proof pattern_is_compared(digits, place)
         place -= 2
@@ -59,6 +58,8 @@ pub fn of_words(digits: [u64]) -> List<Term> {
       proof words.zeros_add_nothing(digits, top + 1, place)
       has_overshot = run.rounds_up(digits, top + 1)
       place = if has_overshot { top + 1 } else { top }
+
+      // No other term could begin what's left, so this one is far from the last.
       proof next_is_added(digits, top, has_overshot)
       proof term_is_added(found, left, number, Term { count: 1, index: place + 2 })
       found.push(Term { count: 1, index: place + 2 })
@@ -77,12 +78,10 @@ fn Run.rounds_up(edit self, digits: [u64], place: Int) -> Bool {
   claim result == is_above_pattern(digits, place), @is_right(digits, place)
   claim never panics
 
-  proof pattern_is_compared(digits, place)
   if not words.is_one(digits, place - 1) { return false }
   if place < @end {
     @end = place
     while begins_with_1000(digits, @end) {
-      invariant -3 <= @end <= place
       invariant is_above_pattern(digits, @end) == is_above_pattern(digits, place)
       invariant Run { end: @end, is_above: is_above_pattern(digits, place) }.is_right(digits, place)
 

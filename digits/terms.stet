@@ -26,7 +26,6 @@ pub fn usual(digits: [u64]) -> List<Term> {
       == words.ones_below(digits, 64 * digits.size)
 
     proof {
-      words.digit_is_spaced(digits, next + 1)
       words.zeros_add_nothing(digits, next + 1, place)
       words.zeros_are_not_counted(digits, next + 1, place)
     }
@@ -47,7 +46,8 @@ pub fn count(digits: [u64]) -> Int {
 
   var ones = 0
   for i, word in digits {
-    invariant ones == words.ones_below(digits, 64 * i), 0 <= ones <= 64 * i
+    // The words below this one have been counted.
+    invariant ones == words.ones_below(digits, 64 * i)
 
     proof words.word_is_counted(digits, i, 0)
     ones += word.count_ones()

@@ -88,7 +88,6 @@ proof fn top_limits_value(number: Number, top: Int) {
 
   is_well_formed(number)
   strings.single_one(top)
-  strings.single_one(top + 1)
   strings.order_is_kept(number.string(), 1 << top)
   strings.order_is_kept(number.string(), 1 << (top + 1))
 }
@@ -107,9 +106,9 @@ proof fn flipped_is_lazy(text: [u8], spare: Number) {
   limit = max(text.size, 64 * spare.words.size)
   words.all_are_below(spare.words, limit)
   words.high_digits_are_zeros(spare.words, text.size - 1, limit)
-  words.all_are_below(spare.words, text.size)
   loose.value_of_flipped(text, spare.words)
-  prove symbols.has_digit(text, text.size - 1)
+
+  // Two neighboring zeros would be two neighboring ones in the spare digits.
   prove every at in 1..text.size { not (text[at - 1] == '0' and text[at] == '0') } by {
     words.digit_is_spaced(spare.words, text.size - at)
   }

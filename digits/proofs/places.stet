@@ -108,15 +108,7 @@ pub proof fn word_is_counted(words: [u64], index: Int, bit: Int) {
   claim ones_below(words, 64 * index + 64)
     == ones_below(words, 64 * index + bit) + (words[index] >> bit).count_ones()
 
-  last_bit_is_counted(words[index] >> bit)
-  if bit < 63 {
-    word_is_counted(words, index, bit + 1)
-    prove (words[index] >> bit) >> 1 == words[index] >> (bit + 1) by bits
-  }
-}
-
-proof fn last_bit_is_counted(word: u64) {
-  claim word.count_ones() == (word >> 1).count_ones() + (word & 1) by bits
+  if bit < 63 { word_is_counted(words, index, bit + 1) }
 }
 
 // A number that's less than a one in some place has no ones from there up.

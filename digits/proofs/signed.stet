@@ -54,10 +54,7 @@ proof fn term_is_added(form: [Term], left: Int, number: Int, term: Term) {
   claim is_begun(form + [term], left - worth, number)
 
   reaches_meet(term.index)
-  if form.last() is some(last) {
-    reach_grows(last.index - 3, term.index - 1)
-    reach_grows(last.index - 4, term.index - 1)
-  }
+  if form.last() is some(last) { reach_grows(last.index - 3, term.index - 1) }
 }
 
 spec fn left_at(digits: [u64], place: Int, has_overshot: Bool) -> Int {
@@ -79,7 +76,6 @@ proof fn pattern_is_compared(digits: [u64], place: Int) {
         or is_above_pattern(digits, place - 4)))
 
   if place >= 1 { words.value_below_is_small(digits, place - 1) }
-  if place >= 2 { words.digit_is_spaced(digits, place - 1) }
   if place >= 3 { reaches_meet(place - 2) }
   unfold words.value_below(digits, place) 4
 }
@@ -91,13 +87,13 @@ spec fn Run.is_right(self, digits: [u64], limit: Int) -> Bool {
   }
 }
 
+// What's left is the digits from a one at `top` down.
 proof fn next_is_added(digits: [u64], top: Int, is_up: Bool) {
   require words.has_no_neighbors(digits), words.has_digit(digits, top)
   require top < 1 << 62, is_up == is_above_pattern(digits, top + 1)
-  claim begins_with(left_at(digits, top + 1, false), Term {
-    count: 1,
-    index: if is_up { top + 3 } else { top + 2 },
-  })
+
+  spec index = if is_up { top + 3 } else { top + 2 }
+  claim begins_with(left_at(digits, top + 1, false), Term { count: 1, index })
 
   words.value_below_is_small(digits, top + 1)
   reaches_meet(top + 2)
@@ -114,8 +110,5 @@ proof fn next_is_taken(digits: [u64], place: Int, is_up: Bool) {
   claim left + nth_fibonacci(index) == left_at(digits, place, is_up), not is_up or place >= 1
 
   reaches_meet(place + 4)
-  if is_up {
-    words.value_below_is_small(digits, place)
-    reaches_meet(place + 3)
-  }
+  if is_up { words.value_below_is_small(digits, place) }
 }
