@@ -1,6 +1,6 @@
 // Times each operation at several sizes. Build it first, since an unoptimized run is far slower.
 import random
-import zeckendorf { Number }
+import zeckendorf { Number, Term }
 import extra/timing
 import ../wythoff { Position }
 
@@ -21,6 +21,15 @@ fn time_operations(edit rng: random.Rng, size: Size) -> timing.Report {
   values = timing.inputs(numbers.map(((a, _)) => a.to_big()))
   decimals = timing.inputs(numbers.map(((a, _)) => "{a}"))
   positions = timing.inputs(numbers.map(((first, second)) => Position { first, second }))
+  loose = timing.inputs([List.filled_by(size, _ => "{rng.below(10)}").join("")])
+  ones = timing.inputs([List.filled_by(size, i => Term { count: 1, index: i + 1 })])
+  large = timing.inputs([
+    List.filled_by(size, _ => Term {
+      count: Int.wrap(rng.next()),
+      index: rng.between(-size, size),
+    }),
+  ])
+
   ten = Number.from_u64(10)
 
   // In this sum, one carry runs from the top digit to the last.
@@ -36,6 +45,12 @@ fn time_operations(edit rng: random.Rng, size: Size) -> timing.Report {
     bench.time("from_big", values, value => Number.from_big(value))
     bench.time("to decimal", pairs, ((a, _)) => "{a}")
     bench.time("parse_decimal", decimals, text => Number.parse_decimal(text))
+    bench.time("from_terms, ones", ones, terms => Number.from_terms(terms))
+    bench.time("from_terms, large", large, terms => Number.from_terms(terms))
+    bench.time("parse_loose_digits", loose, text => Number.parse_loose_digits(text))
+    bench.time("terms", pairs, ((a, _)) => a.terms())
+    bench.time("lazy_digits", pairs, ((a, _)) => a.lazy_digits())
+    bench.time("signed_terms", pairs, ((a, _)) => a.signed_terms())
     bench.time("mul_phi", pairs, ((a, _)) => a.mul_phi())
     bench.time("winning_move", positions, position => position.winning_move())
     bench.time("winning_moves", positions, position => position.winning_moves())
