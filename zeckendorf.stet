@@ -217,6 +217,7 @@ pub fn Number.digits(self) -> Text {
 pub fn Number.terms(self) -> List<Term> {
   claim terms.is_usual(result), terms.total(result) == @value()
   claim never panics
+  claim terminates
 
   terms.usual(@words)
 }
