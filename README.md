@@ -33,7 +33,9 @@ A `Number` is zero or more. It works with `==`, can be a key, and prints in deci
 | To | Call |
 |-|-|
 | Make one | `zero()`, `fibonacci(index)`, `from_u64`, `from_big`, `from_words`?, `parse_digits`?, `parse_decimal`? |
+| Repair a sum | `from_terms`?, `parse_loose_digits`? |
 | Convert one | `digits()`, `words`, `to_u64()`?, `to_big()` |
+| Write its three forms | `terms()`, `term_count()`, `lazy_digits()`, `signed_terms()` |
 | Calculate | `add`, `checked_sub`?, `abs_diff`, `mul`, `compare` |
 | Multiply by φ, φ² or 1/φ, rounding down | `mul_phi()`, `mul_phi_squared()`, `div_phi()` |
 | Work with its digits | `is_zero()`, `digit_count()`, `has_digit(place)`, `trailing_zeros()`?, `shift_up()`, `shift_down()` |
@@ -45,6 +47,37 @@ and whoever takes the last counter wins. A `Position` has `is_losing()`, `winnin
 `winning_moves()` and `after(move)`?. `wythoff.partner(pile)` is the pile that makes a losing position
 with a given one.
 
+## Any sum, and three forms
+A `Term` is worth count × F(index). Both are signed 64-bit integers, and F(−n) is F(n) for odd n and
+−F(n) for even n. Terms may come in any order and repeat an index, and are refused only if their total
+is negative. Loose digits have the usual places, but each may be 0 to 9, and ones may be neighbors.
+
+```stet
+import local/zeckendorf { Number, Term }
+
+fn main() {
+  sum = [Term { count: 2, index: 10 }, Term { count: -5, index: -3 }]  // 2 × 55 − 5 × 2
+  n = Number.from_terms(sum) else panic("the total is negative")
+  Console.print("{n} has {n.term_count()} terms")  // 100 has 3 terms
+  Console.print("{n.terms().map(term => term.index)}")  // [11, 6, 4]
+  Console.print(n.lazy_digits())  // 101101111
+  for term in n.signed_terms() {
+    Console.print("{term.count} F({term.index})")  // 1 F(11), 1 F(7) and -1 F(3)
+  }
+
+  if Number.parse_loose_digits("0200") is some(six) { Console.print(six.digits()) }  // 1001
+}
+```
+
+| Form | Call | Its rule | Read it back with |
+|-|-|-|-|
+| Usual | `terms()` | Each count is 1, and no two indexes are neighbors | `from_terms` |
+| Lazy | `lazy_digits()` | Zeros and ones that begin with a one, with no two neighboring zeros | `parse_loose_digits` |
+| Signed, or far-difference | `signed_terms()` | Each count is 1 or −1. Indexes differ by at least 4 if their signs are the same, and by at least 3 if not | `from_terms` |
+
+Each form is unique, and uses only indexes of 2 or more, the highest first. No sum with signs has fewer
+terms than the signed form. Zero's lists are empty, and its lazy form is `0`.
+
 ## How it works
 Two rules repair a sum: `011 → 100` carries left, and `0200 → 1001` carries both ways.
 
@@ -53,6 +86,8 @@ Two rules repair a sum: `011 → 100` carries left, and `0200 → 1001` carries 
 | digits/window.stet | Has 10 KB of tables, which give the outcome of those rules for eight digits at once |
 | digits/lanes.stet | Has 64-byte tables for the same rules, which a long sum looks up for 64 pairs of digits at once |
 | digits/carry.stet | Adds or subtracts in one pass down, by the tables, and one pass up, by a binary addition for each 64 digits |
+| digits/loose.stet | Adds up the counts in each place, and repairs them by two sums for each bit of the largest |
+| digits/signed.stet | Writes the signed form in one pass down, looking ahead over each digit at most once |
 | digits/chunks.stet | Multiplies by a small factor, and turns any product back into Fibonacci digits |
 | numerals/lucas.stet | Rewrites a number as a series of Lucas numbers, and back, in linear time |
 | numerals/numeral.stet | Multiplies such series, or binary or decimal digits, by the Fourier transform in fft.stet |
@@ -71,6 +106,11 @@ digits takes three to six times as long as it does here.
 Printing in decimal takes about as long as `to_big`, and `parse_decimal` as long as `from_big`.
 bench/load.stet times a mixed batch of calls.
 
+A million terms with indexes up to a million take about 25 ms if their counts are 1, and 0.2 s if
+they have 64 bits. Reading a million loose digits, or writing a form of that length, takes 2 to 6 ms.
+A few terms with indexes near 100 million take about 50 ms if their counts are small, and 2.5 s if
+they have 64 bits. They need 64 MB, which is five times what a number that long does.
+
 ## What's proved, and what isn't
 Products and long conversions use floats, and are tested. Every other answer is proved, for numbers
 of any length.
@@ -83,6 +123,11 @@ of any length.
   about digits do what they say.
 - `from_u64`, `to_u64`, `from_words`, `parse_digits` and `digits` keep the value, and refuse just what
   isn't a number or doesn't fit.
+- `from_terms` gives exactly the terms' total, and refuses just when that's negative.
+  `parse_loose_digits` gives exactly what the digits are worth, and refuses just the text that's empty
+  or has anything but 0 to 9.
+- The usual, lazy and signed forms each keep the rule in the table above, are worth the number, and
+  read back as it. `term_count` is the length of `terms()`.
 - The game's claims start from its rules, and Wythoff's formula is proved from those. `is_losing` and
   `partner` are right, and `after` makes just the legal moves. `winning_move` gives a move whenever one
   wins, and it's legal and leaves a losing position. `winning_moves` lists all such moves, in order.
@@ -115,11 +160,17 @@ and digits/proofs/ ties it to the tables and the vector code.
 - All the work of a sum or a difference, with the scans that compare, clear and trim, is the same
   however far a carry goes, give or take two steps for each word. test/fixed_work.sh counts it.
 - A number holds at most about twice the memory that its digits need, even if it's a small difference
-  of long ones. test/kept_memory.sh counts it.
+  of long ones, or a small total of large terms. test/kept_memory.sh counts it.
+- The work of reading terms or loose digits, and of writing a form, grows in step with their size, and
+  a few terms need at most six times the memory of a number as long as their largest index.
+  test/linear_growth.sh counts both, and test/million_terms.stet runs the full sizes.
+- The forms are unique, and no sum with signs is shorter than the signed form. Those are known
+  theorems, which aren't proved here. The second is tested by a search, for each number up to 1,500.
 - The floats outside the transform, which carry digits and turn them back into Fibonacci ones, have
   bounds that were worked out by hand, and aren't measured as the transform's are.
 
-`stet add` counts 4 calls of `panic` and 56 unproved guards in this package, since it doesn't use the
-claims. The four panics are all in the code that uses floats. A module that says `must not panic`
+`stet add` counts 4 calls of `panic`, 70 unproved guards and 2 loops that may not end in this package,
+since it doesn't use the claims. `from_terms`, `terms` and `signed_terms` are proved to end, and the
+four panics are all in the code that uses floats. A module that says `must not panic`
 can make any of the calls that are proved not to, which test/must_not_panic.sh tries. It can't call
 `mul`, `to_big`, `from_big` or `parse_decimal`, or print a number in decimal.
