@@ -452,6 +452,12 @@ pub fn Number.shift_down(self) -> Number {
   trimmed(words.lowered(@words))
 }
 
+// Returns the number that this one's digits are worth with the other's written after them. Zero has
+// no digits here. If two ones meet they're carried, so 101 joined with 10 is 100000, and not 10110.
+pub fn Number.join(self, other: Number) -> Number {
+  trimmed(words.raised_far(@words, other.digit_count())).add(other)
+}
+
 // Returns this number times the golden ratio, phi = (1 + sqrt 5) / 2, rounded down.
 pub inline fn Number.mul_phi(self) -> Number {
   claim is_floor_of_phi_times(@value(), result.value())

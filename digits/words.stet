@@ -91,6 +91,24 @@ pub simd fn raised(words: [u64], places: Int) -> List<u64> {
   moved
 }
 
+// Like raised, but by any number of places.
+pub fn raised_far(words: [u64], places: Int) -> List<u64> {
+  require places >= 0
+
+  (skipped, bits) = (places / 64, places % 64)
+  List.filled_by(
+    skipped + words.size + 1,
+    i => raised_word(at(words, i - skipped), at(words, i - skipped - 1), bits),
+  )
+}
+
+// Moves a word's digits up, and fills the gap from the top of the word below.
+inline fn raised_word(word: u64, word_below: u64, bits: Int) -> u64 {
+  require 0 <= bits < 64
+
+  if bits == 0 { word } else { (word <<% bits) | (word_below >> (64 - bits)) }
+}
+
 // Moves every digit down by one place, and drops the last. The result may have zeros at the top.
 pub simd fn lowered(words: [u64]) -> List<u64> {
   claim string(result) == string(words) / 2

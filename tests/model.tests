@@ -38,6 +38,13 @@ pub fn digits_of(value: Nat) -> Text {
 expect digits_of(Nat.from_u64(100)) == "1000010100"  // 89 + 8 + 3
 expect value_of("1000010100") == Nat.from_u64(100)
 
+// What two rows of digits are worth, one after the other. Each begins at its highest one.
+pub fn joined(first: Str, second: Str) -> Nat {
+  value_of(first + second[second.find_or_end('1')..])
+}
+
+expect joined("100", "10") == Nat.from_u64(10) and joined("100", "0") == Nat.from_u64(3)
+
 // Steps up or down from F(0) and F(1), by the rule that each is the sum of the two before it.
 pub fn fibonacci(index: Int) -> Integer {
   var current = Integer.from_int(0), next = Integer.from_int(1)
