@@ -51,6 +51,7 @@ fn time_operations(edit rng: random.Rng, size: Size) -> timing.Report {
     bench.time("terms", pairs, ((a, _)) => a.terms())
     bench.time("lazy_digits", pairs, ((a, _)) => a.lazy_digits())
     bench.time("signed_terms", pairs, ((a, _)) => a.signed_terms())
+    bench.time("join", pairs, ((a, b)) => a.join(b))
     bench.time("mul_phi", pairs, ((a, _)) => a.mul_phi())
     bench.time("winning_move", positions, position => position.winning_move())
     bench.time("winning_moves", positions, position => position.winning_moves())

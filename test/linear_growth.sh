@@ -1,18 +1,27 @@
 #!/bin/sh
-# Reading terms or loose digits, and writing a form, may take about twice the work for twice the
-# size. A few terms may need a few times the memory of a number as long as their largest index.
+# Reading terms or loose digits, writing a form, and joining may take about twice the work for twice
+# the size. A few terms may need a few times the memory of a number as long as their largest index.
 # `stet eval --cost` counts both, the same on every run.
 set -eu
 
-for call in from_terms parse_loose_digits terms term_count lazy_digits signed_terms; do
-  for pattern in 0 1 2 3 4 5 6; do
-    echo "attempt(:$call, $pattern, 6000)"
-    echo "attempt(:$call, $pattern, 12000)"
+{
+  for call in from_terms parse_loose_digits terms term_count lazy_digits signed_terms; do
+    for pattern in 0 1 2 3 4 5 6; do
+      echo "attempt(:$call, $pattern, 6000)"
+      echo "attempt(:$call, $pattern, 12000)"
+    done
   done
-done | stet eval tests/growth.stet --cost | awk '
+
+  # These joins have no carry, a short one, and one that runs to the top.
+  for word in 0xaaaaaaaaaaaaaaaa 0x1111111111111111 0x5555555555555555; do
+    echo "join_words($word, 6000)"
+    echo "join_words($word, 12000)"
+  done
+} | stet eval tests/growth.stet --cost | awk '
   function refuse(why) { print call ": " why; failed = 1 }
 
   /^attempt/ { call = $1 " " $2; size = $3 + 0; if ($NF != "true") refuse($0) }
+  /^join_words/ { call = $1; size = $2 + 0; if ($NF != "true") refuse($0) }
 
   /cost:/ {
     if (size == 6000) { half = $2; next }
@@ -21,7 +30,7 @@ done | stet eval tests/growth.stet --cost | awk '
   }
 
   END {
-    if (cases != 6 * 7) refuse("only " cases " cases were counted")
+    if (cases != 6 * 7 + 3) refuse("only " cases " cases were counted")
     exit failed
   }'
 

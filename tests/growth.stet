@@ -38,3 +38,10 @@ pub fn few_terms(count: Int, index: Size) -> Bool {
   number = Number.from_terms(terms) else return false
   number.terms().size >= number.signed_terms().size
 }
+
+// Joins two numbers of `size` words, which all have these digits. Reading them from text would take
+// far more work than the join.
+pub fn join_words(word: u64, size: Size) -> Bool {
+  number = Number.from_words(List.filled(size, word)) else return false
+  number.join(number).digit_count() >= 2 * number.digit_count()
+}
