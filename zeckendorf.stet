@@ -455,7 +455,25 @@ pub fn Number.shift_down(self) -> Number {
 // Returns the number that this one's digits are worth with the other's written after them. Zero has
 // no digits here. If two ones meet they're carried, so 101 joined with 10 is 100000, and not 10110.
 pub fn Number.join(self, other: Number) -> Number {
-  trimmed(words.raised_far(@words, other.digit_count())).add(other)
+  claim if other.value() > 0 {
+    result.value() == loose.value(@digits().bytes + other.digits().bytes)
+  }
+
+  claim if other.value() == 0 { result == self }
+  claim if @value() == 0 { result == other }
+  claim never panics
+  claim terminates
+
+  moved = words.raised_far(@words, other.digit_count())
+  proof words.raised_is_spaced(moved, @words, other.digit_count())
+  proof join_is_exact(self, other, moved)
+  joined = trimmed(moved).add(other)
+  proof {
+    equal_values_are_equal(joined, self)
+    equal_values_are_equal(joined, other)
+  }
+
+  joined
 }
 
 // Returns this number times the golden ratio, phi = (1 + sqrt 5) / 2, rounded down.

@@ -94,6 +94,8 @@ pub simd fn raised(words: [u64], places: Int) -> List<u64> {
 // Like raised, but by any number of places.
 pub fn raised_far(words: [u64], places: Int) -> List<u64> {
   require places >= 0
+  claim is_raised(result, words, places)
+  claim never panics
 
   (skipped, bits) = (places / 64, places % 64)
   List.filled_by(
@@ -105,6 +107,10 @@ pub fn raised_far(words: [u64], places: Int) -> List<u64> {
 // Moves a word's digits up, and fills the gap from the top of the word below.
 inline fn raised_word(word: u64, word_below: u64, bits: Int) -> u64 {
   require 0 <= bits < 64
+  claim every bit in 0..64 {
+    has_one(result, bit)
+      == if bit >= bits { has_one(word, bit - bits) } else { has_one(word_below, bit + 64 - bits) }
+  } by bits
 
   if bits == 0 { word } else { (word <<% bits) | (word_below >> (64 - bits)) }
 }
@@ -136,6 +142,11 @@ spec fn is_spaced_above(word: u64, word_below: u64) -> Bool {
 // Whether the digit in this place is a one, counting from 0 at the right.
 pub spec fn has_digit(words: [u64], place: Int) -> Bool {
   place >= 0 and has_one(word_at(words, place / 64), place % 64)
+}
+
+// Whether `moved` has just the digits of `words`, each this many places higher.
+pub spec fn is_raised(moved: [u64], words: [u64], places: Int) -> Bool {
+  every place: Int { has_digit(moved, place) == has_digit(words, place - places) }
 }
 
 pub spec fn has_one(word: u64, bit: Int) -> Bool { 0 <= bit < 64 and (word >> bit) & 1 == 1 }

@@ -113,3 +113,33 @@ proof fn flipped_is_lazy(text: [u8], spare: Number) {
     words.digit_is_spaced(spare.words, text.size - at)
   }
 }
+
+// The text of a number that isn't zero has as many digits as its count says.
+proof fn count_is_size(number: Number, text: [u8]) {
+  require number.words.size > 0, symbols.spells(text, number.words), text.size > 0, text[0] == '1'
+  claim text.size == number.digit_count()
+
+  top = number.words[number.words.size - 1]
+  words.top_one_is_found(top, 63)
+  prove words.has_digit(number.words, number.digit_count() - 1)
+  prove symbols.has_digit(text, number.digit_count() - 1)
+  prove words.has_digit(number.words, text.size - 1)
+}
+
+proof fn join_is_exact(first: Number, second: Number, moved: [u64]) {
+  require words.is_raised(moved, first.words, second.digit_count())
+  claim if second.value() > 0 {
+    loose.value(first.digits().bytes + second.digits().bytes) == words.value(moved) + second.value()
+  }
+
+  claim if first.value() == 0 or second.value() == 0 { words.value(moved) == first.value() }
+
+  is_well_formed(first)
+  is_well_formed(second)
+  if second.value() > 0 {
+    count_is_size(second, second.digits())
+    loose.value_of_joined(first.digits(), second.digits(), moved, second.words)
+  }
+
+  if first.value() == 0 or second.value() == 0 { words.same_digits_same_value(moved, first.words) }
+}

@@ -44,6 +44,7 @@ pub fn calculate(a: Number, b: Number) -> List<Number?> {
     a.div_phi(),
     a.shift_up(),
     a.shift_down(),
+    a.join(b),
   ]
 }
 

@@ -82,3 +82,31 @@ pub proof fn value_of_flipped(text: [u8], digits: [u64]) {
       == strings.nth_fibonacci(size + 3) - 2
   }
 }
+
+// One text after another is worth the first's digits in their new places, plus the second's.
+pub proof fn value_of_joined(first: [u8], second: [u8], high: [u64], low: [u64]) {
+  require symbols.is_binary(first), symbols.is_binary(second)
+  require every place: Int {
+    words.has_digit(high, place) == symbols.has_digit(first, place - second.size)
+  }
+
+  require every place: Int {
+    words.has_digit(low, place) == symbols.has_digit(second, place)
+  }
+
+  claim value(first + second) == words.value(high) + words.value(low)
+
+  text = first + second
+  prove every place in 0..text.size {
+    digit_at(text, place)
+      == (if words.has_digit(high, place) { 1 } else { 0 })
+        + if words.has_digit(low, place) { 1 } else { 0 }
+  }
+
+  prove every size in 0..=text.size {
+    text_from(text, 0, size) == words.value_below(high, size) + words.value_below(low, size)
+  }
+
+  words.all_are_below(high, text.size)
+  words.all_are_below(low, text.size)
+}

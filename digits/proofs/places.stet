@@ -77,7 +77,7 @@ pub proof fn value_below_is_small(words: [u64], place: Int) {
 }
 
 // This is the step of one_below, which moves a word's digits up until `bit` is the highest.
-proof fn top_one_is_found(word: u64, bit: Int) {
+pub proof fn top_one_is_found(word: u64, bit: Int) {
   require 0 <= bit < 64
 
   spec moved = word <<% (63 - bit)
@@ -119,4 +119,27 @@ pub proof fn high_digits_are_zeros(words: [u64], low: Int, high: Int) {
   claim strings.nth_fibonacci(low + 2) <= strings.nth_fibonacci(high + 2)
 
   if low < high { high_digits_are_zeros(words, low, high - 1) }
+}
+
+pub proof fn raised_is_spaced(moved: [u64], words: [u64], places: Int) {
+  require is_raised(moved, words, places), has_no_neighbors(words)
+  claim strings.is_spaced(string(moved))
+
+  prove every place in 1..64 * moved.size { not has_11_at(moved, place) } by {
+    if place - places >= 1 { digit_is_spaced(words, place - places) }
+  }
+
+  digits_are_spaced(moved)
+  spacing_of_words(moved)
+}
+
+// Two lists that have the same digits are worth the same.
+pub proof fn same_digits_same_value(a: [u64], b: [u64]) {
+  require every place: Int { has_digit(a, place) == has_digit(b, place) }
+  claim value(a) == value(b)
+
+  limit = 64 * max(a.size, b.size)
+  prove every place in 0..=limit { value_below(a, place) == value_below(b, place) }
+  all_are_below(a, limit)
+  all_are_below(b, limit)
 }
