@@ -122,8 +122,6 @@ proof fn count_is_size(number: Number, text: [u8]) {
   top = number.words[number.words.size - 1]
   words.top_one_is_found(top, 63)
   prove words.has_digit(number.words, number.digit_count() - 1)
-  prove symbols.has_digit(text, number.digit_count() - 1)
-  prove words.has_digit(number.words, text.size - 1)
 }
 
 proof fn join_is_exact(first: Number, second: Number, moved: [u64]) {
@@ -134,8 +132,6 @@ proof fn join_is_exact(first: Number, second: Number, moved: [u64]) {
 
   claim if first.value() == 0 or second.value() == 0 { words.value(moved) == first.value() }
 
-  is_well_formed(first)
-  is_well_formed(second)
   if second.value() > 0 {
     count_is_size(second, second.digits())
     loose.value_of_joined(first.digits(), second.digits(), moved, second.words)

@@ -103,6 +103,7 @@ pub proof fn value_of_joined(first: [u8], second: [u8], high: [u64], low: [u64])
         + if words.has_digit(low, place) { 1 } else { 0 }
   }
 
+  // Each of the row's ones is in just one of the lists, so the values agree a place at a time.
   prove every size in 0..=text.size {
     text_from(text, 0, size) == words.value_below(high, size) + words.value_below(low, size)
   }

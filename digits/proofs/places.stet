@@ -125,10 +125,6 @@ pub proof fn raised_is_spaced(moved: [u64], words: [u64], places: Int) {
   require is_raised(moved, words, places), has_no_neighbors(words)
   claim strings.is_spaced(string(moved))
 
-  prove every place in 1..64 * moved.size { not has_11_at(moved, place) } by {
-    if place - places >= 1 { digit_is_spaced(words, place - places) }
-  }
-
   digits_are_spaced(moved)
   spacing_of_words(moved)
 }
@@ -139,7 +135,6 @@ pub proof fn same_digits_same_value(a: [u64], b: [u64]) {
   claim value(a) == value(b)
 
   limit = 64 * max(a.size, b.size)
-  prove every place in 0..=limit { value_below(a, place) == value_below(b, place) }
   all_are_below(a, limit)
   all_are_below(b, limit)
 }
