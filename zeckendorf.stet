@@ -465,8 +465,12 @@ pub fn Number.join(self, other: Number) -> Number {
   claim terminates
 
   moved = words.raised_far(@words, other.digit_count())
-  proof words.raised_is_spaced(moved, @words, other.digit_count())
-  proof join_is_exact(self, other, moved)
+  proof {
+    words.raised_is_spaced(moved, @words, other.digit_count())
+    join_is_exact(self, other, moved)
+    zero_moves_nothing(self, other, moved)
+  }
+
   joined = trimmed(moved).add(other)
   proof {
     equal_values_are_equal(joined, self)

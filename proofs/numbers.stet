@@ -124,18 +124,36 @@ proof fn count_is_size(number: Number, text: [u8]) {
   prove words.has_digit(number.words, number.digit_count() - 1)
 }
 
+// `front` and `back` are the two numbers' texts.
+proof fn row_is_exact(first: Number, second: Number, front: [u8], back: [u8], moved: [u64]) {
+  require symbols.is_binary(front), symbols.spells(front, first.words)
+  require symbols.is_binary(back), symbols.spells(back, second.words)
+  require second.words.size > 0, back.size > 0, back[0] == '1'
+  require words.is_raised(moved, first.words, second.digit_count())
+  claim loose.value(front + back) == words.value(moved) + second.value()
+
+  count_is_size(second, back)
+  loose.value_of_joined(front, back, moved, second.words)
+}
+
 proof fn join_is_exact(first: Number, second: Number, moved: [u64]) {
   require words.is_raised(moved, first.words, second.digit_count())
   claim if second.value() > 0 {
     loose.value(first.digits().bytes + second.digits().bytes) == words.value(moved) + second.value()
   }
 
+  if second.value() > 0 {
+    row_is_exact(first, second, first.digits(), second.digits(), moved)
+  }
+}
+
+proof fn zero_moves_nothing(first: Number, second: Number, moved: [u64]) {
+  require words.is_raised(moved, first.words, second.digit_count())
   claim if first.value() == 0 or second.value() == 0 { words.value(moved) == first.value() }
 
-  if second.value() > 0 {
-    count_is_size(second, second.digits())
-    loose.value_of_joined(first.digits(), second.digits(), moved, second.words)
+  is_well_formed(first)
+  is_well_formed(second)
+  if first.words.is_empty() or second.words.is_empty() {
+    words.same_digits_same_value(moved, first.words)
   }
-
-  if first.value() == 0 or second.value() == 0 { words.same_digits_same_value(moved, first.words) }
 }
