@@ -38,7 +38,7 @@ A `Number` is zero or more. It works with `==`, can be a key, and prints in deci
 | Write its three forms | `terms()`, `term_count()`, `lazy_digits()`, `signed_terms()` |
 | Calculate | `add`, `checked_sub`?, `abs_diff`, `mul`, `compare` |
 | Multiply by φ, φ² or 1/φ, rounding down | `mul_phi()`, `mul_phi_squared()`, `div_phi()` |
-| Work with its digits | `is_zero()`, `digit_count()`, `has_digit(place)`, `trailing_zeros()`?, `shift_up()`, `shift_down()` |
+| Work with its digits | `is_zero()`, `digit_count()`, `has_digit(place)`, `trailing_zeros()`?, `shift_up()`, `shift_down()`, `join` |
 
 A call marked ? returns none if its input is invalid or there's no answer.
 
@@ -78,6 +78,24 @@ fn main() {
 Each form is unique, and uses only indexes of 2 or more, the highest first. No sum with signs has fewer
 terms than the signed form. Zero's lists are empty, and its lazy form is `0`.
 
+## Joining digits
+`a.join(b)` writes b's digits after a's, and gives the number that the row is worth. Nothing is padded,
+and zero has no digits, so joining with zero gives the other number.
+
+```stet
+import local/zeckendorf { Number }
+
+fn main() {
+  (two, three, four) = (Number.from_u64(2), Number.from_u64(3), Number.from_u64(4))
+  Console.print(three.join(two).digits())  // 100 and 10 make 10010, which is 10
+  Console.print(four.join(two).digits())  // 101 and 10 make 10110, which is carried to 100000
+}
+```
+
+If a ends in a one and b isn't zero, two ones meet, and they're carried as in a sum. The result is worth
+the same as the row, but has other digits, and may have one more. So the grouping of three joins can
+matter: `one.join(one).join(one)` is 6, and `one.join(one.join(one))` is 8.
+
 ## How it works
 Two rules repair a sum: `011 → 100` carries left, and `0200 → 1001` carries both ways.
 
@@ -111,6 +129,8 @@ they have 64 bits. Reading a million loose digits, or writing a form of that len
 A few terms with indexes near 100 million take about 50 ms if their counts are small, and 2.5 s if
 they have 64 bits. They need 64 MB, which is five times what a number that long does.
 
+Joining two numbers of a million digits takes about 0.2 ms.
+
 ## What's proved, and what isn't
 Products and long conversions use floats, and are tested. Every other answer is proved, for numbers
 of any length.
@@ -128,6 +148,8 @@ of any length.
   or has anything but 0 to 9.
 - The usual, lazy and signed forms each keep the rule in the table above, are worth the number, and
   read back as it. `term_count` is the length of `terms()`.
+- `join` gives exactly what the two numbers' `digits()` are worth, one after the other, even if two
+  ones meet. If either number is zero, it gives the other.
 - The game's claims start from its rules, and Wythoff's formula is proved from those. `is_losing` and
   `partner` are right, and `after` makes just the legal moves. `winning_move` gives a move whenever one
   wins, and it's legal and leaves a losing position. `winning_moves` lists all such moves, in order.
@@ -164,13 +186,15 @@ and digits/proofs/ ties it to the tables and the vector code.
 - The work of reading terms or loose digits, and of writing a form, grows in step with their size, and
   a few terms need at most six times the memory of a number as long as their largest index.
   test/linear_growth.sh counts both, and test/million_terms.stet runs the full sizes.
+- The work of a join grows in step with its result's length. test/linear_growth.sh counts it, and
+  test/million_join.stet joins numbers of a million digits.
 - The forms are unique, and no sum with signs is shorter than the signed form. Those are known
   theorems, which aren't proved here. The second is tested by a search, for each number up to 1,500.
 - The floats outside the transform, which carry digits and turn them back into Fibonacci ones, have
   bounds that were worked out by hand, and aren't measured as the transform's are.
 
 `stet add` counts 4 calls of `panic`, 70 unproved guards and 2 loops that may not end in this package,
-since it doesn't use the claims. `from_terms`, `terms` and `signed_terms` are proved to end, and the
-four panics are all in the code that uses floats. A module that says `must not panic`
+since it doesn't use the claims. `from_terms`, `terms`, `signed_terms` and `join` are proved to end,
+and the four panics are all in the code that uses floats. A module that says `must not panic`
 can make any of the calls that are proved not to, which test/must_not_panic.sh tries. It can't call
 `mul`, `to_big`, `from_big` or `parse_decimal`, or print a number in decimal.
