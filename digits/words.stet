@@ -146,7 +146,9 @@ pub spec fn has_digit(words: [u64], place: Int) -> Bool {
 
 // Whether `moved` has just the digits of `words`, each this many places higher.
 pub spec fn is_raised(moved: [u64], words: [u64], places: Int) -> Bool {
-  every place: Int { has_digit(moved, place) == has_digit(words, place - places) }
+  0 <= places <= 64 * (moved.size - words.size) and every place in 0..64 * moved.size {
+    has_digit(moved, place) == has_digit(words, place - places)
+  }
 }
 
 pub spec fn has_one(word: u64, bit: Int) -> Bool { 0 <= bit < 64 and (word >> bit) & 1 == 1 }

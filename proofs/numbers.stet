@@ -133,7 +133,29 @@ proof fn row_is_exact(first: Number, second: Number, front: [u8], back: [u8], mo
   claim loose.value(front + back) == words.value(moved) + second.value()
 
   count_is_size(second, back)
-  loose.value_of_joined(front, back, moved, second.words)
+  text = front + back
+
+  // Each of the row's ones is in just one of the two lists, and neither has any above the row.
+  prove every place in 0..text.size { loose.is_sum_at(text, moved, second.words, place) } by {
+    words.digit_is_raised(moved, first.words, back.size, place)
+    digit_is_spelled(front, first.words, place - back.size)
+    digit_is_spelled(back, second.words, place)
+    loose.digit_of_joined(front, back, place)
+  }
+
+  prove every place in text.size..64 * moved.size { not words.has_digit(moved, place) } by {
+    words.digit_is_raised(moved, first.words, back.size, place)
+    digit_is_spelled(front, first.words, place - back.size)
+  }
+
+  loose.places_add_up(text, moved, second.words, text.size)
+  words.all_are_below(moved, text.size)
+  words.all_are_below(second.words, text.size)
+}
+
+proof fn digit_is_spelled(text: [u8], digits: [u64], place: Int) {
+  require symbols.spells(text, digits)
+  claim symbols.has_digit(text, place) == words.has_digit(digits, place)
 }
 
 proof fn join_is_exact(first: Number, second: Number, moved: [u64]) {
@@ -154,6 +176,9 @@ proof fn zero_moves_nothing(first: Number, second: Number, moved: [u64]) {
   is_well_formed(first)
   is_well_formed(second)
   if first.words.is_empty() or second.words.is_empty() {
-    words.same_digits_same_value(moved, first.words)
+    limit = 64 * max(moved.size, first.words.size)
+    words.value_is_unmoved(moved, first.words, second.digit_count(), limit)
+    words.all_are_below(moved, limit)
+    words.all_are_below(first.words, limit)
   }
 }

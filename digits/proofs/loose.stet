@@ -83,31 +83,26 @@ pub proof fn value_of_flipped(text: [u8], digits: [u64]) {
   }
 }
 
-// One text after another is worth the first's digits in their new places, plus the second's.
-pub proof fn value_of_joined(first: [u8], second: [u8], high: [u64], low: [u64]) {
-  require symbols.is_binary(first), symbols.is_binary(second)
-  require every place: Int {
-    words.has_digit(high, place) == symbols.has_digit(first, place - second.size)
-  }
+// The text's digit in this place is the sum of the two lists' digits there.
+pub spec fn is_sum_at(text: [u8], high: [u64], low: [u64], place: Int) -> Bool {
+  digit_at(text, place)
+    == (if words.has_digit(high, place) { 1 } else { 0 })
+      + if words.has_digit(low, place) { 1 } else { 0 }
+}
 
-  require every place: Int {
-    words.has_digit(low, place) == symbols.has_digit(second, place)
-  }
+// If that's so in each of the lowest `size` places, then the values of those places add up too.
+pub proof fn places_add_up(text: [u8], high: [u64], low: [u64], size: Int) {
+  require size >= 0, every place in 0..size { is_sum_at(text, high, low, place) }
+  decreases size
+  claim text_from(text, 0, size) == words.value_below(high, size) + words.value_below(low, size)
 
-  claim value(first + second) == words.value(high) + words.value(low)
+  if size > 0 { places_add_up(text, high, low, size - 1) }
+}
 
-  text = first + second
-  prove every place in 0..text.size {
-    digit_at(text, place)
-      == (if words.has_digit(high, place) { 1 } else { 0 })
-        + if words.has_digit(low, place) { 1 } else { 0 }
-  }
-
-  // Each of the row's ones is in just one of the lists, so the values agree a place at a time.
-  prove every size in 0..=text.size {
-    text_from(text, 0, size) == words.value_below(high, size) + words.value_below(low, size)
-  }
-
-  words.all_are_below(high, text.size)
-  words.all_are_below(low, text.size)
+// Each place of two texts that are joined has a digit of just one of them.
+pub proof fn digit_of_joined(front: [u8], back: [u8], place: Int) {
+  require symbols.is_binary(front), symbols.is_binary(back)
+  claim digit_at(front + back, place)
+    == (if symbols.has_digit(front, place - back.size) { 1 } else { 0 })
+      + if symbols.has_digit(back, place) { 1 } else { 0 }
 }

@@ -125,16 +125,31 @@ pub proof fn raised_is_spaced(moved: [u64], words: [u64], places: Int) {
   require is_raised(moved, words, places), has_no_neighbors(words)
   claim strings.is_spaced(string(moved))
 
+  // Two neighbors would have been neighbors before they moved.
+  prove every place in 1..64 * moved.size { not has_11_at(moved, place) } by {
+    digit_is_raised(moved, words, places, place)
+    digit_is_raised(moved, words, places, place - 1)
+    if place - places >= 1 { digit_is_spaced(words, place - places) }
+  }
+
   digits_are_spaced(moved)
   spacing_of_words(moved)
 }
 
-// Two lists that have the same digits are worth the same.
-pub proof fn same_digits_same_value(a: [u64], b: [u64]) {
-  require every place: Int { has_digit(a, place) == has_digit(b, place) }
-  claim value(a) == value(b)
+pub proof fn digit_is_raised(moved: [u64], words: [u64], places: Int, place: Int) {
+  require is_raised(moved, words, places)
+  claim has_digit(moved, place) == has_digit(words, place - places)
+}
 
-  limit = 64 * max(a.size, b.size)
-  all_are_below(a, limit)
-  all_are_below(b, limit)
+// Digits keep their value if they move by no places, or if there are none.
+pub proof fn value_is_unmoved(moved: [u64], words: [u64], places: Int, limit: Int) {
+  require is_raised(moved, words, places), places == 0 or words.is_empty()
+  decreases limit
+  claim value_below(moved, limit) == value_below(words, limit)
+
+  // The digit just below the limit is the same in both, and so are those below it.
+  if limit > 0 {
+    digit_is_raised(moved, words, places, limit - 1)
+    value_is_unmoved(moved, words, places, limit - 1)
+  }
 }
