@@ -135,27 +135,12 @@ proof fn row_is_exact(first: Number, second: Number, front: [u8], back: [u8], mo
   count_is_size(second, back)
   text = front + back
 
-  // Each of the row's ones is in just one of the two lists, and neither has any above the row.
-  prove every place in 0..text.size { loose.is_sum_at(text, moved, second.words, place) } by {
-    words.digit_is_raised(moved, first.words, back.size, place)
-    digit_is_spelled(front, first.words, place - back.size)
-    digit_is_spelled(back, second.words, place)
-    loose.digit_of_joined(front, back, place)
-  }
-
-  prove every place in text.size..64 * moved.size { not words.has_digit(moved, place) } by {
-    words.digit_is_raised(moved, first.words, back.size, place)
-    digit_is_spelled(front, first.words, place - back.size)
-  }
+  // Each of the row's ones is in just one of the two lists.
+  prove every place in 0..text.size { loose.is_sum_at(text, moved, second.words, place) }
 
   loose.places_add_up(text, moved, second.words, text.size)
   words.all_are_below(moved, text.size)
   words.all_are_below(second.words, text.size)
-}
-
-proof fn digit_is_spelled(text: [u8], digits: [u64], place: Int) {
-  require symbols.spells(text, digits)
-  claim symbols.has_digit(text, place) == words.has_digit(digits, place)
 }
 
 proof fn join_is_exact(first: Number, second: Number, moved: [u64]) {
@@ -174,7 +159,6 @@ proof fn zero_moves_nothing(first: Number, second: Number, moved: [u64]) {
   claim if first.value() == 0 or second.value() == 0 { words.value(moved) == first.value() }
 
   is_well_formed(first)
-  is_well_formed(second)
   if first.words.is_empty() or second.words.is_empty() {
     limit = 64 * max(moved.size, first.words.size)
     words.value_is_unmoved(moved, first.words, second.digit_count(), limit)

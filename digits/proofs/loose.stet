@@ -98,11 +98,3 @@ pub proof fn places_add_up(text: [u8], high: [u64], low: [u64], size: Int) {
 
   if size > 0 { places_add_up(text, high, low, size - 1) }
 }
-
-// Each place of two texts that are joined has a digit of just one of them.
-pub proof fn digit_of_joined(front: [u8], back: [u8], place: Int) {
-  require symbols.is_binary(front), symbols.is_binary(back)
-  claim digit_at(front + back, place)
-    == (if symbols.has_digit(front, place - back.size) { 1 } else { 0 })
-      + if symbols.has_digit(back, place) { 1 } else { 0 }
-}

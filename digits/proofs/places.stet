@@ -126,19 +126,10 @@ pub proof fn raised_is_spaced(moved: [u64], words: [u64], places: Int) {
   claim strings.is_spaced(string(moved))
 
   // Two neighbors would have been neighbors before they moved.
-  prove every place in 1..64 * moved.size { not has_11_at(moved, place) } by {
-    digit_is_raised(moved, words, places, place)
-    digit_is_raised(moved, words, places, place - 1)
-    if place - places >= 1 { digit_is_spaced(words, place - places) }
-  }
+  prove every place in 1..64 * moved.size { not has_11_at(moved, place) }
 
   digits_are_spaced(moved)
   spacing_of_words(moved)
-}
-
-pub proof fn digit_is_raised(moved: [u64], words: [u64], places: Int, place: Int) {
-  require is_raised(moved, words, places)
-  claim has_digit(moved, place) == has_digit(words, place - places)
 }
 
 // Digits keep their value if they move by no places, or if there are none.
@@ -148,8 +139,5 @@ pub proof fn value_is_unmoved(moved: [u64], words: [u64], places: Int, limit: In
   claim value_below(moved, limit) == value_below(words, limit)
 
   // The digit just below the limit is the same in both, and so are those below it.
-  if limit > 0 {
-    digit_is_raised(moved, words, places, limit - 1)
-    value_is_unmoved(moved, words, places, limit - 1)
-  }
+  if limit > 0 { value_is_unmoved(moved, words, places, limit - 1) }
 }
