@@ -136,8 +136,8 @@ Products and long conversions use floats, and are tested. Every other answer is 
 of any length.
 
 **Proved**
-- Sums, differences and comparisons match ordinary integers, on all three routes: short, by words and
-  by blocks. `checked_sub` refuses just when the other number is larger.
+- Sums, differences and comparisons match ordinary integers. `checked_sub` refuses just when the other
+  number is larger.
 - Two numbers are `==` just if they have the same value.
 - `mul_phi`, `mul_phi_squared` and `div_phi` are exact. The shifts, `fibonacci` and the calls that ask
   about digits do what they say.
@@ -150,48 +150,51 @@ of any length.
   read back as it. `term_count` is the length of `terms()`.
 - `join` gives exactly what the two numbers' `digits()` are worth, one after the other, even if two
   ones meet. If either number is zero, it gives the other.
-- The game's claims start from its rules, and Wythoff's formula is proved from those. `is_losing` and
-  `partner` are right, and `after` makes just the legal moves. `winning_move` gives a move whenever one
-  wins, and it's legal and leaves a losing position. `winning_moves` lists all such moves, in order.
-- None of those calls can panic, unless memory runs out. So none of them ever makes neighboring ones.
-- Whatever the digits are, `add`, `checked_sub` and `abs_diff` make at most one pass down the words
-  and one pass up, each rounded up to a block of eight words. For short numbers, that's at most seven
-  steps down and two up. The test for neighbors takes one step for each word. The claims count only
-  those steps, so they wouldn't see a new loop that does some other kind of work.
-- `parse_decimal` refuses just the text that's empty or has anything but digits.
-- The routes that use no floats give the right value. Those are `mul` if the product fits in a u64 or
-  a factor is at most 2, `to_big`, `from_big` and printing if the number fits in a u64, and
-  `parse_decimal` for up to 19 digits.
+- By the rules of Wythoff's game, `is_losing` and `partner` are right, and `after` makes just the legal
+  moves. `winning_move` gives a move whenever one wins, and it's legal and leaves a losing position.
+  `winning_moves` lists all such moves: from the first pile, then the second, then both.
+- None of the calls above can panic, or give a number with neighboring ones. Running out of memory
+  still stops the program, and one huge index for `fibonacci` or `from_terms` is enough for that.
+- However far a carry goes, `add`, `checked_sub` and `abs_diff` settle it in at most one pass down the
+  digits and one pass up. That the rest of their work is as steady is only tested.
+
+**Proved, if the call returns**
+
+That these calls don't panic is only tested, even on small numbers.
+- `mul` is right if the product fits in a u64, or a factor is at most 2.
+- `to_big`, `from_big` and printing are right if the number fits in a u64.
+- `parse_decimal` is right for up to 19 digits. At any length, it refuses just the text that's empty or
+  has anything but 0 to 9.
 
 The claims are on the functions in zeckendorf.stet and wythoff.stet. The mathematics is in proofs/,
 and digits/proofs/ ties it to the tables and the vector code.
 
 **Checked at run time**
-- Each number is tested for neighboring ones as it's made, by a test that's proved exact. A fault in
-  a product or a long conversion would panic, and not return them.
-- Before each transform, a bound on its rounding error is computed from the digits. Afterward, its
-  results have to be within an eighth of whole numbers. If either check fails, the digits are split
-  and multiplied again. The bound was worked out by hand, and the second check is strong evidence
-  that it held, but not a proof.
+- A number that comes from floats is checked for neighboring ones, and the call panics if it has any.
+  That check is proved exact, but it wouldn't notice a wrong value with no neighboring ones.
+- Before each Fourier transform, a bound on its rounding error is computed from the digits.
+  Afterward, its results have to be within an eighth of whole numbers. If either check fails, the
+  digits are split and multiplied again. The bound was worked out by hand, and the second check is
+  strong evidence that it held, but not a proof.
 
 **Only tested**
-- All other products, and conversions to and from binary and decimal, match ordinary integers and
+- Larger products, and longer conversions to and from binary and decimal, match ordinary integers and
   don't panic. They're compared with a plain model on small, random and patterned numbers. Longer
   ones are checked by remainders, with the digits that round worst: products up to 4.2 million digits
   by the scripts in test/, and up to 41 million by slow/longest_products.stet.
-- All the work of a sum or a difference, with the scans that compare, clear and trim, is the same
-  however far a carry goes, give or take two steps for each word. test/fixed_work.sh counts it.
+- A sum or a difference does about the same work in all, however far a carry goes.
+  test/fixed_work.sh counts it.
 - A number holds at most about twice the memory that its digits need, even if it's a small difference
   of long ones, or a small total of large terms. test/kept_memory.sh counts it.
-- The work of reading terms or loose digits, and of writing a form, grows in step with their size, and
-  a few terms need at most six times the memory of a number as long as their largest index.
-  test/linear_growth.sh counts both, and test/million_terms.stet runs the full sizes.
+- The work of reading terms or loose digits, and of writing a form, grows in step with their length
+  and the largest index. A few terms need at most six times the memory of a number as long as that
+  index. test/linear_growth.sh counts both, and test/million_terms.stet runs the full sizes.
 - The work of a join grows in step with its result's length. test/linear_growth.sh counts it, and
   test/million_join.stet joins numbers of a million digits.
 - The forms are unique, and no sum with signs is shorter than the signed form. Those are known
   theorems, which aren't proved here. The second is tested by a search, for each number up to 1,500.
-- The floats outside the transform, which carry digits and turn them back into Fibonacci ones, have
-  bounds that were worked out by hand, and aren't measured as the transform's are.
+- Products and long conversions use floats outside the transform too. The bounds on those errors were
+  worked out by hand, and the errors aren't measured at run time.
 
 `stet add` counts 4 calls of `panic`, 70 unproved guards and 2 loops that may not end in this package,
 since it doesn't use the claims. `from_terms`, `terms`, `signed_terms` and `join` are proved to end,
