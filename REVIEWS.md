@@ -23,3 +23,23 @@ README.md or NOTES.md allows each of these, so I don't count them as bugs.
 2. **One huge index stops the program.** `from_terms` of the single term −1 × F(10^15) ends it with
    "The program ran out of memory", though that total is negative and would otherwise be refused. So
    does `fibonacci(1 << 56)`. A caller that takes indexes from outside has to limit them itself.
+
+## 2027-01-08, a second look, at 88608a0
+**I found no bug,** and have nothing to add to the two points for the owner above. I tried what that
+review didn't, again from programs that import the package:
+- Wasm and JavaScript. Both matched Python's integers, as a native build did, on 90,000 cases of the
+  arithmetic, conversions, forms, joins and moves, with up to about 19,000 digits. Products and
+  conversions were also right at a million digits, which takes up to 6 s in JavaScript, and at 4 million
+  in Wasm. Counts, indexes and places past 2^32 or 2^53 aren't cut short. `stet test --wasm` passes.
+- Numbers whose digits are all at their limit in the bases that the transform uses, with six patterns
+  of signs. By remainders, I checked products and all four conversions at every length up to 12,000 such
+  digits, and on both sides of the lengths where the work is split, up to 23 million Fibonacci digits.
+- Factors built from a chosen product, every chunk of 32 digits times each of 207 factors, 128 million
+  digits times a short number, and 50,000! made a factor at a time.
+- The time of `from_terms` on nine patterns of up to 4 million terms, some with huge indexes that cancel.
+  None is near quadratic. Products, joins and `from_big` keep little more memory than their digits need.
+- Calls on several threads at once, from Python through a wrapper, and in a constant.
+- Forging or editing a `Number` from outside, in seven ways that the compiler refuses. An importer's
+  `stet prove deps` passes.
+
+I couldn't run it on another processor, though it builds for arm64 and RISC-V.
