@@ -40,7 +40,9 @@ A `Number` is zero or more. It works with `==`, can be a key, and prints in deci
 | Multiply by φ, φ² or 1/φ, rounding down | `mul_phi()`, `mul_phi_squared()`, `div_phi()` |
 | Work with its digits | `is_zero()`, `digit_count()`, `has_digit(place)`, `trailing_zeros()`?, `shift_up()`, `shift_down()`, `join` |
 
-A call marked ? returns none if its input is invalid or there's no answer.
+A call marked ? returns none if its input is invalid or there's no answer. `parse_digits` and
+`from_words` refuse neighboring ones, and only loose digits and terms are repaired. Only memory limits
+an index or a number's length, so a program that takes indexes from outside has to limit them itself.
 
 In Wythoff's game, a move takes one or more counters from one of two piles, or equally many from both,
 and whoever takes the last counter wins. A `Position` has `is_losing()`, `winning_move()`?,
