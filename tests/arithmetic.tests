@@ -140,6 +140,14 @@ test "long factors work, whether or not they're alike in length" {
   }
 }
 
+test "a product is right on both sides of the largest u64" {
+  (below, above) = (Number.from_u64(4_294_967_295), Number.from_u64(4_294_967_297))
+  expect "{below.mul(above)}" == "18446744073709551615"
+
+  middle = Number.from_u64(4_294_967_296)
+  expect "{middle.mul(middle)}" == "18446744073709551616"
+}
+
 test "Cassini's identity holds for long numbers" {
   square = Number.fibonacci(20_000).mul(Number.fibonacci(20_000))
   product = Number.fibonacci(19_999).mul(Number.fibonacci(20_001))

@@ -87,6 +87,16 @@ test "a number is printed and read in decimal" {
   expect Number.parse_decimal(each("", "-1", "+1", "1.0", "12 ", "0x1")) is none
 }
 
+test "decimal text is read and printed on both sides of the largest u64" {
+  for (text, small) in [
+    ("18446744073709551615", some(u64.max_value())),
+    ("18446744073709551616", none),
+  ] {
+    number = Number.parse_decimal(text) else panic("these are decimal digits")
+    expect number.digit_count() == 92 and "{number}" == text and number.to_u64() == small
+  }
+}
+
 test "decimal text has no limit on its length" {
   text = "1234567890".repeat(600)
   expect Number.parse_decimal(text).map(number => "{number}") == text

@@ -26,6 +26,16 @@ test "zeros at the top don't count" {
   expect Number.from_words([5, 0, 0]) == written("101")
 }
 
+test "an empty list of words is zero, and so is a list of zeros" {
+  expect Number.from_words([]) == Number.zero() and Number.from_words([0, 0]) == Number.zero()
+}
+
+test "words are read with the lowest first" {
+  number = Number.from_words([1 << 63, 2])
+  expect number == Number.fibonacci(65).add(Number.fibonacci(67))
+  expect number?.to_u64() == 62_113_250_390_418 and number?.digits() == "101" + "0".repeat(63)
+}
+
 test "text that isn't in Zeckendorf form is refused" {
   expect Number.parse_digits(each("", "11", "10110", "102", " 1", "-1", "1_0", "é")) is none
 }

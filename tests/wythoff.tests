@@ -49,6 +49,42 @@ test "a move can't take nothing, or more than there is" {
   expect position(5, 3).after(taking(4, each(:second, :both))) is none
 }
 
+fn decimal_number(text: Str) -> Number { Number.parse_decimal(text) else panic("not a number") }
+
+test "each pile has one partner, which may be larger or smaller" {
+  partners = List.filled_by(11, pile => wythoff.partner(Number.from_u64(u64(pile))))
+  expect "{partners}" == "[0, 2, 1, 5, 7, 3, 10, 4, 13, 15, 6]"
+  expect wythoff.partner(Number.from_u64(100)) == Number.from_u64(162)
+  expect wythoff.partner(Number.from_u64(162)) == Number.from_u64(100)
+  expect wythoff.partner(decimal_number("1" + "0".repeat(30)))
+    == decimal_number("1618033988749894848204586834366")
+}
+
+fn check_moves(start: Position, moves: [Move]) {
+  expect start.winning_moves() == moves and start.winning_move() == moves.first()
+}
+
+test "a huge pile beside an empty, an equal or a tiny one has just one winning move" {
+  huge = decimal_number("1" + "0".repeat(30))
+  check_moves(Position { first: Number.zero(), second: huge }, [
+    Move { from: :second, count: huge },
+  ])
+  check_moves(Position { first: huge, second: huge }, [Move { from: :both, count: huge }])
+  check_moves(Position { first: huge, second: Number.from_u64(3) }, [
+    Move { from: :first, count: decimal_number("999999999999999999999999999995") },
+  ])
+}
+
+test "the winning moves are right on both sides of the limit on a short pile" {
+  short = position(225_851_433_715, 225_851_433_716)
+  expect short.first.digit_count() == 54 and short.second.digit_count() == 54
+  check_moves(short, [taking(86_267_571_271, :first), taking(225_851_433_714, :both)])
+
+  mixed = position(225_851_433_716, 225_851_433_717)
+  expect mixed.first.digit_count() == 54 and mixed.second.digit_count() == 55
+  check_moves(mixed, [taking(86_267_571_273, :second), taking(225_851_433_715, :both)])
+}
+
 // Wythoff's theorem, in ordinary integers.
 fn loses(x: Nat, y: Nat) -> Bool {
   difference = y.checked_sub(x) else return loses(y, x)
