@@ -133,6 +133,17 @@ they have 64 bits. They need 64 MB, which is five times what a number that long 
 
 Joining two numbers of a million digits takes about 0.2 ms.
 
+## Working on it
+| Where | What's there | Run it with |
+|-|-|-|
+| tests/ | Tests of the public calls, which run in Stet's sandbox. A private module's tests are beside it. | `stet test` |
+| test/ | Scripts for what those tests can't do: run the full sizes, count work and memory, and try a real importer. Stet looks for scripts under this name. | `stet test --scripts` |
+| slow/ | A script that's too slow to run each time | The command at its top |
+| bench/ | Benchmarks | `stet build bench/main.stet -o tmp/bench && tmp/bench` |
+| support/ | The slow model, sample numbers and other helpers that all of those share | |
+
+A change has to pass `stet prove --thorough`, and then `stet test --thorough --scripts`.
+
 ## What's proved, and what isn't
 Products and long conversions use floats, and are tested. Every other answer is proved, for numbers
 of any length.

@@ -2,7 +2,7 @@
 // it after any change to numerals/ or digits/chunks.stet. It needs about 400 MB.
 //
 //     stet build slow/longest_products.stet -o tmp/longest && tmp/longest
-import ../tests/long_numbers
+import ../support/long_numbers
 
 fn main() {
   // These are on both sides of the length at which a product first has to split its digits.

@@ -8,7 +8,7 @@ for operation in add abs_diff checked_sub; do
   for size in 39 54 63 127 192 640 4096 8192; do
     echo "attempt(:$operation, $size, each(0..7))"
   done
-done | stet eval tests/work.stet --cost | awk '
+done | stet eval support/work.stet --cost | awk '
   function refuse(why) { print call ": " why; failed = 1 }
 
   /PANIC/ { refuse($0) }

@@ -12,7 +12,7 @@ for call in $calls; do
     echo "keep(:$call, $size, 1)"
     echo "keep(:$call, $size, 21)"
   done
-done | stet eval tests/memory.stet --cost | awk -v calls="$calls" -v sizes="$sizes" '
+done | stet eval support/memory.stet --cost | awk -v calls="$calls" -v sizes="$sizes" '
   function refuse(why) { print call ": " why; failed = 1 }
 
   /^keep/ { call = $1 " " $2; size = $2 + 0; count = $3 + 0; if ($NF != "true") refuse($0) }

@@ -17,7 +17,7 @@ set -eu
     echo "join_words($word, 6000)"
     echo "join_words($word, 12000)"
   done
-} | stet eval tests/growth.stet --cost | awk '
+} | stet eval support/growth.stet --cost | awk '
   function refuse(why) { print call ": " why; failed = 1 }
 
   /^attempt/ { call = $1 " " $2; size = $3 + 0; if ($NF != "true") refuse($0) }
@@ -36,7 +36,7 @@ set -eu
 
 for count in 1 9223372036854775807; do
   echo "few_terms($count, 400000)"
-done | stet eval tests/growth.stet --cost | awk '
+done | stet eval support/growth.stet --cost | awk '
   function refuse(why) { print call ": " why; failed = 1 }
 
   /^few_terms/ { call = $1 " " $2; if ($NF != "true") refuse($0) }

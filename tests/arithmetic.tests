@@ -1,6 +1,6 @@
 import random
 import zeckendorf { Number }
-import ./samples { drawn, full_length, number_of, patterns, value_of, written }
+import ../support/samples { drawn, full_length, number_of, patterns, value_of, written }
 
 fn check_pair(a: Number, b: Number) {
   check_sums(a, b)

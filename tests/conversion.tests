@@ -1,7 +1,7 @@
 import big { Nat }
 import random
 import zeckendorf { Number }
-import ./samples { drawn, full_length, number_of, patterns, value_of, written }
+import ../support/samples { drawn, full_length, number_of, patterns, value_of, written }
 
 fn check_u64(value: u64) {
   number = Number.from_u64(value)

@@ -1,7 +1,7 @@
 import big { Nat }
 import random
 import zeckendorf { Number }
-import ./samples { drawn, number_of, value_of, written }
+import ../support/samples { drawn, number_of, value_of, written }
 
 test "digits read back as they were written" (seed: u64) {
   var rng = random.new(seed)

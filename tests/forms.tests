@@ -1,8 +1,8 @@
 import big { Integer }
 import random
 import zeckendorf { Number, Term }
-import ./model
-import ./samples { drawn, number_of, patterns, value_of, written }
+import ../support/model
+import ../support/samples { drawn, number_of, patterns, value_of, written }
 
 fn plus(index: Int) -> Term { Term { count: 1, index } }
 fn minus(index: Int) -> Term { Term { count: -1, index } }

@@ -1,7 +1,7 @@
 import random
 import zeckendorf { Number }
-import ./model
-import ./samples { drawn, number_of, value_of, written }
+import ../support/model
+import ../support/samples { drawn, number_of, value_of, written }
 
 fn check_multiples(number: Number) {
   n = value_of(number)

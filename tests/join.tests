@@ -1,7 +1,7 @@
 import random
 import zeckendorf { Number }
-import ./model
-import ./samples { drawn, full_length, number_of, written }
+import ../support/model
+import ../support/samples { drawn, full_length, number_of, written }
 
 fn number(value: u64) -> Number { Number.from_u64(value) }
 

@@ -1,7 +1,7 @@
 import random
 import zeckendorf { Number }
-import ./model
-import ./samples { number_of }
+import ../support/model
+import ../support/samples { number_of }
 
 fn check(text: Str) {
   expect Number.parse_loose_digits(text) == number_of(model.value_of(text))

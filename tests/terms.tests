@@ -1,8 +1,8 @@
 import big { Integer }
 import random
 import zeckendorf { Number, Term }
-import ./model
-import ./samples { number_of, written }
+import ../support/model
+import ../support/samples { number_of, written }
 
 // Each pair is a count and an index.
 fn total_of(pairs: [(Int, Int)]) -> Number? {

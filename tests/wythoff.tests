@@ -2,8 +2,8 @@ import big { Nat }
 import random
 import zeckendorf { Number }
 import ../wythoff { Move, Piles, Position }
-import ./model
-import ./samples { drawn, full_length, number_of, value_of, written }
+import ../support/model
+import ../support/samples { drawn, full_length, number_of, value_of, written }
 
 fn position(first: Int, second: Int) -> Position {
   Position { first: Number.from_u64(u64(first)), second: Number.from_u64(u64(second)) }
