@@ -2,6 +2,7 @@
 // checksum of its answers, and logs its time. Name parts as arguments to run only those.
 import random
 import zeckendorf { Number }
+import ../support/samples { full_length, written }
 import ../wythoff { Position }
 
 type Checksum { total: u64 = 0 }
@@ -16,17 +17,6 @@ fn Checksum.add_move(edit self, position: Position) {
     @add(move.count)
     @total +%= u64(Int(move.from))
   }
-}
-
-fn written(digits: Str) -> Number { Number.parse_digits(digits) else panic("not a number") }
-
-fn random_number(edit rng: random.Rng, size: Size) -> Number {
-  var digits = "10"
-  while digits.size < size {
-    digits.add(if rng.chance(0.382) { "10" } else { "0" })
-  }
-
-  written(digits[..size])
 }
 
 fn write_and_read(number: Number) {
@@ -54,7 +44,7 @@ fn sweep(edit checksum: Checksum) {
 fn sequences(edit checksum: Checksum) {
   var rng = random.new(2)
   for size in [100, 300, 1_000, 3_000, 10_000] {
-    seeds = List.filled_by(16, _ => random_number(edit rng, size))
+    seeds = List.filled_by(16, _ => full_length(edit rng, size))
     var previous = copy seeds[0]
     for step in 0..100_000 {
       seed = seeds[rng.below(seeds.size)]
@@ -77,7 +67,7 @@ fn sequences(edit checksum: Checksum) {
 
 fn millions(edit checksum: Checksum) {
   var rng = random.new(3)
-  var numbers = List.filled_by(30, i => random_number(edit rng, 1_000_000 - 100 * (i % 4)))
+  var numbers = List.filled_by(30, i => full_length(edit rng, 1_000_000 - 100 * (i % 4)))
   for pattern in ["10", "100", "1000", "10100", "100000"] {
     numbers.push(written(pattern.repeat(1_000_000 / pattern.size)))
   }

@@ -2,21 +2,11 @@
 import random
 import zeckendorf { Number, Term }
 import extra/timing
+import ../support/samples { full_length, written }
 import ../wythoff { Position }
 
-fn random_number(edit rng: random.Rng, size: Size) -> Number {
-  var digits = "10"
-  while digits.size < size {
-    digits.add(if rng.chance(0.382) { "10" } else { "0" })
-  }
-
-  written(digits[..size])
-}
-
-fn written(digits: Str) -> Number { Number.parse_digits(digits) else panic("not a number") }
-
 fn time_operations(edit rng: random.Rng, size: Size) -> timing.Report {
-  numbers = List.filled_by(8, _ => (random_number(edit rng, size), random_number(edit rng, size)))
+  numbers = List.filled_by(8, _ => (full_length(edit rng, size), full_length(edit rng, size)))
   pairs = timing.inputs(numbers)
   values = timing.inputs(numbers.map(((a, _)) => a.to_big()))
   decimals = timing.inputs(numbers.map(((a, _)) => "{a}"))

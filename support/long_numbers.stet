@@ -39,10 +39,6 @@ pub fn check_product(a: Number, b: Number) {
   check(remainder(a.mul(b)) == remainder(a) * remainder(b) % prime, "mul")
 }
 
-pub fn repeating(pattern: Str, size: Size) -> Number {
-  Number.parse_digits(pattern.repeat(size / pattern.size)) else panic("not a number")
-}
-
 // A number whose Lucas digits are all as large as carrying leaves them, and have these signs in
 // turn.
 fn hardest(even: F64, odd: F64, size: Size) -> Number {

@@ -1,11 +1,8 @@
 // The calls whose work test/fixed_work.sh counts.
 import zeckendorf { Number }
+import ./samples { repeating }
 
 pub type Operation = add | abs_diff | checked_sub
-
-fn repeating(pattern: Str, size: Size) -> Number {
-  Number.parse_digits(pattern.repeat(size)[..size]) else panic("not a number")
-}
 
 // Every case makes all of the pairs, so that two cases differ only by the operation's own work.
 // Both numbers of a pair take the same route through a sum, whichever pair it is.

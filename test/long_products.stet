@@ -1,6 +1,7 @@
 // Multiplies and converts long numbers whose digits repeat, so that rounding errors don't cancel.
 // slow/longest_products.stet goes on to larger sizes.
-import ../support/long_numbers { check_product, repeating }
+import ../support/long_numbers { check_product }
+import ../support/samples { repeating }
 
 fn main() {
   patterns = ["10", "100", "10100", "1000000000000000", "10101010101010100000000000000000"]

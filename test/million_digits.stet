@@ -3,6 +3,8 @@
 import big { Nat }
 import random
 import zeckendorf { Number }
+import ../support/model { times_phi }
+import ../support/samples { full_length, repeating }
 import ../wythoff { Position }
 
 const size = 1_000_000
@@ -37,8 +39,6 @@ fn check_arithmetic(a: Number, b: Number) {
   check(Number.parse_decimal("{a}") == a, "parse_decimal")
 }
 
-fn times_phi(n: Nat) -> Nat { n.add(n.mul(n).mul(Nat.from_u64(5)).sqrt()).shr(1) }
-
 fn check_game(a: Number, b: Number) {
   check(a.mul_phi().to_big() == times_phi(a.to_big()), "mul_phi")
 
@@ -50,21 +50,11 @@ fn check_game(a: Number, b: Number) {
   check(times_phi(difference.magnitude) == if difference.negative { x } else { y }, "winning_move")
 }
 
-fn written(digits: Str) -> Number { Number.parse_digits(digits) else panic("not a number") }
-
-fn random_number(seed: u64) -> Number {
-  var rng = random.new(seed), digits = ""
-  while digits.size < size {
-    digits.add(if rng.chance(0.4) { "10" } else { "0" })
-  }
-
-  written(digits)
-}
-
 fn main() {
+  var rng = random.new(1)
   pairs = [
-    (random_number(1), random_number(2)),
-    (written("10".repeat(size / 2)), Number.fibonacci(size + 1)),
+    (full_length(edit rng, size), full_length(edit rng, size)),
+    (repeating("10", size), Number.fibonacci(size + 1)),
     (Number.fibonacci(size), Number.from_u64(u64.max_value())),
   ]
 

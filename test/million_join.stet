@@ -1,7 +1,6 @@
 // Joins numbers of a million digits.
 import zeckendorf { Number }
-
-fn written(digits: Str) -> Number { Number.parse_digits(digits) else panic("not a number") }
+import ../support/samples { written }
 
 fn check(holds: Bool, case: Str) {
   if not holds { panic("a join {case} gave a wrong result") }

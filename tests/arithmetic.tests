@@ -1,6 +1,6 @@
 import random
 import zeckendorf { Number }
-import ../support/samples { drawn, full_length, number_of, patterns, value_of, written }
+import ../support/samples { drawn, full_length, number_of, patterns, repeating, value_of, written }
 
 fn check_pair(a: Number, b: Number) {
   check_sums(a, b)
@@ -42,10 +42,7 @@ test "carries travel both ways through every pattern, at every offset" {
     for second in patterns {
       for first_size in 127..=130 {
         for second_size in 123..=129 {
-          check_pair(
-            written(first.repeat(130)[..first_size]),
-            written(second.repeat(130)[..second_size]),
-          )
+          check_pair(repeating(first, first_size), repeating(second, second_size))
         }
       }
     }
@@ -66,7 +63,7 @@ test "so do numbers on both sides of each limit on a short one" {
   for first_size in sizes {
     for second_size in sizes {
       check_sums(full_length(edit rng, first_size), full_length(edit rng, second_size))
-      check_sums(written("10".repeat(64)[..first_size]), full_length(edit rng, second_size))
+      check_sums(repeating("10", first_size), full_length(edit rng, second_size))
     }
   }
 }
@@ -74,7 +71,7 @@ test "so do numbers on both sides of each limit on a short one" {
 // A long sum is done in blocks of eight words, and the top block may be only partly there.
 test "a carry or a borrow can start anywhere in a long number" {
   size = each(64 * 8, 64 * 9)
-  number = written(each("10", "1000").repeat(size)[..size])
+  number = repeating(each("10", "1000"), size)
   for index in 2..size by 7 {
     check_pair(number, Number.fibonacci(index))
     check_pair(Number.fibonacci(size), Number.fibonacci(index))
@@ -85,7 +82,7 @@ test "carries cross from block to block, in numbers of every length" {
   var rng = random.new(1)
   for words in 1..=26 {
     for pattern in patterns {
-      a = written(pattern.repeat(64 * words)[..64 * words])
+      a = repeating(pattern, 64 * words)
       b = drawn(edit rng, 64 * words)
       check_sums(a, b)
       check_sums(a.add(b), b)
@@ -102,13 +99,13 @@ test "one carry can cross a whole number, in either direction" {
 test "one borrow can cross a whole number" {
   for zeros in 0..260 {
     rest = written("1" + "0".repeat(zeros)).checked_sub(written("1"))
-    expect rest == written("0" + "10".repeat(zeros)[..zeros])
+    expect rest == repeating("10", zeros)
   }
 }
 
 test "a factor of any length works, on either side" {
   for size in 0..140 {
-    factor = written("0" + "10100".repeat(size)[..size])
+    factor = repeating("10100", size)
     for other in [written("100".repeat(15)), written("100".repeat(100))] {
       check_pair(factor, other)
       check_pair(other, factor)
@@ -126,7 +123,7 @@ test "a small factor works, up to the largest that has its own way" (seed: u64) 
 
 test "there's room for a small factor's product, however close to a word's end it comes" {
   factor = Number.from_u64(each(3, 7, 255, (1 << 15) - 1))
-  for size in 480..580 { check_product(factor, written("10".repeat(size)[..size])) }
+  for size in 480..580 { check_product(factor, repeating("10", size)) }
 }
 
 test "long factors work, whether or not they're alike in length" {
@@ -135,7 +132,7 @@ test "long factors work, whether or not they're alike in length" {
   for other_size in [23, 64, 500, size] {
     check_product(full_length(edit rng, size), full_length(edit rng, other_size))
     for pattern in patterns {
-      check_product(written(pattern.repeat(size)[..size]), written("10".repeat(size)[..other_size]))
+      check_product(repeating(pattern, size), repeating("10", other_size))
     }
   }
 }

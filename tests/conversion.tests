@@ -1,7 +1,7 @@
 import big { Nat }
 import random
 import zeckendorf { Number }
-import ../support/samples { drawn, full_length, number_of, patterns, value_of, written }
+import ../support/samples { drawn, full_length, number_of, patterns, repeating, value_of, written }
 
 fn check_u64(value: u64) {
   number = Number.from_u64(value)
@@ -46,7 +46,7 @@ test "long numbers convert both ways" (seed: u64) {
 test "so do the smallest and the largest of each length, and other patterns" {
   for size in 1..600 {
     check_big(Number.fibonacci(size))
-    for pattern in patterns { check_big(written(pattern.repeat(size)[..size])) }
+    for pattern in patterns { check_big(repeating(pattern, size)) }
   }
 }
 
