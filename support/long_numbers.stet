@@ -3,37 +3,7 @@
 import big { Nat }
 import zeckendorf { Number }
 import ../numerals/lucas
-
-const prime = 2_147_483_647
-
-fn check(holds: Bool, operation: Str) {
-  if not holds { panic("{operation} gave a wrong result") }
-}
-
-// Goes a word at a time from the top, with what the digits so far are worth in their place and one
-// place lower.
-fn remainder(number: Number) -> Int {
-  var fibonacci = [0; 66], value = 0, lowered = 0
-  fibonacci[1] = 1
-  for i in 2..66 { fibonacci[i] = (fibonacci[i - 1] + fibonacci[i - 2]) % prime }
-  for word in reverse number.words {
-    (value, lowered) = (
-      (fibonacci[65] * value + fibonacci[64] * lowered) % prime,
-      (fibonacci[64] * value + fibonacci[63] * lowered) % prime,
-    )
-
-    var ones = word
-    while ones != 0 {
-      place = ones.trailing_zeros()
-      (value, lowered) = (value + fibonacci[place + 2], lowered + fibonacci[place + 1])
-      ones &= ones - 1
-    }
-
-    (value, lowered) = (value % prime, lowered % prime)
-  }
-
-  value
-}
+import ./checks { check, prime, remainder }
 
 pub fn check_product(a: Number, b: Number) {
   check(remainder(a.mul(b)) == remainder(a) * remainder(b) % prime, "mul")

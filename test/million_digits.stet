@@ -3,26 +3,12 @@
 import big { Nat }
 import random
 import zeckendorf { Number }
+import ../support/checks { check, prime, remainder }
 import ../support/model { times_phi }
 import ../support/samples { full_length, repeating }
 import ../wythoff { Position }
 
 const size = 1_000_000
-const prime = 2_147_483_647
-
-fn check(holds: Bool, operation: Str) {
-  if not holds { panic("{operation} gave a wrong result") }
-}
-
-fn remainder(number: Number) -> Int {
-  var total = 0, weight = 1, next = 2
-  for digit in reverse number.digits().bytes {
-    if digit == '1' { total = (total + weight) % prime }
-    (weight, next) = (next, (weight + next) % prime)
-  }
-
-  total
-}
 
 fn check_arithmetic(a: Number, b: Number) {
   (x, y) = (remainder(a), remainder(b))

@@ -2,13 +2,9 @@
 // indexes are near 100 million.
 import random
 import zeckendorf { Number, Term }
+import ../support/checks { check, prime, remainder, remainder_of_digits }
 
 const size = 1_000_000
-const prime = 2_147_483_647
-
-fn check(holds: Bool, operation: Str) {
-  if not holds { panic("{operation} gave a wrong result") }
-}
 
 fn term(count: Int, index: Int) -> Term { Term { count, index } }
 
@@ -41,17 +37,6 @@ fn check_far_terms() {
   check(total_of(apart).signed_terms() == apart, "signed_terms")
 }
 
-// What a text of digits is worth, modulo the prime.
-fn remainder(digits: Str) -> Int {
-  var total = 0, weight = 1, next = 2
-  for digit in reverse digits.bytes {
-    total = (total + Int(digit - '0') * weight) % prime
-    (weight, next) = (next, (weight + next) % prime)
-  }
-
-  total
-}
-
 fn check_random_terms(edit rng: random.Rng) {
   // weights[size + n] is F(n), modulo the prime. The last term keeps the total positive.
   top = size + 150
@@ -66,13 +51,13 @@ fn check_random_terms(edit rng: random.Rng) {
   terms.push(term(1, top))
   expected = terms.sum(it => it.count.floor_mod(prime) * weights[size + it.index] % prime) % prime
   number = total_of(terms)
-  check(remainder(number.digits()) == expected, "from_terms")
+  check(remainder(number) == expected, "from_terms")
   check_forms(number)
 }
 
 fn check_loose(text: Str) {
   number = Number.parse_loose_digits(text) else panic("digits were refused")
-  check(remainder(number.digits()) == remainder(text), "parse_loose_digits")
+  check(remainder(number) == remainder_of_digits(text), "parse_loose_digits")
   check_forms(number)
 }
 
