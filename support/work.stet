@@ -5,7 +5,8 @@ import ./samples { repeating }
 pub type Operation = add | abs_diff | checked_sub
 
 // Every case makes all of the pairs, so that two cases differ only by the operation's own work.
-// Both numbers of a pair take the same route through a sum, whichever pair it is.
+// Both numbers of a pair take the same route through a sum, whichever pair it is. Returns whether
+// the result is no longer than a sum can be.
 pub fn attempt(operation: Operation, size: Size, pair: Size) -> Bool {
   (full, sparse) = (repeating("10", size), repeating("1000", size))
   (top, one) = (Number.fibonacci(size + 1), Number.from_u64(1))
@@ -27,5 +28,5 @@ pub fn attempt(operation: Operation, size: Size, pair: Size) -> Bool {
     :checked_sub => a.checked_sub(b) else panic("the first number is never the smaller")
   }
 
-  result.is_zero()
+  result.digit_count() <= size + 2
 }
