@@ -16,7 +16,7 @@ test "a number's digits are the greedy ones" (number: u64, shift: u8) {
 }
 
 // A guess only grows with the number, so it's right in a stretch if it's right at both ends.
-test "so are those on both sides of each change in a chunk of digits" {
+test "the digits are the greedy ones on both sides of each change in a chunk of them" {
   place = each(18, 36, 50, 64)
   for chunk in short_digits[1..] {
     var start: u64 = 0

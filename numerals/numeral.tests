@@ -51,7 +51,7 @@ test "a product is exact" (seed: u64, base: Base) {
   check_product(drawn(edit rng, rng.below(20), 1000), drawn(edit rng, rng.below(20), 1000), base)
 }
 
-test "so is one that just fills a transform, at each size" {
+test "a product that just fills a transform is exact, at each size" {
   var rng = random.new(1)
   base = each(Base.all)
   for size in [12, 16, 32, 64, 128, 256, 512] {
@@ -61,7 +61,7 @@ test "so is one that just fills a transform, at each size" {
 }
 
 // Large digits stand in for a great length. Equal ones give the largest coefficients.
-test "so is one on either side of the limit on a transform's error" {
+test "a product is exact on either side of the limit on a transform's error" {
   var rng = random.new(1)
   base = each(Base.all)
   for bits in 15..30 {

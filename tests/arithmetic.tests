@@ -57,7 +57,7 @@ test "all short digits match ordinary arithmetic where two words meet" {
 }
 
 // Short numbers have a way of their own, which takes five bytes or seven.
-test "so do numbers on both sides of each limit on a short one" {
+test "sums and differences are right on both sides of each limit on a short number" {
   var rng = random.new(each(1, 2, 3))
   sizes = [1, 39, 40, 41, 44, 53, 54, 55, 56, 57, 60, 63, 64, 65, 119, 120, 121, 128]
   for first_size in sizes {

@@ -11,7 +11,7 @@ fn check_u64(value: u64) {
 
 test "any u64 converts both ways" (value: u64) { check_u64(value) }
 
-test "so do those beside each power of two, and each Fibonacci number" {
+test "a u64 beside a power of two or a Fibonacci number converts both ways" {
   for width in 0..64 {
     check_u64(u64(1) << width)
     check_u64(u64.max_value() >> width)
@@ -43,7 +43,7 @@ test "long numbers convert both ways" (seed: u64) {
   for max_digits in [100, 300, 3000] { check_big(drawn(edit rng, max_digits)) }
 }
 
-test "so do the smallest and the largest of each length, and other patterns" {
+test "the smallest and the largest number of each length convert both ways, as do patterns" {
   for size in 1..600 {
     check_big(Number.fibonacci(size))
     for pattern in patterns { check_big(repeating(pattern, size)) }
@@ -51,7 +51,7 @@ test "so do the smallest and the largest of each length, and other patterns" {
 }
 
 // A long number is converted by halves, down to pieces of these many digits.
-test "so do numbers on both sides of each length at which they're split again" {
+test "numbers convert both ways on both sides of each length at which they're split again" {
   var rng = random.new(1)
   piece = each(922, 919, 1_152, 1_408)
   for count in [1, 2, 3, 4, 17] {
@@ -63,7 +63,7 @@ test "so do numbers on both sides of each length at which they're split again" {
 }
 
 // Signed digits have to borrow through all of these numbers' zeros.
-test "so do those at and beside each power of two or ten" {
+test "numbers at and beside each power of two or ten convert both ways" {
   one = Nat.from_u64(1)
   radix = Nat.from_u64(each(2, 10))
   for exponent in 0..900 by 31 {

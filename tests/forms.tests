@@ -41,7 +41,7 @@ fn check_usual(number: Number) {
 
 test "the usual form matches the digits, and reads back" { check_many(check_usual) }
 
-test "so does that of a long number" (seed: u64) {
+test "a long number's usual form matches its digits, and reads back" (seed: u64) {
   var rng = random.new(seed)
   check_usual(drawn(edit rng, 600))
 }
@@ -63,7 +63,7 @@ fn check_lazy(number: Number) {
 
 test "the lazy form keeps its rule, and reads back" { check_many(check_lazy) }
 
-test "so does the lazy form of a long number" (seed: u64) {
+test "a long number's lazy form keeps its rule, and reads back" (seed: u64) {
   var rng = random.new(seed)
   check_lazy(drawn(edit rng, 600))
 }
@@ -98,7 +98,7 @@ fn check_signed(number: Number) {
 
 test "the signed form keeps its rule, and reads back" { check_many(check_signed) }
 
-test "so does the signed form of a long number" (seed: u64) {
+test "a long number's signed form keeps its rule, and reads back" (seed: u64) {
   var rng = random.new(seed)
   check_signed(drawn(edit rng, 600))
 }

@@ -14,7 +14,7 @@ test "loose digits are repaired" {
   expect Number.parse_loose_digits("000") == Number.zero()
 }
 
-test "the strict ways of reading still refuse them" {
+test "parse_digits and from_words refuse loose digits" {
   expect Number.parse_digits(each("11", "0200")) is none
   expect Number.from_words([0b11]) is none
 }
@@ -37,7 +37,7 @@ test "loose digits match ordinary integers" (seed: u64) {
   check(text)
 }
 
-test "so do those whose carries run from end to end" {
+test "loose digits whose carries run from end to end match ordinary integers" {
   pattern = each("1", "2", "9", "20", "12", "90")
   for size in 1..200 { check(pattern.repeat(size)[..size]) }
 }

@@ -110,7 +110,7 @@ test "for large piles, each suggested move is legal and wins" (seed: u64) {
   check_advice(value_of(drawn(edit rng, 300)), value_of(drawn(edit rng, 300)))
 }
 
-test "so is each one for piles of like size, whether or not they fit in a word" {
+test "suggested moves win for piles of like size, whether or not they fit in a word" {
   var rng = random.new(1)
   for size in 30..140 {
     for other_size in [size - 1, size, size, size + 1] {
@@ -123,7 +123,7 @@ test "so is each one for piles of like size, whether or not they fit in a word" 
 }
 
 // Random piles are almost never losing ones, and seldom call for taking from both.
-test "so is each one from a position that's built on a losing one" (seed: u64) {
+test "suggested moves win from a position that's built on a losing one" (seed: u64) {
   var rng = random.new(seed)
   n = value_of(drawn(edit rng, 300))
   extra = value_of(drawn(edit rng, 300))
@@ -138,7 +138,7 @@ test "so is each one from a position that's built on a losing one" (seed: u64) {
 }
 
 // The count for both piles depends on the lowest digit in which they differ.
-test "so is each one for piles that end in the same digits" {
+test "suggested moves win for piles that end in the same digits" {
   var rng = random.new(1)
   for size in 0..200 {
     ending = "0" + full_length(edit rng, size).digits()
