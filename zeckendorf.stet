@@ -9,6 +9,7 @@ import big { Nat }
 import ./digits/carry
 import ./digits/chunks
 import ./digits/loose
+import ./digits/multiples
 import ./digits/signed
 import ./digits/symbols
 import ./digits/terms
@@ -486,7 +487,7 @@ pub inline fn Number.mul_phi(self) -> Number {
   claim never panics
 
   proof multiple_is_exact(self, 1)
-  if @short() is some(digits) { return of_words(0, word.times_phi(digits)) }
+  if @short() is some(digits) { return of_words(0, multiples.times_phi(digits)) }
   @golden_multiple(1)
 }
 
@@ -496,7 +497,7 @@ pub inline fn Number.mul_phi_squared(self) -> Number {
   claim never panics
 
   proof multiple_is_exact(self, 2)
-  if @short() is some(digits) { return of_words(0, word.times_phi(digits) << 1) }
+  if @short() is some(digits) { return of_words(0, multiples.times_phi(digits) << 1) }
   @golden_multiple(2)
 }
 
@@ -506,7 +507,7 @@ pub inline fn Number.div_phi(self) -> Number {
   claim never panics
 
   proof multiple_is_exact(self, -1)
-  if @short() is some(digits) { return of_words(0, word.times_phi(digits) >> 2) }
+  if @short() is some(digits) { return of_words(0, multiples.times_phi(digits) >> 2) }
   @golden_multiple(-1)
 }
 
@@ -523,7 +524,7 @@ fn Number.golden_multiple(self, power: Int) -> Number {
   // errors add up to less than 1, and the lowest digit's outweighs all the others. If the shift
   // dropped that digit, the one has been taken already.
   if @trailing_zeros() is some(zeros) and zeros % 2 == 0 and zeros + power >= 0 {
-    carry.decrement(edit digits)
+    multiples.decrement(edit digits)
   }
 
   prove words.string(digits) == golden.multiple(@string(), power)

@@ -7,7 +7,6 @@
 // can't reach another.
 //
 // The second goes from the bottom up, and settles all of a word's 11s by one binary addition.
-import ../proofs/golden
 import ../proofs/passes
 import ../proofs/strings
 import ./block { Block }
@@ -144,25 +143,6 @@ inline fn add_bytes(first: u64, second: u64, count: Int, extra: Int) -> u64 {
 pub spec fn passes_are_few(size: Int) -> Bool {
   window.step.calls.size + 64 * Descent.add.calls.size <= 8 * (size + 7)
     and carry_through.calls.size + 8 * Ascent.settle.calls.size <= size + 8
-}
-
-// Takes one from a number that has no neighboring ones, and isn't zero.
-pub fn decrement(edit digits: [u64]) {
-  proved require words.string(digits) > 0
-  claim words.string(digits) == golden.previous(words.string(old digits))
-  claim never panics
-
-  proof if digits.all(word => word == 0) { words.zeros_from(digits, 0) }
-
-  // The lowest one is replaced by every second digit below it, as in 100000 -> 010101.
-  index = digits.find_where(word => word != 0) else never
-  place = digits[index].trailing_zeros()
-  lowest_one = u64(1) << place
-  pattern: u64 = if place % 2 == 0 { 0xaaaa_aaaa_aaaa_aaaa } else { 0x5555_5555_5555_5555 }
-  proof golden.ending_of_word(digits[index])
-  digits[index] = (digits[index] ^ lowest_one) | (pattern & (lowest_one - 1))
-  digits[..index].fill(pattern)
-  proof words.previous_of_words(old digits, digits, index, 0)
 }
 
 // Below this size, a word at a time is faster than a block at a time.

@@ -176,16 +176,3 @@ pub inline fn ends_evenly(digits: u64) -> Bool {
 }
 
 pub const even_places: u64 = 0x5555_5555_5555_5555
-
-// Does what Number.mul_phi does, for digits that have room to move up.
-pub inline fn times_phi(digits: u64) -> u64 {
-  proved require digits < 1 << 62
-  claim result == golden.multiple(digits, 1)
-
-  proof if digits > 0 { golden.ending_of_word(digits << 1) }
-
-  // Taking one from the raised digits turns their end from 1000 to 0101, which flips these bits.
-  lowest_one = digits & (0 -% digits)
-  flips = (lowest_one << 1) | (even_places & (digits ^ (digits -% 1)))
-  (digits << 1) ^ (flips & (0 -% u64(ends_evenly(digits))))
-}
