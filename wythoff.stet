@@ -7,6 +7,7 @@
 pub module
 
 import ./digits/carry
+import ./digits/short
 import ./digits/word
 import ./digits/words
 import ./proofs/golden { is_positive }
@@ -117,7 +118,7 @@ inline fn short_winning_move(first: u64, second: u64) -> Move? {
   bonus = Int(is_both & rounds_up(smaller, larger))
   Move {
     from: Piles.all[Int(not is_first) + Int(is_both)],
-    count: zeckendorf.of_words(0, carry.short_difference(pile, target, bonus)),
+    count: zeckendorf.of_words(0, short.difference(pile, target, bonus)),
   }
 }
 

@@ -10,6 +10,7 @@ import ./digits/carry
 import ./digits/chunks
 import ./digits/loose
 import ./digits/multiples
+import ./digits/short
 import ./digits/signed
 import ./digits/symbols
 import ./digits/terms
@@ -329,7 +330,7 @@ pub fn Number.compare(self, other: Number) -> Int {
 
 pub fn Number.add(self, other: Number) -> Number {
   claim result.value() == @value() + other.value()
-  claim carry.sum.calls.size + carry.short_sum.calls.size == 1
+  claim carry.sum.calls.size + short.sum.calls.size == 1
   claim carry.passes_are_few(max(@words.size, other.words.size))
   claim never panics
 
@@ -341,12 +342,12 @@ pub fn Number.add(self, other: Number) -> Number {
   longer = if @words.size < other.words.size { other } else { self }
   shorter = if @words.size < other.words.size { self } else { other }
   top = words.at(longer.words, 1)
-  if shorter.short() is some(added) and longer.words.size <= 2 and top < carry.short_limit {
+  if shorter.short() is some(added) and longer.words.size <= 2 and top < short.short_limit {
     prove longer.string() == strings.joined(top, longer.words[0], 64) by {
       unfold words.string_from(longer.words, 0) 3
     }
 
-    (high, low) = carry.short_sum(top, longer.words[0], added)
+    (high, low) = short.sum(top, longer.words[0], added)
     return of_words(high, low)
   }
 
@@ -357,7 +358,7 @@ pub fn Number.add(self, other: Number) -> Number {
 pub fn Number.checked_sub(self, other: Number) -> Number? {
   claim (result is none) == (@value() < other.value())
   claim if result is some(rest) { rest.value() == @value() - other.value() }
-  claim carry.difference.calls.size + carry.short_difference.calls.size <= 1
+  claim carry.difference.calls.size + short.difference.calls.size <= 1
   claim carry.passes_are_few(max(@words.size, other.words.size))
   claim never panics
 
@@ -368,7 +369,7 @@ pub fn Number.checked_sub(self, other: Number) -> Number? {
 // Returns the larger number minus the smaller.
 pub fn Number.abs_diff(self, other: Number) -> Number {
   claim result.value() == (@value() - other.value()).abs()
-  claim carry.difference.calls.size + carry.short_difference.calls.size == 1
+  claim carry.difference.calls.size + short.difference.calls.size == 1
   claim carry.passes_are_few(max(@words.size, other.words.size))
   claim never panics
 
@@ -378,7 +379,7 @@ pub fn Number.abs_diff(self, other: Number) -> Number {
   }
 
   if @short() is some(a) and other.short() is some(b) {
-    return of_words(0, carry.short_difference(max(a, b), min(a, b)))
+    return of_words(0, short.difference(max(a, b), min(a, b)))
   }
 
   if @compare(other) < 0 { difference(other, self) } else { difference(self, other) }
@@ -395,7 +396,7 @@ fn difference(larger: Number, smaller: Number) -> Number {
   }
 
   if larger.short() is some(a) and smaller.short() is some(b) {
-    return of_words(0, carry.short_difference(a, b))
+    return of_words(0, short.difference(a, b))
   }
 
   trimmed(carry.difference(larger.words, smaller.words))
@@ -535,7 +536,7 @@ fn Number.golden_multiple(self, power: Int) -> Number {
 internal inline fn Number.short(self) -> u64? {
   claim if result is some(digits) { digits == @string() and 0 < digits < 1 << 54 }
 
-  if @words is [only] and only < carry.short_limit >> 2 { only } else { none }
+  if @words is [only] and only < short.short_limit >> 2 { only } else { none }
 }
 
 // The number as an ordinary integer, for use in claims.

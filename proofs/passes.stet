@@ -306,3 +306,17 @@ pub proof fn spaced_top_is_harmless(high: Int, low: Int, places: Int) {
     ending_of_spaced(high)
   }
 }
+
+// The pass up makes a number of what the pass down left.
+pub proof fn is_settled(digits: Int, total: Int) {
+  require is_ready(digits, total)
+  claim strings.is_number(settled(digits, false), total), digits % 8 != 0b111
+
+  settling_keeps_value(digits, false)
+}
+
+// Four digits, with a carry above them, go into the free places at the end of a word.
+pub proof fn spill_is_added(word: u64, spill: u64) {
+  require word % 16 == 0, spill < 32, spill < 16 or word % 32 == 0
+  claim word | spill == word + spill by bits
+}

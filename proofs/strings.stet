@@ -163,3 +163,9 @@ pub proof fn worth_of_flipped(n: Int, places: Int) {
 
   if places > 0 { worth_of_flipped(n / 2, places - 1) }
 }
+
+pub proof fn byte_is_appended(word: u64, bits: Int) {
+  require 0 <= bits <= 56
+  claim word >> bits == 256 * (Int(word) >> (bits + 8)) + u8.wrap(word >> bits)
+  claim bits == 56 or Int(word) >> (bits + 8) == word >> (bits + 8)
+}

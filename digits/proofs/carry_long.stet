@@ -1,25 +1,6 @@
 // The steps that tie a sum by words, and one by blocks, to the argument in proofs/passes.stet.
 part of carry
 
-// The second number as it's added: as long as the first, and with its `flip` bits flipped.
-spec fn addend(second: [u64], flip: u64, size: Int) -> List<u64> {
-  opaque
-
-  require size >= 0
-  claim result.size == size, every i in 0..size { result[i] == words.word_at(second, i) ^ flip }
-
-  range_list(0, size).map(i => words.word_at(second, i) ^ flip)
-}
-
-spec fn is_total(total: [u64], first: [u64], second: [u64], flip: u64, extra: Int) -> Bool {
-  added = words.string(addend(second, flip, first.size))
-  total.size == first.size + 1
-    and strings.is_number(
-      words.string(total),
-      strings.value(words.string(first)) + strings.value(added) + extra,
-    )
-}
-
 proof fn nothing_is_flipped(second: [u64], size: Int) {
   require second.size <= size
   claim words.string(addend(second, 0, size)) == words.string(second)
@@ -159,13 +140,7 @@ proof fn top_byte_is_added(
     u8(first >> 56),
     u8(second >> 56),
   )
-  spill_is_added(before[index], u64(step.digits) >> 4)
-}
-
-// Four digits, with a carry above them, go into the free places at the end of a word.
-proof fn spill_is_added(word: u64, spill: u64) {
-  require word % 16 == 0, spill < 32, spill < 16 or word % 32 == 0
-  claim word | spill == word + spill by bits
+  passes.spill_is_added(before[index], u64(step.digits) >> 4)
 }
 
 proof fn next_byte_is_added(
@@ -202,8 +177,8 @@ proof fn next_byte_is_added(
     x,
     y,
   )
-  byte_is_appended(first, 8 * byte)
-  byte_is_appended(second, 8 * byte)
+  strings.byte_is_appended(first, 8 * byte)
+  strings.byte_is_appended(second, 8 * byte)
   kept_digits_grow(digits, step.digits, places)
   byte_is_joined(done.first, first >> bits, 64 - bits, x)
   byte_is_joined(done.second, second >> bits, 64 - bits, y)
@@ -245,7 +220,7 @@ proof fn words_are_finished(
   claim window.finish(pending, extra) < 32
 
   window.finish_is_right(done.first, done.second, words.string(before) / 16, pending, extra)
-  spill_is_added(before[0], window.finish(pending, extra))
+  passes.spill_is_added(before[0], window.finish(pending, extra))
 }
 
 // A whole sum by blocks, described a word at a time.
@@ -330,7 +305,7 @@ proof fn blocks_are_settled(sum: Addition, total: [u64], index: Int) {
   (from, finished) = (sum.rising(index), sum.finished(index))
   lanes.word_is_finished(sum.first, sum.second, index)
   digits_are_moved(finished)
-  spill_is_added((finished +% elevens_in(finished)) <<% 4, from.spill)
+  passes.spill_is_added((finished +% elevens_in(finished)) <<% 4, from.spill)
   prove sum.unsettled(index) == (sum.unsettled(index + 1) << 64) + from.digits(finished)
   passes.word_is_settled(
     sum.unsettled(index + 1),
@@ -371,5 +346,5 @@ proof fn blocks_are_added(first: [u64], second: [u64], flip: u64, extra: Int, to
   lanes.lists_are_added(first, sum.second)
   window.finish_is_right(a, b, lanes.finished_from(first, sum.second, 0), pending, extra)
   blocks_are_settled(sum, total, 0)
-  is_settled(sum.unsettled(0), strings.value(a) + strings.value(b) + extra)
+  passes.is_settled(sum.unsettled(0), strings.value(a) + strings.value(b) + extra)
 }

@@ -1,12 +1,5 @@
-// The steps that tie each route through a sum to the argument in proofs/passes.stet.
-part of carry
-
-proof fn is_settled(digits: Int, total: Int) {
-  require passes.is_ready(digits, total)
-  claim strings.is_number(passes.settled(digits, false), total), digits % 8 != 0b111
-
-  passes.settling_keeps_value(digits, false)
-}
+// The steps that tie a short sum to the argument in proofs/passes.stet.
+part of short
 
 // What add_bytes knows when this many bits of each number are left to add.
 spec fn has_bits_left(first: u64, second: u64, digits: u64, pending: Pending, bits: Int) -> Bool {
@@ -40,15 +33,9 @@ proof fn byte_is_added(first: u64, second: u64, digits: u64, pending: Pending, b
   strings.spacing_of_part(first, bits)
   window.step_is_right(first >> (bits + 8), second >> (bits + 8), digits, pending, x, y)
   byte_comes_round(first, bits)
-  byte_is_appended(first, bits)
-  byte_is_appended(second, bits)
+  strings.byte_is_appended(first, bits)
+  strings.byte_is_appended(second, bits)
   free_place_is_filled(digits, u64(step.digits), 8, 51 - bits)
-}
-
-proof fn byte_is_appended(word: u64, bits: Int) {
-  require 0 <= bits <= 56
-  claim word >> bits == 256 * (Int(word) >> (bits + 8)) + u8.wrap(word >> bits)
-  claim bits == 56 or Int(word) >> (bits + 8) == word >> (bits + 8)
 }
 
 // Rotating a word by one more byte brings the next byte down to its end.
@@ -72,7 +59,7 @@ proof fn free_place_is_filled(digits: u64, next: u64, count: Int, top: Int) {
   claim ((digits <<% count) | next) >> (top + count) == digits >> top by bits
 }
 
-proof fn short_sum_is_right(high: u64, low: u64, finished: u64, added: Int) {
+proof fn sum_is_right(high: u64, low: u64, finished: u64, added: Int) {
   require strings.is_spaced(strings.joined(high, low, 64)), high < short_limit
   require passes.is_ready(finished, strings.value(low) + added), finished >> 63 == low >> 63
 
@@ -86,7 +73,7 @@ proof fn short_sum_is_right(high: u64, low: u64, finished: u64, added: Int) {
   passes.spaced_top_is_harmless(high, finished, 64)
   strings.worth_of_joined(high, low, 64)
   strings.worth_of_joined(high, finished, 64)
-  is_settled(
+  passes.is_settled(
     strings.joined(high, finished, 64),
     strings.value(strings.joined(high, low, 64)) + added,
   )
@@ -94,43 +81,7 @@ proof fn short_sum_is_right(high: u64, low: u64, finished: u64, added: Int) {
   passes.word_is_settled(0, high, 0, carry)
 }
 
-// Whether `larger - smaller + bonus` is a number that has no more digits than `larger`.
-pub spec fn can_subtract(larger: Int, smaller: Int, bonus: Int) -> Bool {
-  strings.is_spaced(larger) and bonus <= strings.value(smaller) <= strings.value(larger)
-}
-
-// Adding the flipped digits and 2 leaves the difference, with 10 above it.
-proof fn complement_subtracts(larger: Int, smaller: Int, bonus: Int, places: Int, total: Int) {
-  require places >= 1, 0 <= larger < 1 << places, 0 <= smaller < 1 << places, bonus >= 0, total >= 0
-  require can_subtract(larger, smaller, bonus)
-  require strings.is_number(
-    total,
-    strings.value(larger) + strings.value((1 << places) - 1 - smaller) + 2 + bonus,
-  )
-
-  spec rest = total - 2 * (1 << places)
-  claim 0 <= rest < 1 << places
-  claim strings.is_number(rest, strings.value(larger) - strings.value(smaller) + bonus)
-
-  spec one = 1 << places
-  strings.worth_of_flipped(smaller, places)
-  strings.single_one(places)
-  prove strings.is_spaced(2 * one) and strings.is_spaced(4 * one)
-  prove strings.value(4 * one) == strings.value(2 * one) + strings.value(one)
-  strings.order_is_kept(larger, one)
-  strings.order_is_kept(total, 2 * one)
-  strings.order_is_kept(total, 4 * one)
-  if total >= 3 * one { strings.spacing_of_joined(3, total - 3 * one, places) }
-  strings.parts_add_up(2, rest, places)
-}
-
-proof fn short_difference_is_right(
-  larger: u64,
-  smaller: u64,
-  bonus: Int,
-  places: Int,
-  finished: u64,
-) {
+proof fn difference_is_right(larger: u64, smaller: u64, bonus: Int, places: Int, finished: u64) {
   require places is 40 | 56, larger < 1 << places, smaller < 1 << places, bonus >= 0
   require can_subtract(larger, smaller, bonus), finished < 1 << 63
 
@@ -146,7 +97,7 @@ proof fn short_difference_is_right(
   claim strings.is_number(total & ones, strings.value(larger) - strings.value(smaller) + bonus)
 
   prove smaller ^ ones == (1 << places) - 1 - smaller by bits
-  is_settled(finished, strings.value(larger) + strings.value(smaller ^ ones) + 2 + bonus)
+  passes.is_settled(finished, strings.value(larger) + strings.value(smaller ^ ones) + 2 + bonus)
   passes.word_is_settled(0, finished, 0, 0)
   complement_subtracts(larger, smaller, bonus, places, passes.settled(finished, false))
 }
