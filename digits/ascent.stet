@@ -28,6 +28,7 @@ pub fn carry_up(edit digits: [u64]) {
   proved require passes.ending(words.string(digits)) is not :clash,
     digits.last() is some(top) and top < 32
   claim words.string(digits) == passes.settled(words.string(old digits), false)
+  claim carry_through.calls.size <= digits.size
   claim never panics
 
   var carry: u64 = 0

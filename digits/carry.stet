@@ -10,10 +10,11 @@
 import ../proofs/passes
 import ../proofs/strings
 import ../proofs/totals { addend, can_subtract, complement_subtracts, is_total }
-import ./ascent { Ascent, Rising, carry_through, carry_up, elevens_in, spill_from }
+import ./ascent { Ascent, Rising, carry_through, elevens_in, spill_from }
 import ./block { Block }
+import ./by_words
 import ./lanes { Descent }
-import ./window { Pending }
+import ./window
 import ./words
 
 part proofs/carry_long
@@ -83,23 +84,10 @@ fn add(first: [u64], second: [u64], flip: u64, extra: Int) -> List<u64> {
   var total = List.filled(first.size + 1, u64(0))
   if first.size >= min_words_for_blocks {
     add_by_blocks(edit total, first, second, flip, extra)
-    return total
+  } else {
+    by_words.add(edit total, first, second, flip, extra)
   }
 
-  var pending: Pending = 0
-  proof passes.start_is_right(0)
-  for i in reverse 0..first.size {
-    invariant above(first, second, flip, i).is_added(total, i, pending)
-
-    spec done = above(first, second, flip, i + 1)
-    add_word(edit total, i, edit pending, first[i], words.at(second, i) ^ flip, proof_only(done))
-  }
-
-  spec before = total
-  total[0] |= window.finish(pending, extra)
-  proof words_are_finished(above(first, second, flip, 0), before, total, pending, extra)
-  proof passes.is_settled(words.string(total), strings.value(words.string(total)))
-  carry_up(edit total)
   total
 }
 
@@ -162,41 +150,4 @@ simd fn add_by_blocks(edit total: [u64], first: [u64], second: [u64], flip: u64,
   top = pass.settle(top)
   for i in top_start..total.size { total[i] = top[i - top_start] }
   proof blocks_are_added(first, second, flip, extra, total)
-}
-
-// Finished digits are four places behind the ones that are being added. So this completes
-// total[index + 1], and leaves the end of total[index] to the next call.
-inline fn add_word(
-  edit total: [u64],
-  index: Size,
-  edit pending: Pending,
-  first: u64,
-  second: u64,
-  done: ProofOnly<Above>,
-) {
-  require index + 1 < total.size
-  proved require strings.is_spaced(first), done.is_added(total, index + 1, pending)
-  claim done.with_words(first, second).is_added(total, index, pending)
-  claim every i in index + 2..total.size { total[i] == (old total)[i] }
-  claim (old total)[index + 1] != 0 or total[index + 1] < 32
-  claim never panics
-
-  var step = window.step(pending, u8(first >> 56), u8(second >> 56))
-  total[index + 1] |= u64(step.digits) >> 4
-  proof top_byte_is_added(done, first, second, old total, total, index + 1, pending)
-  spec before = total
-  spec top = words.string_from(total, index + 1)
-
-  var digits = u64(step.digits)
-  for byte in reverse 0..7 {
-    invariant done.has_bytes_left(first, second, top, digits, step.pending, byte)
-
-    proof next_byte_is_added(done, first, second, top, digits, step.pending, byte)
-    step = window.step(step.pending, u8.wrap(first >> (8 * byte)), u8.wrap(second >> (8 * byte)))
-    digits = (digits <<% 8) | u64(step.digits)
-  }
-
-  total[index] = digits <<% 4
-  pending = step.pending
-  proof words.same_words_from(before, total, index + 1)
 }
