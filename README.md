@@ -106,6 +106,7 @@ Two rules repair a sum: `011 → 100` carries left, and `0200 → 1001` carries 
 | digits/window.stet | Has 10 KB of tables, which give the outcome of those rules for eight digits at once |
 | digits/lanes.stet | Has 64-byte tables for the same rules, which a long sum looks up for 64 pairs of digits at once |
 | digits/carry.stet | Adds or subtracts in one pass down, by the tables, and one pass up, by a binary addition for each 64 digits |
+| digits/short.stet, by_words.stet and by_blocks.stet | Are the three routes through those passes, from the shortest numbers to the longest |
 | digits/ascent.stet | Makes the pass up, a word or eight words at a time |
 | digits/multiples.stet | Rounds a golden-ratio multiple down, once its digits have been moved |
 | digits/loose.stet | Adds up the counts in each place, and repairs them by two sums for each bit of the largest |
