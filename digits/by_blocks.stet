@@ -21,44 +21,97 @@ pub simd fn add(edit total: [u64], first: [u64], second: [u64], flip: u64, extra
   claim 8 * Descent.add.calls.size <= first.size + 7, 8 * Ascent.settle.calls.size <= first.size + 8
   claim never panics
 
-  spec sum = addition(first, second, flip, extra)
-
   // The top block is only partly there, so it's kept aside between the passes.
-  top_start = first.size / 8 * 8
-  var descent = Descent.new(), top: Block = [0; 8]
-  if top_start < first.size {
-    var added = block.load_padded(second, top_start)
-    for k in 0..8 {
-      invariant every j in 0..8 {
-        added[j] == words.word_at(if j < k { sum.second } else { second }, top_start + j)
-      }
+  var descent = Descent.new()
+  top = add_top_block(edit descent, first, second, flip)
+  add_whole_blocks(edit total, edit descent, first, second, flip)
 
-      added[k] ^= if top_start + k < first.size { flip } else { 0 }
+  spec sum = addition(first, second, flip, extra)
+  pass_up(edit total, top, window.finish(descent.pending(), extra), proof_only(sum))
+  proof blocks_are_added(first, second, flip, extra, total)
+}
+
+// Begins the pass down, with the words that are above the first number's whole blocks. Returns
+// their finished digits.
+inline fn add_top_block(edit descent: Descent, first: [u64], second: [u64], flip: u64) -> Block {
+  spec added = addend(second, flip, first.size)
+  spec top_start = first.size / 8 * 8
+  proved require second.size <= first.size, every word in first { lanes.has_no_aligned_11(word) }
+  proved require descent.is_valid(), descent.state() == 0
+  claim has_come_to(descent, first, added, top_start)
+  claim every k in 0..8 {
+    result[k] == lanes.finished_word(first, added, top_start + k)
+  }
+
+  claim Descent.add.calls.size <= if top_start < first.size { 1 } else { 0 }
+  claim never panics
+
+  start = first.size / 8 * 8
+  if start == first.size {
+    proof nothing_is_above(first, added)
+    return [0; 8]
+  }
+
+  var flipped = block.load_padded(second, start)
+  for k in 0..8 {
+    invariant every j in 0..8 {
+      flipped[j] == words.word_at(if j < k { added } else { second }, start + j)
     }
 
-    eight = block.load_padded(first, top_start)
-    top = descent.add(eight, added)
-    proof block_is_added(sum, top_start, eight, added, top, descent)
+    flipped[k] ^= if start + k < first.size { flip } else { 0 }
   }
 
-  prove every k in 0..8 { top[k] == sum.finished(top_start + k) } by {
-    lanes.word_is_finished(first, sum.second, top_start + k)
-  }
+  eight = block.load_padded(first, start)
+  finished = descent.add(eight, flipped)
+  proof lanes.block_is_added(first, added, start, eight, flipped, finished, descent.state())
+  finished
+}
 
-  for start in reverse 0..top_start by 8 {
+// Makes the rest of the pass down, and leaves its finished digits in `total`.
+inline fn add_whole_blocks(
+  edit total: [u64],
+  edit descent: Descent,
+  first: [u64],
+  second: [u64],
+  flip: u64,
+) {
+  spec added = addend(second, flip, first.size)
+  spec top_start = first.size / 8 * 8
+  require total.size > first.size
+  proved require second.size <= first.size, every word in first { lanes.has_no_aligned_11(word) }
+  proved require has_come_to(descent, first, added, top_start)
+  claim has_come_to(descent, first, added, 0)
+  claim every i in 0..top_start { total[i] == lanes.finished_word(first, added, i) }
+  claim 8 * Descent.add.calls.size <= top_start
+  claim never panics
+
+  for start in reverse 0..first.size / 8 * 8 by 8 {
     spec done = (start + 7) / 8 * 8
 
-    invariant descent.is_valid(), descent.state() == lanes.state_at(first, sum.second, 8 * done)
-    invariant every i in done..top_start { total[i] == sum.finished(i) }
+    invariant has_come_to(descent, first, added, done)
+    invariant 8 * Descent.add.calls.size <= top_start - done
+    invariant every i in done..top_start { total[i] == lanes.finished_word(first, added, i) }
 
-    var added = block.load_padded(second, start)
-    for k in 0..8 { added[k] ^= flip }
-    finished = descent.add(block.load(first, start), added)
-    proof block_is_added(sum, start, block.load(first, start), added, finished, descent)
+    var flipped = block.load_padded(second, start)
+    for k in 0..8 { flipped[k] ^= flip }
+    eight = block.load(first, start)
+    finished = descent.add(eight, flipped)
+    proof lanes.block_is_added(first, added, start, eight, flipped, finished, descent.state())
     block.store(edit total, start, finished)
   }
+}
 
-  var pass = Ascent.new(window.finish(descent.pending(), extra))
+// Turns the finished digits into the sum's. They're the whole blocks in `total`, with `top` above
+// them and the four digits of `ending` below.
+inline fn pass_up(edit total: [u64], top: Block, ending: u64, sum: ProofOnly<Addition>) {
+  require total.size > 0
+  proved require sum.is_finished_in(total, top, ending)
+  claim every i in 0..total.size { total[i] == sum.word(i) }
+  claim 8 * Ascent.settle.calls.size <= total.size + 7
+  claim never panics
+
+  top_start = (total.size - 1) / 8 * 8
+  var pass = Ascent.new(ending)
   for start in 0..top_start by 8 {
     invariant pass.rising() == sum.rising(start), pass.rising().carry <= 1
     invariant every i in 0..top_start {
@@ -70,7 +123,6 @@ pub simd fn add(edit total: [u64], first: [u64], second: [u64], flip: u64, extra
   }
 
   proof block_is_settled(sum, top_start, top, 8)
-  top = pass.settle(top)
-  for i in top_start..total.size { total[i] = top[i - top_start] }
-  proof blocks_are_added(first, second, flip, extra, total)
+  settled = pass.settle(top)
+  for i in top_start..total.size { total[i] = settled[i - top_start] }
 }

@@ -21,27 +21,24 @@ spec fn Addition.word(self, index: Int) -> u64 {
   @rising(index).settled(@finished(index))
 }
 
-proof fn block_is_added(
-  sum: Addition,
-  start: Int,
-  first: Block,
-  second: Block,
-  finished: Block,
-  descent: Descent,
-) {
-  require sum.first.size == sum.second.size, start >= 0
-  require lanes.is_block_of(sum.first, start, first), lanes.is_block_of(sum.second, start, second)
-  require lanes.is_run(
-    lanes.state_at(sum.first, sum.second, 8 * start + 64),
-    first,
-    second,
-    finished,
-    descent.state(),
-  )
-  claim descent.state() == lanes.state_at(sum.first, sum.second, 8 * start)
-  claim every k in 0..8 { finished[k] == sum.finished(start + k) }
+// The pass down has added the words from `start` up.
+spec fn has_come_to(descent: Descent, first: [u64], second: [u64], start: Int) -> Bool {
+  descent.is_valid() and descent.state() == lanes.state_at(first, second, 8 * start)
+}
 
-  lanes.block_is_added(sum.first, sum.second, start, first, second, finished, descent.state())
+proof fn nothing_is_above(first: [u64], second: [u64]) {
+  require lanes.can_add(first, second)
+  claim every k in 0..8 { lanes.finished_word(first, second, first.size + k) == 0 } by {
+    lanes.word_is_finished(first, second, first.size + k)
+  }
+}
+
+// These hold what the pass down has left for the pass up.
+spec fn Addition.is_finished_in(self, total: [u64], top: Block, ending: u64) -> Bool {
+  top_start = (total.size - 1) / 8 * 8
+  ending == @ending
+    and (every i in 0..top_start { total[i] == @finished(i) })
+    and every k in 0..8 { top[k] == @finished(top_start + k) }
 }
 
 proof fn block_is_settled(sum: Addition, start: Int, finished: Block, count: Int) {
