@@ -72,6 +72,15 @@ pub inline fn Ascent.settle(edit self, finished: Block) -> Block {
 
   claim never panics
 
+  digits = @move_up(finished)
+  proof carries_rise(from, finished, digits, @spills, 8)
+  carry_through_block(digits, @spills, edit @carry)
+}
+
+// Finished digits belong four places higher, so each word spills its top ones into the next.
+inline fn Ascent.move_up(edit self, finished: Block) -> Block {
+  claim is_moved_up((old self).rising(), finished, result, @spills), @carry == old @carry
+
   var kept: Block = [0; 8], spills: Block = [0; 8]
   for k in 0..8 {
     // Adding 1 to an aligned 11 makes the 100 that it stands for.
@@ -84,31 +93,53 @@ pub inline fn Ascent.settle(edit self, finished: Block) -> Block {
   from_below = block.words_below(spills, @spills)
   @spills = spills
 
-  var digits: Block = [0; 8], filled: Block = [0; 8], carried: Block = [0; 8]
+  var digits: Block = [0; 8]
+  for k in 0..8 { digits[k] = kept[k] | from_below[k] }
+  digits
+}
+
+// Does what carry_through does, to eight words side by side. `above` ends in the digit that's above
+// each. `carry` comes into the first word, and is left as the carry out of the last.
+inline fn carry_through_block(digits: Block, above: Block, edit carry: u64) -> Block {
+  proved require carry <= 1
+  claim carry == carry_at(digits, above, old carry, 8)
+  claim every k in 0..8 {
+    result[k] == passes.settled_word(digits[k], above[k], carry_at(digits, above, old carry, k))
+  }
+
+  claim never panics
+
+  var filled: Block = [0; 8], carried: Block = [0; 8]
   for k in 0..8 {
-    digits[k] = kept[k] | from_below[k]
-    below_a_one = (digits[k] >> 1) | (spills[k] <<% 63)
+    below_a_one = (digits[k] >> 1) | (above[k] <<% 63)
     filled[k] = digits[k] | below_a_one
     carried[k] = filled[k] +% (digits[k] & below_a_one)
   }
 
-  // With a bit for each word, one more addition takes the carries from word to word.
+  carries = carries_between(filled, carried, carry)
+  proof carries_cross_words(digits, above, filled, carried, carries, 8)
+  carry = carries >> 8
+
+  var settled: Block = [0; 8]
+  for k in 0..8 {
+    with_carry = if (carries >> k) & 1 == 1 { carried[k] +% 1 } else { carried[k] }
+    settled[k] = with_carry & (digits[k] | ~filled[k])
+  }
+
+  settled
+}
+
+// Returns the carry into word k as bit k, for k up to 8. A word starts a carry if its own addition
+// overflowed, and passes one on if it came to all ones. With a bit for each word, one more addition
+// takes the carries from word to word.
+inline fn carries_between(filled: Block, carried: Block, carry: u64) -> u64 {
+  proved require carry <= 1
+  claim result & 1 == carry, result < 512 by bits
+  claim every k in 0..8 { has_carry_out(filled[k], carried[k], result, k) } by bits
+  claim never panics
+
   var starts: u64 = 0, passing: u64 = 0
   for k in 0..8 { starts |= u64(carried[k] < filled[k]) << k }
   for k in 0..8 { passing |= u64(carried[k] == u64.max_value()) << k }
-
-  prove every k in 0..8 { starts_or_passes(digits[k], spills[k], starts, passing, k) }
-  proof carries_cross_words(from, finished, starts, passing, 8)
-  carries = (passing + 2 * starts + @carry) ^ passing
-  @carry = carries >> 8
-  for k in 0..8 {
-    invariant from.has_settled(finished, digits, k)
-
-    proof carries_cross_words(from, finished, starts, passing, k)
-    proof carry_comes_in(from, finished, k, filled[k], carried[k], (carries >> k) & 1)
-    with_carry = if (carries >> k) & 1 == 1 { carried[k] +% 1 } else { carried[k] }
-    digits[k] = with_carry & (digits[k] | ~filled[k])
-  }
-
-  digits
+  (passing + 2 * starts + carry) ^ passing
 }

@@ -93,91 +93,90 @@ pub spec fn Rising.after_words(self, finished: Block, count: Int) -> Rising {
 
 pub spec fn Ascent.rising(self) -> Rising { Rising { spill: @spills[7], carry: @carry } }
 
+spec fn Rising.spill_into(self, finished: Block, k: Int) -> u64 {
+  require 0 <= k <= 8
+
+  if k == 0 { @spill } else { spill_from(finished[k - 1]) }
+}
+
+// Each word has been moved to its place, and has handed its spill to the next.
+spec fn is_moved_up(from: Rising, finished: Block, digits: Block, spills: Block) -> Bool {
+  every k in 0..8 {
+    spills[k] == spill_from(finished[k])
+      and digits[k] == Rising { ..from, spill: from.spill_into(finished, k) }.digits(finished[k])
+  }
+}
+
+// The carry that would come to word k of a block, if carry_through did one word at a time.
+spec fn carry_at(digits: Block, above: Block, carry: u64, k: Int) -> u64 {
+  require 0 <= k <= 8
+  decreases k
+  claim carry > 1 or result <= 1
+
+  if k == 0 { return carry }
+  passes.carry_out(digits[k - 1], above[k - 1], carry_at(digits, above, carry, k - 1))
+}
+
+// Moving all the words and then carrying is the same as doing both to one word after another.
+proof fn carries_rise(from: Rising, finished: Block, digits: Block, spills: Block, count: Int) {
+  require 0 <= count <= 8, is_moved_up(from, finished, digits, spills)
+  decreases count
+  claim every k in 0..=count {
+    from.after_words(finished, k) == Rising {
+      spill: from.spill_into(finished, k),
+      carry: carry_at(digits, spills, from.carry, k),
+    }
+  }
+
+  if count > 0 { carries_rise(from, finished, digits, spills, count - 1) }
+}
+
 // One word's part in the addition that takes the carries from word to word.
-spec fn starts_or_passes(digits: u64, above: u64, starts: u64, passes_on: u64, k: Int) -> Bool {
-  filled = digits | passes.below_a_one(digits, above)
-  carried = filled +% (digits & passes.below_a_one(digits, above))
-  has_bit(starts, k) == (carried < filled) and has_bit(passes_on, k) == (carried == u64.max_value())
+spec fn has_carry_out(filled: u64, carried: u64, carries: u64, k: Int) -> Bool {
+  require 0 <= k < 8
+
+  ((carries >> (k + 1)) & 1 == 1)
+    == (carried < filled or (carried == u64.max_value() and (carries >> k) & 1 == 1))
+}
+
+// A word's own addition, before any carry has come to it.
+spec fn is_carried(word: u64, above: u64, filled: u64, carried: u64) -> Bool {
+  filled == word | passes.below_a_one(word, above)
+    and carried == filled +% (word & passes.below_a_one(word, above))
 }
 
 proof fn carry_crosses_word(
-  digits: u64,
+  word: u64,
   above: u64,
-  starts: u64,
-  passes_on: u64,
-  carry: u64,
+  filled: u64,
+  carried: u64,
+  carries: u64,
   k: Int,
 ) {
-  require 0 <= k < 8, starts < 256, passes_on < 256, carry <= 1, starts & passes_on == 0
-  require starts_or_passes(digits, above, starts, passes_on, k)
-
-  spec carries = (passes_on +% (starts <<% 1) +% carry) ^ passes_on
-  claim (carries >> (k + 1)) & 1 == passes.carry_out(digits, above, (carries >> k) & 1) by bits
+  require 0 <= k < 8, is_carried(word, above, filled, carried)
+  require has_carry_out(filled, carried, carries, k)
+  claim (carries >> (k + 1)) & 1 == passes.carry_out(word, above, (carries >> k) & 1) by bits
 }
 
 proof fn carries_cross_words(
-  from: Rising,
-  finished: Block,
-  starts: u64,
-  passes_on: u64,
+  digits: Block,
+  above: Block,
+  filled: Block,
+  carried: Block,
+  carries: u64,
   count: Int,
 ) {
-  require 0 <= count <= 8, starts < 256, passes_on < 256, from.carry <= 1
-  require every k in 0..8 {
-    starts_or_passes(digits_in(from, finished, k), spill_from(finished[k]), starts, passes_on, k)
-  }
-
+  require 0 <= count <= 8
+  require every k in 0..8 { is_carried(digits[k], above[k], filled[k], carried[k]) }
+  require every k in 0..8 { has_carry_out(filled[k], carried[k], carries, k) }
   decreases count
+  claim every k in 0..=count {
+    carry_at(digits, above, carries & 1, k) == (carries >> k) & 1
+  }
 
-  spec carries = (passes_on +% (starts <<% 1) +% from.carry) ^ passes_on
-  claim from.after_words(finished, count).carry == (carries >> count) & 1, carries < 512
-  claim from.after_words(finished, count).spill
-    == if count == 0 { from.spill } else { spill_from(finished[count - 1]) }
-
-  prove starts & passes_on == 0 by bits
   if count > 0 {
-    carries_cross_words(from, finished, starts, passes_on, count - 1)
-    (digits, above) = (digits_in(from, finished, count - 1), spill_from(finished[count - 1]))
-    carry_crosses_word(digits, above, starts, passes_on, from.carry, count - 1)
+    last = count - 1
+    carries_cross_words(digits, above, filled, carried, carries, last)
+    carry_crosses_word(digits[last], above[last], filled[last], carried[last], carries, last)
   }
-}
-
-// The first `count` words of a block have been settled, and the rest only moved to their places.
-spec fn Rising.has_settled(self, finished: Block, digits: Block, count: Int) -> Bool {
-  every k in 0..8 {
-    digits[k]
-      == if k < count {
-        @after_words(finished, k).settled(finished[k])
-      } else {
-        digits_in(self, finished, k)
-      }
-  }
-}
-
-proof fn carry_comes_in(
-  from: Rising,
-  finished: Block,
-  k: Int,
-  filled: u64,
-  carried: u64,
-  carry: u64,
-) {
-  require 0 <= k < 8
-
-  spec (rising, digits) = (from.after_words(finished, k), digits_in(from, finished, k))
-  spec below_a_one = passes.below_a_one(digits, spill_from(finished[k]))
-
-  require digits == rising.digits(finished[k]), carry == rising.carry, carry <= 1
-  require filled == digits | below_a_one, carried == filled +% (digits & below_a_one)
-
-  claim rising.settled(finished[k])
-    == (if carry == 1 { carried +% 1 } else { carried }) & (digits | ~filled)
-}
-
-spec fn digits_in(from: Rising, finished: Block, k: Int) -> u64 {
-  require 0 <= k < 8
-
-  Rising { ..from, spill: if k == 0 { from.spill } else { spill_from(finished[k - 1]) } }.digits(
-    finished[k]
-  )
 }
