@@ -77,10 +77,24 @@ pub inline fn Descent.add(edit self, first: Block, second: Block) -> Block {
   proved require from.is_valid(), every k in 0..8 { has_no_aligned_11(first[k]) }
   claim @is_valid(), is_run(from.state(), first, second, result, @state())
 
-  inputs = step_inputs(first, second)
+  trials = @try_both_starts(first, second)
+  starts_high = @choose_starts(trials)
+  finished = trials.finished_digits(starts_high)
+  proof trials_make_a_run(from, first, second, trials, starts_high, self, finished)
+  finished
+}
 
-  var lowest: Lanes = [first_state; 64]
-  for j in 1..4 { lowest = step(lowest, inputs[j]) }
+// Each lane's state after each of its four steps, from the `low` start and from the `high` one.
+// `lowest` is the least state that it could pass on, whatever its start.
+type Trials { lowest: Lanes, low: [Lanes; 4], high: [Lanes; 4] }
+
+// A lane's low start is the lowest state that the lane above it could pass on, and its high start
+// is the next one in order.
+inline fn Descent.try_both_starts(self, first: Block, second: Block) -> Trials {
+  claim result.are_of(self, first, second)
+
+  inputs = step_inputs(first, second)
+  lowest = lowest_ends(inputs)
   prove every k in 0..64 { lowest[k] == lane(first, second, k).lowest() }
 
   var low: Lanes = [0; 64], high: Lanes = [0; 64]
@@ -92,56 +106,80 @@ pub inline fn Descent.add(edit self, first: Block, second: Block) -> Block {
 
   var low_steps = [low; 4], high_steps = [high; 4]
   for j in 0..4 {
-    invariant has_tried_both(from, first, second, j, low, high)
+    invariant has_tried_both(self, first, second, j, low, high)
     invariant every i in 0..j {
-      has_tried_both(from, first, second, i + 1, low_steps[i], high_steps[i])
+      has_tried_both(self, first, second, i + 1, low_steps[i], high_steps[i])
     }
 
     (low, high) = (step(low, inputs[j]), step(high, inputs[j]))
     (low_steps[j], high_steps[j]) = (low, high)
   }
 
-  // A lane starts high if the one above it passes on more than its lowest state.
-  always = masks.bitmask_x64(k => (low[k] ^ lowest[k]) & 63 != 0)
-  if_high = masks.bitmask_x64(k => (high[k] ^ lowest[k]) & 63 != 0)
+  Trials { lowest, low: low_steps, high: high_steps }
+}
+
+// Takes the first state in order through each lane's last three steps.
+inline fn lowest_ends(inputs: [Lanes; 4]) -> Lanes {
+  claim every k in 0..64 {
+    result[k] == after_three(first_state, inputs[1][k], inputs[2][k], inputs[3][k])
+  }
+
+  var lowest: Lanes = [first_state; 64]
+  for j in 1..4 { lowest = step(lowest, inputs[j]) }
+  lowest
+}
+
+// Returns a bit for each lane that starts high, and keeps what the last lane passes on.
+//
+// A lane starts high if the one above it passes on more than its lowest state. Some always do, and
+// some only if they start high themselves. That's how a carry behaves, so an addition finds them.
+inline fn Descent.choose_starts(edit self, trials: Trials) -> u64 {
+  proved require @is_next <= 1
+  claim trials.are_chosen(old self, result, self)
+
+  always = masks.bitmask_x64(k => (trials.low[3][k] ^ trials.lowest[k]) & 63 != 0)
+  if_high = masks.bitmask_x64(k => (trials.high[3][k] ^ trials.lowest[k]) & 63 != 0)
+  proof choices_are_carried(trials, always, if_high, @is_next)
   starts_high = (if_high +% always +% @is_next) ^ if_high ^ always
   @is_next = (always | (if_high & starts_high)) >> 63
-  @lowest = lowest
-  proof starts_are_right(from, first, second, always, if_high, 64)
+  @lowest = trials.lowest
+  starts_high
+}
+
+// Gathers the two digits that each step finished, from the trial that had the lane's true start.
+inline fn Trials.finished_digits(self, starts_high: u64) -> Block {
+  claim every k in 0..64 { block.byte(result, 63 - k) == @finished(starts_high, k, 4) }
 
   var finished: Block = [0; 8]
   for j in 0..4 {
-    invariant every k in 0..64 {
-      block.byte(finished, k)
-        == lane(first, second, k).finished(start_of(from.state(), first, second, k), j)
-    }
+    invariant every k in 0..64 { block.byte(finished, k) == @finished(starts_high, k, j) }
 
     var states: Lanes = [0; 64]
     for k in 0..64 {
-      states[k] = if (starts_high >> k) & 1 == 1 { high_steps[j][k] } else { low_steps[j][k] }
+      states[k] = if (starts_high >> k) & 1 == 1 { @high[j][k] } else { @low[j][k] }
     }
 
-    prove every k in 0..64 {
-      states[k] == lane(first, second, k).after(start_of(from.state(), first, second, k), j + 1)
-    } by {
-      starts_are_right(from, first, second, always, if_high, k)
-      lane_ignores_top_bits(lane(first, second, k), from.low(first, second, k))
-    }
-
-    words = block.of_bytes(states)
-    spec before = finished
-    for k in 0..8 {
-      finished[k] |= (words[k] >> (2 * j)) & (0xc0c0_c0c0_c0c0_c0c0 >> (2 * j))
-    }
-
-    prove every k in 0..64 {
-      block.byte(finished, k) == block.byte(before, k) | ((states[k] & 0xc0) >> (2 * j))
-    } by {
-      pair_is_merged(before[k / 8], words[k / 8], k % 8, j)
-    }
+    finished = with_pairs(finished, block.of_bytes(states), j)
   }
 
   block.of_bytes(block.reversed(block.bytes(finished)))
+}
+
+// Puts each state's top two digits into pair j of its lane's byte, counting from the highest pair.
+inline fn with_pairs(finished: Block, states: Block, j: Int) -> Block {
+  require 0 <= j < 4
+  claim every k in 0..64 {
+    block.byte(result, k) == block.byte(finished, k) | ((block.byte(states, k) & 0xc0) >> (2 * j))
+  } by {
+    pair_is_merged(finished[k / 8], states[k / 8], k % 8, j)
+  }
+
+  var merged: Block = [0; 8]
+  for k in 0..8 {
+    merged[k] = finished[k] | ((states[k] >> (2 * j)) & (0xc0c0_c0c0_c0c0_c0c0 >> (2 * j)))
+  }
+
+  merged
 }
 
 // Returns the six digits that the last block left pending.

@@ -211,17 +211,77 @@ spec fn has_tried_both(
   }
 }
 
-spec fn starts_high_at(always: u64, if_high: u64, is_next: u64, k: Int) -> Bool {
-  starts_high = (if_high +% always +% is_next) ^ if_high ^ always
-  if k == 64 { (always | (if_high & starts_high)) >> 63 == 1 } else { has_bit(starts_high, k) }
+spec fn Trials.are_of(self, from: Descent, first: Block, second: Block) -> Bool {
+  (every k in 0..64 { @lowest[k] == lane(first, second, k).lowest() }) and every j in 0..4 {
+    has_tried_both(from, first, second, j + 1, @low[j], @high[j])
+  }
+}
+
+// Lane k's state after step j, from one of its two starts.
+spec fn Trials.state(self, is_high: Bool, k: Int, j: Int) -> u8 {
+  require 0 <= k < 64, 0 <= j < 4
+
+  if is_high { @high[j][k] } else { @low[j][k] }
+}
+
+spec fn Trials.ends_high(self, is_high: Bool, k: Int) -> Bool {
+  require 0 <= k < 64
+
+  (@state(is_high, k, 3) ^ @lowest[k]) & 63 != 0
+}
+
+// The digits that lane k's first `count` steps finish, from the start that was chosen for it.
+spec fn Trials.finished(self, starts_high: u64, k: Int, count: Int) -> u8 {
+  require 0 <= k < 64, 0 <= count <= 4
+  decreases count
+
+  if count == 0 { return 0 }
+  pair = @state(has_bit(starts_high, k), k, count - 1) & 0xc0
+  @finished(starts_high, k, count - 1) | (pair >> (2 * count - 2))
+}
+
+// Whether lane k starts high. Lane 64 is the next block's first.
+spec fn is_high_at(starts_high: u64, is_next: u64, k: Int) -> Bool {
+  if k == 64 { is_next == 1 } else { has_bit(starts_high, k) }
+}
+
+// The lane after lane k starts high just if this one ends high, so long as its trials kept their
+// order.
+spec fn Trials.passes_on(self, starts_high: u64, is_next: u64, k: Int) -> Bool {
+  require 0 <= k < 64
+
+  (@ends_high(false, k) and not @ends_high(true, k))
+    or is_high_at(starts_high, is_next, k + 1) == @ends_high(has_bit(starts_high, k), k)
+}
+
+spec fn Trials.are_chosen(self, from: Descent, starts_high: u64, to: Descent) -> Bool {
+  has_bit(starts_high, 0) == (from.is_next == 1)
+    and to.lowest == @lowest
+    and to.is_next <= 1
+    and every k in 0..64 { @passes_on(starts_high, to.is_next, k) }
 }
 
 proof fn choice_is_carried(always: u64, if_high: u64, is_next: u64, k: Int) {
-  require is_next <= 1, 0 <= k < 64, not has_bit(always, k) or has_bit(if_high, k)
-  claim starts_high_at(always, if_high, is_next, k + 1) == has_bit(
-    if starts_high_at(always, if_high, is_next, k) { if_high } else { always },
-    k,
-  ) by bits
+  require is_next <= 1, 0 <= k < 64
+
+  spec starts_high = (if_high +% always +% is_next) ^ if_high ^ always
+  spec last = (always | (if_high & starts_high)) >> 63
+  claim (has_bit(always, k) and not has_bit(if_high, k))
+    or is_high_at(starts_high, last, k + 1)
+      == has_bit(if has_bit(starts_high, k) { if_high } else { always }, k) by bits
+}
+
+proof fn choices_are_carried(trials: Trials, always: u64, if_high: u64, is_next: u64) {
+  require is_next <= 1
+  require every k in 0..64 { has_bit(always, k) == trials.ends_high(false, k) }
+  require every k in 0..64 { has_bit(if_high, k) == trials.ends_high(true, k) }
+
+  spec starts_high = (if_high +% always +% is_next) ^ if_high ^ always
+  spec last = (always | (if_high & starts_high)) >> 63
+  claim has_bit(starts_high, 0) == (is_next == 1) by bits
+  claim every k in 0..64 { trials.passes_on(starts_high, last, k) } by {
+    choice_is_carried(always, if_high, is_next, k)
+  }
 }
 
 // The binary addition gives each lane the start that it would have waited for.
@@ -229,29 +289,87 @@ proof fn starts_are_right(
   from: Descent,
   first: Block,
   second: Block,
-  always: u64,
-  if_high: u64,
+  trials: Trials,
+  starts_high: u64,
+  to: Descent,
   count: Int,
 ) {
   require from.is_valid(), 0 <= count <= 64, every k in 0..8 { has_no_aligned_11(first[k]) }
-  require every k in 0..64 {
-    low = from.low(first, second, k)
-    has_bit(always, k) == lane(first, second, k).ends_high(low)
-      and has_bit(if_high, k) == lane(first, second, k).ends_high(successor(low))
-  }
-
+  require trials.are_of(from, first, second), trials.are_chosen(from, starts_high, to)
   decreases count
   claim place(from.low(first, second, count)) < 16
   claim start_of(from.state(), first, second, count)
-    == chosen(from.low(first, second, count), starts_high_at(always, if_high, from.is_next, count))
+    == chosen(from.low(first, second, count), is_high_at(starts_high, to.is_next, count))
 
   if count > 0 {
-    starts_are_right(from, first, second, always, if_high, count - 1)
+    starts_are_right(from, first, second, trials, starts_high, to, count - 1)
     (added, low) = (lane(first, second, count - 1), from.low(first, second, count - 1))
     lane_is_valid(first, second, count - 1)
     lane_has_two_ends(added, low)
     lane_ignores_top_bits(added, low)
-    choice_is_carried(always, if_high, from.is_next, count - 1)
+    prove has_tried_both(from, first, second, 4, trials.low[3], trials.high[3])
+    prove trials.ends_high(false, count - 1) == added.ends_high(low)
+    prove trials.ends_high(true, count - 1) == added.ends_high(successor(low))
+    prove trials.passes_on(starts_high, to.is_next, count - 1)
+  }
+}
+
+// A trial from a lane's true start finishes the lane's true digits.
+proof fn trial_is_finished(
+  trials: Trials,
+  starts_high: u64,
+  k: Int,
+  added: Lane,
+  start: u8,
+  count: Int,
+) {
+  require 0 <= k < 64, 0 <= count <= 4
+  require every j in 0..4 {
+    trials.state(has_bit(starts_high, k), k, j) == added.after(start, j + 1)
+  }
+
+  decreases count
+  claim trials.finished(starts_high, k, count) == added.finished(start, count)
+
+  if count > 0 {
+    trial_is_finished(trials, starts_high, k, added, start, count - 1)
+  }
+}
+
+// Descent.add's three phases do what the lanes would do one at a time.
+proof fn trials_make_a_run(
+  from: Descent,
+  first: Block,
+  second: Block,
+  trials: Trials,
+  starts_high: u64,
+  to: Descent,
+  finished: Block,
+) {
+  require from.is_valid(), every k in 0..8 { has_no_aligned_11(first[k]) }
+  require trials.are_of(from, first, second), trials.are_chosen(from, starts_high, to)
+  require every k in 0..64 {
+    block.byte(finished, 63 - k) == trials.finished(starts_high, k, 4)
+  }
+
+  claim to.is_valid(), is_run(from.state(), first, second, finished, to.state())
+
+  starts_are_right(from, first, second, trials, starts_high, to, 64)
+  prove every k in 0..64 {
+    trials.finished(starts_high, k, 4)
+      == lane(first, second, k).finished(start_of(from.state(), first, second, k), 4)
+  } by {
+    starts_are_right(from, first, second, trials, starts_high, to, k)
+    (added, low) = (lane(first, second, k), from.low(first, second, k))
+    lane_ignores_top_bits(added, low)
+    trial_is_finished(
+      trials,
+      starts_high,
+      k,
+      added,
+      if has_bit(starts_high, k) { successor(low) } else { low },
+      4,
+    )
   }
 }
 
