@@ -96,13 +96,11 @@ pub fn Position.winning_move(self) -> Move? {
   @winning_move_from(:first) else @winning_move_from(:second) else @winning_move_from(:both)
 }
 
-// Does the same for piles of one word, whose digits compare as plain words do. Which move wins
+// Does the same for short piles, whose digits compare as plain words do. Which move wins
 // can't be predicted, so it's chosen without a branch, and then there's a single subtraction.
 inline fn short_winning_move(first: u64, second: u64) -> Move? {
-  proved require first < 1 << 54,
-    second < 1 << 54,
-    strings.is_spaced(first),
-    strings.is_spaced(second)
+  proved require first < short.limit, second < short.limit
+  proved require strings.is_spaced(first), strings.is_spaced(second)
   claim is_first_count(strings.value(first), strings.value(second), result)
   claim never panics
 
@@ -123,7 +121,7 @@ inline fn short_winning_move(first: u64, second: u64) -> Move? {
 }
 
 inline fn short_partner(pile: u64) -> u64 {
-  proved require pile < 1 << 54
+  proved require pile < short.limit
   claim result == partner_digits(pile)
 
   choose(word.ends_evenly(pile), pile << 1, pile >> 1)

@@ -71,7 +71,7 @@ fn trimmed_unproved(take digits: List<u64>) -> Number {
   Number { words: digits }
 }
 
-// Most numbers that callers use are this short, and this makes one without any loop.
+// Most numbers that callers use fit in two words, and this makes one without any loop.
 internal inline fn of_words(high: u64, low: u64) -> Number {
   proved require strings.is_spaced(strings.joined(high, low, 64))
   claim result.string() == strings.joined(high, low, 64)
@@ -342,7 +342,7 @@ pub fn Number.add(self, other: Number) -> Number {
   longer = if @words.size < other.words.size { other } else { self }
   shorter = if @words.size < other.words.size { self } else { other }
   top = words.at(longer.words, 1)
-  if shorter.short() is some(added) and longer.words.size <= 2 and top < short.short_limit {
+  if shorter.short() is some(added) and longer.words.size <= 2 and top < short.operand_limit {
     prove longer.string() == strings.joined(top, longer.words[0], 64) by {
       unfold words.string_from(longer.words, 0) 3
     }
@@ -378,6 +378,8 @@ pub fn Number.abs_diff(self, other: Number) -> Number {
     order_of_numbers(self, other)
   }
 
+  // `difference` has a short path too, and this one is only for speed. Which number is larger can't
+  // be predicted, and `max` and `min` take no branch.
   if @short() is some(a) and other.short() is some(b) {
     return of_words(0, short.difference(max(a, b), min(a, b)))
   }
@@ -532,11 +534,12 @@ fn Number.golden_multiple(self, power: Int) -> Number {
   trimmed(digits)
 }
 
-// Returns the digits as one word, if they'd still be short after moving up two places.
+// Returns the digits as one word, if this number is short. Calls test for that only for speed,
+// since their general routes are right at any length.
 internal inline fn Number.short(self) -> u64? {
-  claim if result is some(digits) { digits == @string() and 0 < digits < 1 << 54 }
+  claim if result is some(digits) { digits == @string() and 0 < digits < short.limit }
 
-  if @words is [only] and only < short.short_limit >> 2 { only } else { none }
+  if @words is [only] and only < short.limit { only } else { none }
 }
 
 // The number as an ordinary integer, for use in claims.

@@ -10,13 +10,17 @@ part proofs/short
 
 must only panic explicitly
 
-// A short number's digits are below this. There are at most 56, so its sums fit in a word.
-pub const short_limit: u64 = 1 << 56
+// A number is *short* if it isn't zero and its digits are below this, so it has at most 54.
+pub const limit: u64 = 1 << 54
 
-// Like carry.sum, for a first number of two words, with room at the top, and a short second one.
+// This route adds up to seven bytes, which leaves a word room for the carries. That's enough for a
+// short number that has been moved up two places, as those in a winning move are.
+pub const operand_limit: u64 = limit << 2
+
+// Like carry.sum, for a first number of two words and a second of one.
 pub inline fn sum(high: u64, low: u64, second: u64) -> (u64, u64) {
   spec first = strings.joined(high, low, 64)
-  require high < short_limit, second < short_limit
+  require high < operand_limit, second < operand_limit
   proved require strings.is_spaced(first)
   claim strings.is_number(
     strings.joined(result.0, result.1, 64),
@@ -37,9 +41,9 @@ pub inline fn sum(high: u64, low: u64, second: u64) -> (u64, u64) {
   (carry_through(high, 0, carry).0, new_low)
 }
 
-// Like carry.difference, for short numbers.
+// Like carry.difference, for numbers of one word.
 pub inline fn difference(larger: u64, smaller: u64, bonus: Int = 0) -> u64 {
-  require larger < short_limit, smaller < short_limit, 0 <= bonus <= 1
+  require larger < operand_limit, smaller < operand_limit, 0 <= bonus <= 1
   proved require can_subtract(larger, smaller, bonus)
   claim strings.is_number(result, strings.value(larger) - strings.value(smaller) + bonus)
   claim window.step.calls.size <= 7, carry_through.calls.size <= 1

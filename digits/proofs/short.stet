@@ -60,7 +60,7 @@ proof fn free_place_is_filled(digits: u64, next: u64, count: Int, top: Int) {
 }
 
 proof fn sum_is_right(high: u64, low: u64, finished: u64, added: Int) {
-  require strings.is_spaced(strings.joined(high, low, 64)), high < short_limit
+  require strings.is_spaced(strings.joined(high, low, 64)), high < operand_limit
   require passes.is_ready(finished, strings.value(low) + added), finished >> 63 == low >> 63
 
   spec carry = passes.carry_out(finished, high, 0)
