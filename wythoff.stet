@@ -66,9 +66,10 @@ pub fn partner(pile: Number) -> Number {
     partner_is_shifted(pile.string())
   }
 
+  if pile.is_zero() { return Number.zero() }
+
   // The smaller pile ends in an even number of zeros, and the larger is the same with one more.
-  zeros = pile.trailing_zeros() else return Number.zero()
-  if zeros % 2 == 0 { pile.shift_up() } else { pile.shift_down() }
+  if pile.ends_evenly() { pile.shift_up() } else { pile.shift_down() }
 }
 
 // Returns the first of the winning moves, or none if this position is a losing one.
@@ -177,17 +178,14 @@ fn excess_over_partner(pile: Number, other: Number) -> Number? {
   claim if result is some(count) { count.value() == excess } else { excess <= 0 }
   claim never panics
 
-  partner_is_longer = is_smaller_partner(other) and other.digit_count() >= pile.digit_count()
-  proof if partner_is_longer {
-    longer_partner_is_larger(pile, other, pile.digit_count(), other.digit_count())
+  // This test is only for speed. A partner with more digits than the pile would be refused below,
+  // but only after all of its words had been written.
+  if other.ends_evenly() and other.digit_count() >= pile.digit_count() {
+    proof longer_partner_is_larger(pile, other, pile.digit_count(), other.digit_count())
+    return none
   }
 
-  if partner_is_longer { none } else { pile.checked_sub(partner(other)) }
-}
-
-// Whether a pile is the smaller one in its losing position.
-fn is_smaller_partner(pile: Number) -> Bool {
-  pile.trailing_zeros() is some(zeros) and zeros % 2 == 0
+  pile.checked_sub(partner(other))
 }
 
 // A move from both piles keeps their difference, and the losing piles for n differ by n. So the

@@ -308,6 +308,15 @@ pub fn Number.trailing_zeros(self) -> Int? {
   64 * index + @words[index].trailing_zeros()
 }
 
+// Whether the lowest one has an even number of zeros below it. That's false for zero. It decides
+// which way a golden-ratio multiple rounds, and whether a pile is the smaller of two partners.
+internal inline fn Number.ends_evenly(self) -> Bool {
+  claim result == golden.ends_evenly(@string())
+  claim never panics
+
+  @trailing_zeros() is some(zeros) and zeros % 2 == 0
+}
+
 // Returns -1, 0 or 1, as this number is less than, equal to or greater than the other.
 pub fn Number.compare(self, other: Number) -> Int {
   claim result == (@value() - other.value()).sign()
@@ -526,9 +535,8 @@ fn Number.golden_multiple(self, power: Int) -> Number {
   // F(k + power) is a little above phi^power F(k) if k is even, and a little below if it's odd. The
   // errors add up to less than 1, and the lowest digit's outweighs all the others. If the shift
   // dropped that digit, the one has been taken already.
-  if @trailing_zeros() is some(zeros) and zeros % 2 == 0 and zeros + power >= 0 {
-    multiples.decrement(edit digits)
-  }
+  is_dropped = power < 0 and @has_digit(0)
+  if @ends_evenly() and not is_dropped { multiples.decrement(edit digits) }
 
   prove words.string(digits) == golden.multiple(@string(), power)
   trimmed(digits)

@@ -167,7 +167,7 @@ pub fn wide_value(high: u64, low: u64) -> u64? {
   u64.of(raised + value(low))
 }
 
-// Whether the lowest one has an even number of zeros below it. That's false for zero.
+// Does what Number.ends_evenly does, for one word. It takes no branch, for the short routes' speed.
 pub inline fn ends_evenly(digits: u64) -> Bool {
   claim result == golden.ends_evenly(digits)
 
