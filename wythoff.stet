@@ -203,7 +203,7 @@ fn excess_of_both(smaller: Number, larger: Number) -> Number? {
     count_for_both(smaller.string(), larger.string())
   }
 
-  pile = zeckendorf.trimmed(words.raised(smaller.words, 2))
+  pile = zeckendorf.trimmed(words.raised_near(smaller.words, 2))
   target = larger.shift_up()
   if pile.compare(target) < 0 { return none }
 

@@ -452,7 +452,7 @@ pub fn Number.shift_up(self) -> Number {
 
   proof is_well_formed(self)
   if @short() is some(digits) { return of_words(0, digits << 1) }
-  trimmed(words.raised(@words, 1))
+  trimmed(words.raised_near(@words, 1))
 }
 
 // Drops the last digit, which undoes shift_up.
@@ -477,7 +477,7 @@ pub fn Number.join(self, other: Number) -> Number {
   claim never panics
   claim terminates
 
-  moved = words.raised_far(@words, other.digit_count())
+  moved = words.raised(@words, other.digit_count())
   proof {
     words.raised_is_spaced(moved, @words, other.digit_count())
     join_is_exact(self, other, moved)
@@ -530,7 +530,9 @@ fn Number.golden_multiple(self, power: Int) -> Number {
   claim never panics
 
   proof multiple_is_exact(self, power)
-  var digits = if power < 0 { words.lowered(@words) } else { words.raised(@words, power) }
+  var digits = if power < 0 { words.lowered(@words) } else { words.raised_near(@words, power) }
+  prove power != 1 or words.string(digits) == 2 * @string()
+  prove power != 2 or words.string(digits) == 4 * @string()
 
   // F(k + power) is a little above phi^power F(k) if k is even, and a little below if it's odd. The
   // errors add up to less than 1, and the lowest digit's outweighs all the others. If the shift

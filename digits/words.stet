@@ -74,27 +74,11 @@ pub fn trim(edit words: List<u64>) {
   if size - words.size > max(words.size, 8) { words.shrink_to_fit() }
 }
 
-// Moves every digit up by one or two places. The result may have zeros at the top.
-pub simd fn raised(words: [u64], places: Int) -> List<u64> {
-  require 1 <= places <= 2
-  claim string(result) == string(words) * if places == 1 { 2 } else { 4 }
-
-  var moved = List<u64>()
-  moved.reserve_exact(words.size + 1)
-  moved.push(at(words, 0) <<% places)
-  for i in 1..words.size {
-    moved.push((words[i] <<% places) | (words[i - 1] >> (64 - places)))
-  }
-
-  moved.push(at(words, words.size - 1) >> (64 - places))
-  proof raised_from(words, moved, places, 0)
-  moved
-}
-
-// Like raised, but by any number of places.
-pub fn raised_far(words: [u64], places: Int) -> List<u64> {
+// Moves every digit up by some places. The result may have zeros at the top.
+pub fn raised(words: [u64], places: Int) -> List<u64> {
   require places >= 0
   claim is_raised(result, words, places)
+  claim string(result) == string(words) << places by { raised_is_shifted(result, words, places) }
   claim never panics
 
   (skipped, bits) = (places / 64, places % 64)
@@ -113,6 +97,27 @@ inline fn raised_word(word: u64, word_below: u64, bits: Int) -> u64 {
   } by bits
 
   if bits == 0 { word } else { (word <<% bits) | (word_below >> (64 - bits)) }
+}
+
+// Does what `raised` does, for one or two places. It's here only for speed: a shift or a golden
+// multiple does little else, and on a few words a loop for any number of places slows it by 10% to
+// 30%.
+pub simd fn raised_near(words: [u64], places: Int) -> List<u64> {
+  require 1 <= places <= 2
+  claim is_raised(result, words, places)
+  claim string(result) == string(words) << places by { raised_is_shifted(result, words, places) }
+  claim never panics
+
+  var moved = List<u64>()
+  moved.reserve_exact(words.size + 1)
+  moved.push(at(words, 0) <<% places)
+  for i in 1..words.size {
+    moved.push((words[i] <<% places) | (words[i - 1] >> (64 - places)))
+  }
+
+  moved.push(at(words, words.size - 1) >> (64 - places))
+  proof words_are_raised(moved, words, places)
+  moved
 }
 
 // Moves every digit down by one place, and drops the last. The result may have zeros at the top.

@@ -141,3 +141,68 @@ pub proof fn value_is_unmoved(moved: [u64], words: [u64], places: Int, limit: In
   // The digit just below the limit is the same in both, and so are those below it.
   if limit > 0 { value_is_unmoved(moved, words, places, limit - 1) }
 }
+
+// Raising each word by a place or two raises each digit.
+proof fn words_are_raised(moved: [u64], words: [u64], places: Int) {
+  require 1 <= places <= 2, moved.size > words.size
+  require every i in 0..moved.size {
+    moved[i] == (word_at(words, i) <<% places) | (word_at(words, i - 1) >> (64 - places))
+  }
+
+  claim is_raised(moved, words, places)
+
+  prove every i in 0..moved.size {
+    moved[i] == raised_word(word_at(words, i), word_at(words, i - 1), places)
+  }
+}
+
+// The string of the digits from this place up. Below place 0, it goes on with zeros.
+spec fn string_above(words: [u64], place: Int) -> Int {
+  decreases 64 * words.size - place
+
+  if place >= 64 * words.size { return 0 }
+  2 * string_above(words, place + 1) + if has_digit(words, place) { 1 } else { 0 }
+}
+
+proof fn places_make_words(words: [u64], index: Int, bit: Int) {
+  require 0 <= index < words.size, 0 <= bit <= 64
+  decreases (words.size - index, 64 - bit)
+  claim string_above(words, 64 * index + bit) == digits_from(words, index, bit)
+
+  if bit < 64 {
+    places_make_words(words, index, bit + 1)
+    strings.next_bit(string_from(words, index + 1), words[index], bit)
+  } else if index + 1 < words.size {
+    places_make_words(words, index + 1, 0)
+  }
+}
+
+proof fn zeros_are_appended(words: [u64], places: Int) {
+  require places >= 0
+  decreases places
+  claim string_above(words, -places) == string(words) << places
+
+  if places > 0 {
+    zeros_are_appended(words, places - 1)
+  } else if words.size > 0 {
+    places_make_words(words, 0, 0)
+  }
+}
+
+proof fn raised_above(moved: [u64], words: [u64], places: Int, place: Int) {
+  require is_raised(moved, words, places), 0 <= place <= 64 * moved.size
+  decreases 64 * moved.size - place
+  claim string_above(moved, place) == string_above(words, place - places)
+
+  if place < 64 * moved.size { raised_above(moved, words, places, place + 1) }
+}
+
+// Raising each digit shifts the whole string.
+proof fn raised_is_shifted(moved: [u64], words: [u64], places: Int) {
+  require is_raised(moved, words, places)
+  claim string(moved) == string(words) << places
+
+  raised_above(moved, words, places, 0)
+  zeros_are_appended(moved, 0)
+  zeros_are_appended(words, places)
+}

@@ -80,26 +80,6 @@ pub proof fn same_string_same_words(a: [u64], b: [u64], count: Int) {
   if count > 0 { same_string_same_words(a, b, count - 1) }
 }
 
-proof fn raised_from(words: [u64], moved: [u64], places: Int, index: Int) {
-  require 1 <= places <= 2, index >= 0, moved.size > words.size
-  require every i in 0..moved.size {
-    moved[i] == (word_at(words, i) <<% places) | (word_at(words, i - 1) >> (64 - places))
-  }
-
-  decreases moved.size - index
-
-  spec below = word_at(words, index - 1)
-  claim string_from(moved, index)
-    == string_from(words, index) * (if places == 1 { 2 } else { 4 }) + (below >> (64 - places))
-
-  if index < moved.size {
-    raised_from(words, moved, places, index + 1)
-    word = word_at(words, index)
-    prove ((word <<% 1) | (below >> 63)) + (Int(word >> 63) << 64) == 2 * word + (below >> 63)
-    prove ((word <<% 2) | (below >> 62)) + (Int(word >> 62) << 64) == 4 * word + (below >> 62)
-  }
-}
-
 proof fn lowered_from(words: [u64], moved: [u64], index: Int) {
   require index >= 0, moved.size >= words.size
   require every i in 0..moved.size {
