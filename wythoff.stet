@@ -117,7 +117,7 @@ inline fn short_winning_move(first: u64, second: u64) -> Move? {
   bonus = Int(is_both & rounds_up(smaller, larger))
   Move {
     from: Piles.all[Int(not is_first) + Int(is_both)],
-    count: zeckendorf.of_words(0, short.difference(pile, target, bonus)),
+    count: zeckendorf.of_one_word(short.difference(pile, target, bonus)),
   }
 }
 

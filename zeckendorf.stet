@@ -42,7 +42,7 @@ pub Number is Shown {
     tested claim result == decimal(@value())
 
     if @to_u64() is some(small) { return "{small}" }
-    plain.to_decimal(rebase.lucas_to_decimal.convert(lucas.of_words(@words)))
+    plain.to_decimal(rebase.lucas_to_decimal.convert(lucas.to_numeral(@words)))
   }
 }
 
@@ -71,15 +71,24 @@ fn trimmed_unproved(take digits: List<u64>) -> Number {
   Number { words: digits }
 }
 
-// Most numbers that callers use fit in two words, and this makes one without any loop.
-internal inline fn of_words(high: u64, low: u64) -> Number {
+// Most numbers that callers use fit in two words, and this makes one without any loop. The low
+// word is first, as it is in a Number.
+internal inline fn of_two_words(low: u64, high: u64) -> Number {
   proved require strings.is_spaced(strings.joined(high, low, 64))
   claim result.string() == strings.joined(high, low, 64)
   claim never panics
 
-  proof short_words_are_spaced(high, low)
+  proof two_words_are_spaced(low, high)
   if high != 0 { return Number { words: [low, high] } }
   if low != 0 { Number { words: [low] } } else { Number.zero() }
+}
+
+internal inline fn of_one_word(digits: u64) -> Number {
+  proved require strings.is_spaced(digits)
+  claim result.string() == digits
+  claim never panics
+
+  of_two_words(digits, 0)
 }
 
 pub fn Number.zero() -> Number {
@@ -111,7 +120,7 @@ pub fn Number.from_u64(value: u64) -> Number {
   claim never panics
 
   (high, low) = word.digits_of(value)
-  of_words(high, low)
+  of_two_words(low, high)
 }
 
 // Returns none if the number doesn't fit.
@@ -141,7 +150,7 @@ pub fn Number.to_big(self) -> Nat {
   tested claim result.value() == @value()
 
   if @to_u64() is some(small) { return Nat.from_u64(small) }
-  plain.to_nat(rebase.lucas_to_binary.convert(lucas.of_words(@words)))
+  plain.to_nat(rebase.lucas_to_binary.convert(lucas.to_numeral(@words)))
 }
 
 // Reads decimal digits, however many there are. Returns none if the text is empty or has anything
@@ -198,7 +207,7 @@ pub fn Number.parse_digits(text: Str) -> Number? {
 // Like parse_digits, but each digit may be from 0 to 9, and ones may be neighbors. So "0200" is
 // twice 3. Returns none if the text is empty or has anything else in it.
 pub fn Number.parse_loose_digits(text: Str) -> Number? {
-  claim (result is not none) == (text.size > 0 and plain.is_decimal(text))
+  claim (result is not none) == (text.size > 0 and loose.is_digits(text))
   claim if result is some(number) { number.value() == loose.value(text) }
   claim never panics
 
@@ -261,7 +270,7 @@ pub fn Number.signed_terms(self) -> List<Term> {
   claim never panics
   claim terminates
 
-  signed.of_words(@words)
+  signed.form_of(@words)
 }
 
 pub fn Number.is_zero(self) -> Bool {
@@ -357,7 +366,7 @@ pub fn Number.add(self, other: Number) -> Number {
     }
 
     (high, low) = short.sum(top, longer.words[0], added)
-    return of_words(high, low)
+    return of_two_words(low, high)
   }
 
   trimmed(carry.sum(longer.words, shorter.words))
@@ -390,7 +399,7 @@ pub fn Number.abs_diff(self, other: Number) -> Number {
   // `difference` has a short path too, and this one is only for speed. Which number is larger can't
   // be predicted, and `max` and `min` take no branch.
   if @short() is some(a) and other.short() is some(b) {
-    return of_words(0, short.difference(max(a, b), min(a, b)))
+    return of_one_word(short.difference(max(a, b), min(a, b)))
   }
 
   if @compare(other) < 0 { difference(other, self) } else { difference(self, other) }
@@ -407,7 +416,7 @@ fn difference(larger: Number, smaller: Number) -> Number {
   }
 
   if larger.short() is some(a) and smaller.short() is some(b) {
-    return of_words(0, short.difference(a, b))
+    return of_one_word(short.difference(a, b))
   }
 
   trimmed(carry.difference(larger.words, smaller.words))
@@ -432,7 +441,7 @@ fn product(larger: Number, smaller: Number) -> Number {
     if factor <= chunks.max_factor { return larger.times(u16(factor)) }
   }
 
-  digits = numeral.product(lucas.of_words(larger.words), lucas.of_words(smaller.words), :lucas)
+  digits = numeral.product(lucas.to_numeral(larger.words), lucas.to_numeral(smaller.words), :lucas)
   trimmed_unproved(lucas.to_words(digits))
 }
 
@@ -451,7 +460,7 @@ pub fn Number.shift_up(self) -> Number {
   claim never panics
 
   proof is_well_formed(self)
-  if @short() is some(digits) { return of_words(0, digits << 1) }
+  if @short() is some(digits) { return of_one_word(digits << 1) }
   trimmed(words.raised_near(@words, 1))
 }
 
@@ -461,7 +470,7 @@ pub fn Number.shift_down(self) -> Number {
   claim never panics
 
   proof is_well_formed(self)
-  if @short() is some(digits) { return of_words(0, digits >> 1) }
+  if @short() is some(digits) { return of_one_word(digits >> 1) }
   trimmed(words.lowered(@words))
 }
 
@@ -499,7 +508,7 @@ pub inline fn Number.mul_phi(self) -> Number {
   claim never panics
 
   proof multiple_is_exact(self, 1)
-  if @short() is some(digits) { return of_words(0, multiples.times_phi(digits)) }
+  if @short() is some(digits) { return of_one_word(multiples.times_phi(digits)) }
   @golden_multiple(1)
 }
 
@@ -509,7 +518,7 @@ pub inline fn Number.mul_phi_squared(self) -> Number {
   claim never panics
 
   proof multiple_is_exact(self, 2)
-  if @short() is some(digits) { return of_words(0, multiples.times_phi(digits) << 1) }
+  if @short() is some(digits) { return of_one_word(multiples.times_phi(digits) << 1) }
   @golden_multiple(2)
 }
 
@@ -519,7 +528,7 @@ pub inline fn Number.div_phi(self) -> Number {
   claim never panics
 
   proof multiple_is_exact(self, -1)
-  if @short() is some(digits) { return of_words(0, multiples.times_phi(digits) >> 2) }
+  if @short() is some(digits) { return of_one_word(multiples.times_phi(digits) >> 2) }
   @golden_multiple(-1)
 }
 

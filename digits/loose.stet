@@ -117,7 +117,7 @@ fn plane_of(digits: [Digit], bit: Int) -> List<u64> {
 
 // Returns the words of the number that some digits from 0 to 9 are worth, the highest digit first.
 pub fn of_text(text: [u8]) -> List<u64> {
-  proved require every symbol in text { symbol is '0'..='9' }
+  proved require is_digits(text)
   claim strings.is_number(words.string(result), value(text))
   claim never panics
 
@@ -146,6 +146,11 @@ fn add_plane(edit total: List<u64>, plane: [u64]) {
   proof words.same_words_from(doubled, total, 0)
   total = carry.sum(total, plane)
   words.trim(edit total)
+}
+
+// Whether each symbol is a loose digit, which may be from 0 to 9.
+pub spec fn is_digits(text: [u8]) -> Bool {
+  every symbol in text { symbol is '0'..='9' }
 }
 
 // What a text of digits is worth. Its last digit counts F(2), the one before that F(3), and so on.

@@ -11,7 +11,7 @@ import ./words
 part proofs/signed
 
 // The highest term is first.
-pub fn of_words(digits: [u64]) -> List<Term> {
+pub fn form_of(digits: [u64]) -> List<Term> {
   proved require words.has_no_neighbors(digits)
   claim is_far_apart(result), terms.total(result) == words.value(digits)
   claim never panics

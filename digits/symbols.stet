@@ -1,35 +1,35 @@
 // Reads and writes Fibonacci digits as text, the highest first, a word at a time.
 import masks
-import ./words as lists
+import ./words
 
 part proofs/symbols
 
 must only panic explicitly
 
 // There has to be a word at the top, and zeros at the start of that one are left out.
-pub simd fn write(words: [u64]) -> Text {
-  require words.size > 0
-  claim is_binary(result), spells(result, words)
-  claim result.size > 0, words[words.size - 1] == 0 or result[0] == '1'
+pub simd fn write(digits: [u64]) -> Text {
+  require digits.size > 0
+  claim is_binary(result), spells(result, digits)
+  claim result.size > 0, digits[digits.size - 1] == 0 or result[0] == '1'
   claim never panics
 
-  top = words[words.size - 1]
+  top = digits[digits.size - 1]
   top_size = max(top.bit_width(), 1)
-  var bytes = List.filled(max(top_size + 64 * (words.size - 1), 64), u8(0))
+  var bytes = List.filled(max(top_size + 64 * (digits.size - 1), 64), u8(0))
 
   // The next word writes over whatever is left beyond the top one's digits.
   write_word(edit bytes, 0, top << (64 - top_size))
-  spec size = top_size + 64 * (words.size - 1)
-  prove every at in 0..top_size { bytes[at] == symbol_at(words, size - 1 - at) }
+  spec size = top_size + 64 * (digits.size - 1)
+  prove every at in 0..top_size { bytes[at] == symbol_at(digits, size - 1 - at) }
 
-  for i in 0..words.size - 1 {
-    invariant every at in 0..top_size + 64 * i { bytes[at] == symbol_at(words, size - 1 - at) }
+  for i in 0..digits.size - 1 {
+    invariant every at in 0..top_size + 64 * i { bytes[at] == symbol_at(digits, size - 1 - at) }
 
-    write_word(edit bytes, top_size + 64 * i, words[words.size - 2 - i])
+    write_word(edit bytes, top_size + 64 * i, digits[digits.size - 2 - i])
   }
 
-  bytes.truncate(top_size + 64 * (words.size - 1))
-  proof all_is_written(bytes, words)
+  bytes.truncate(top_size + 64 * (digits.size - 1))
+  proof all_is_written(bytes, digits)
   bytes.into_text() else never
 }
 
@@ -38,7 +38,7 @@ inline fn write_word(edit bytes: [u8], start: Size, word: u64) {
   claim every at in 0..bytes.size {
     bytes[at]
       == if start <= at < start + 64 {
-        symbol(lists.has_one(word, start + 63 - at))
+        symbol(words.has_one(word, start + 63 - at))
       } else {
         (old bytes)[at]
       }
@@ -53,13 +53,14 @@ inline fn write_word(edit bytes: [u8], start: Size, word: u64) {
 }
 
 // Writes the lowest `size` digits, with ones for zeros and zeros for ones.
-pub fn write_flipped(words: [u64], size: Int) -> Text {
+pub fn write_flipped(digits: [u64], size: Int) -> Text {
   require size >= 0
   claim result.size == size, is_binary(result)
-  claim every place in 0..size { has_digit(result, place) != lists.has_digit(words, place) }
+  claim every place in 0..size { has_digit(result, place) != words.has_digit(digits, place) }
   claim never panics
 
-  bytes = List.filled_by(size, at => if lists.is_one(words, size - 1 - at) { u8('0') } else { '1' })
+  bytes =
+    List.filled_by(size, at => if words.is_one(digits, size - 1 - at) { u8('0') } else { '1' })
   bytes.into_text() else never
 }
 
@@ -69,27 +70,27 @@ pub simd fn read_words(bytes: [u8]) -> List<u64>? {
   claim if result is some(found) { spells(bytes, found) }
   claim never panics
 
-  var words = List<u64>(), strays = [u8(0); 64]
-  words.reserve_exact(bytes.size.ceil_div(64))
+  var digits = List<u64>(), strays = [u8(0); 64]
+  digits.reserve_exact(bytes.size.ceil_div(64))
   for i in 0..bytes.size / 64 {
-    invariant words.size == i, has_read(bytes, words, strays)
+    invariant digits.size == i, has_read(bytes, digits, strays)
 
     start = bytes.size - 64 * (i + 1)
-    spec (before, strays_before) = (words, strays)
-    words.push(read_word(bytes[start..start + 64], edit strays))
-    proof word_is_read(bytes, bytes[start..start + 64], before, strays_before, words, strays)
+    spec (before, strays_before) = (digits, strays)
+    digits.push(read_word(bytes[start..start + 64], edit strays))
+    proof word_is_read(bytes, bytes[start..start + 64], before, strays_before, digits, strays)
   }
 
   top_size = bytes.size % 64
   if top_size > 0 {
     var padded = [u8('0'); 64]
     padded[64 - top_size..].copy_from(bytes[..top_size])
-    spec (before, strays_before) = (words, strays)
-    words.push(read_word(padded, edit strays))
-    proof word_is_read(bytes, padded, before, strays_before, words, strays)
+    spec (before, strays_before) = (digits, strays)
+    digits.push(read_word(padded, edit strays))
+    proof word_is_read(bytes, padded, before, strays_before, digits, strays)
   }
 
-  if masks.bitmask_x64(k => strays[k] > 1) != 0 { none } else { words }
+  if masks.bitmask_x64(k => strays[k] > 1) != 0 { none } else { digits }
 }
 
 // A symbol that isn't a digit leaves a number above 1 in `strays`.
@@ -97,10 +98,10 @@ inline fn read_word(bytes: [u8], edit strays: [u8; 64]) -> u64 {
   require bytes.size == 64
   claim is_word_of(bytes, result, old strays, strays)
 
-  var digits = [u8(0); 64]
-  for k in 0..64 { digits[k] = bytes[63 - k] ^ '0' }
-  for k in 0..64 { strays[k] |= digits[k] }
-  masks.bitmask_x64(k => digits[k] == 1)
+  var values = [u8(0); 64]
+  for k in 0..64 { values[k] = bytes[63 - k] ^ '0' }
+  for k in 0..64 { strays[k] |= values[k] }
+  masks.bitmask_x64(k => values[k] == 1)
 }
 
 pub spec fn is_binary(text: [u8]) -> Bool {
@@ -113,8 +114,8 @@ pub spec fn has_digit(text: [u8], place: Int) -> Bool {
 }
 
 // Whether the text and the words have their ones in just the same places.
-pub spec fn spells(text: [u8], words: [u64]) -> Bool {
-  every place in 0..max(text.size, 64 * words.size) {
-    has_digit(text, place) == lists.has_digit(words, place)
+pub spec fn spells(text: [u8], digits: [u64]) -> Bool {
+  every place in 0..max(text.size, 64 * digits.size) {
+    has_digit(text, place) == words.has_digit(digits, place)
   }
 }

@@ -10,7 +10,7 @@ import ./row { Row }
 // Write G(j) for F(16j) / F(16), which is t^(j - 1) + t^(j - 3) + ... + t^(1 - j). Chunk j of 16
 // digits is worth its value times G(j + 1), plus 987 lowered - 610 value times G(j). So the
 // numeral's digit i is the sum of the factors of G(i + 1), G(i + 3) and so on.
-pub simd fn of_words(words: [u64]) -> List<Row> {
+pub simd fn to_numeral(words: [u64]) -> List<Row> {
   padded = words.size.round_up(8)
   var digits = List.filled(padded / 2 + 1, row.zero)
   var lows_above = [u16(0); 32], sums = row.zero

@@ -38,7 +38,7 @@ proof fn multiple_is_exact(number: Number, power: Int) {
   golden.sign_by_squares(times_phi + 1, number.value())
 }
 
-proof fn short_words_are_spaced(high: u64, low: u64) {
+proof fn two_words_are_spaced(low: u64, high: u64) {
   claim words.string([low, high]) == strings.joined(high, low, 64), words.string([low]) == low
   claim words.has_no_neighbors([low, high]) == strings.is_spaced(strings.joined(high, low, 64))
   claim words.has_no_neighbors([low]) == strings.is_spaced(low)

@@ -59,7 +59,7 @@ proof fn text_plane_is_next(text: [u8], plane: [u64], bit: Int, size: Int) {
     words.has_digit(plane, place) == ((digit_at(text, place) >> bit) % 2 == 1)
   }
 
-  require every symbol in text { symbol is '0'..='9' }
+  require is_digits(text)
   decreases size
   claim text_from(text, bit, size)
     == 2 * text_from(text, bit + 1, size) + words.value_below(plane, size)
