@@ -23,7 +23,7 @@ import ./numerals/rebase
 import ./proofs/golden
 import ./proofs/strings
 
-part proofs/numbers
+part proofs/numbers, proofs/lazy, proofs/join
 
 // A whole number of any size, which is zero or more. Digit i is worth F(i + 2), and is bit i % 64
 // of words[i / 64]. Each number has just one form, so `==` compares values.

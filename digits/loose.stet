@@ -158,6 +158,6 @@ pub spec fn value(text: [u8]) -> Int {
   range_list(0, text.size).sum(place => digit_at(text, place) * strings.nth_fibonacci(place + 2))
 }
 
-spec fn digit_at(text: [u8], place: Int) -> Int {
+pub spec fn digit_at(text: [u8], place: Int) -> Int {
   if 0 <= place < text.size { Int(text[text.size - 1 - place]) - Int('0') } else { 0 }
 }

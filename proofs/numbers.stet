@@ -1,4 +1,5 @@
-// What every Number's type says about its string of digits.
+// Ties a Number to its string of digits: what its type promises, and what follows for its order,
+// its size, its golden multiples and the text that it's read from.
 part of zeckendorf
 
 internal proof fn is_well_formed(number: Number) {
@@ -79,90 +80,4 @@ proof fn same_digits(text: [u8], digits: [u64], kept: [u64]) {
   claim symbols.spells(text, kept)
 
   words.same_string_same_words(digits, kept, max(digits.size, kept.size))
-}
-
-// A number is at least its highest one, and less than the one above that.
-proof fn top_limits_value(number: Number, top: Int) {
-  require top >= 0, 1 << top <= number.string() < 1 << (top + 1)
-  claim strings.nth_fibonacci(top + 2) <= number.value() < strings.nth_fibonacci(top + 3)
-
-  is_well_formed(number)
-  strings.single_one(top)
-  strings.order_is_kept(number.string(), 1 << top)
-  strings.order_is_kept(number.string(), 1 << (top + 1))
-}
-
-proof fn flipped_is_lazy(text: [u8], spare: Number) {
-  require text.size > 0,
-    symbols.is_binary(text),
-    spare.value() < strings.nth_fibonacci(text.size + 1)
-  require every place in 0..text.size {
-    symbols.has_digit(text, place) != words.has_digit(spare.words, place)
-  }
-
-  claim loose.value(text) == strings.nth_fibonacci(text.size + 3) - 2 - spare.value()
-  claim text[0] == '1', not has_00(text)
-
-  limit = max(text.size, 64 * spare.words.size)
-  words.all_are_below(spare.words, limit)
-  words.high_digits_are_zeros(spare.words, text.size - 1, limit)
-  loose.value_of_flipped(text, spare.words)
-
-  // Two neighboring zeros would be two neighboring ones in the spare digits.
-  prove every at in 1..text.size { not (text[at - 1] == '0' and text[at] == '0') } by {
-    words.digit_is_spaced(spare.words, text.size - at)
-  }
-}
-
-// The text of a number that isn't zero has as many digits as its count says.
-proof fn count_is_size(number: Number, text: [u8]) {
-  require number.words.size > 0, symbols.spells(text, number.words), text.size > 0, text[0] == '1'
-  claim text.size == number.digit_count()
-
-  top = number.words[number.words.size - 1]
-  words.top_one_is_found(top, 63)
-  prove words.has_digit(number.words, number.digit_count() - 1)
-}
-
-// `front` and `back` are the two numbers' texts.
-proof fn row_is_exact(first: Number, second: Number, front: [u8], back: [u8], moved: [u64]) {
-  require symbols.is_binary(front), symbols.spells(front, first.words)
-  require symbols.is_binary(back), symbols.spells(back, second.words)
-  require second.words.size > 0, back.size > 0, back[0] == '1'
-  require words.is_raised(moved, first.words, second.digit_count())
-  claim loose.value(front + back) == words.value(moved) + second.value()
-
-  count_is_size(second, back)
-  text = front + back
-
-  // Each of the row's ones is in just one of the two lists.
-  prove every place in 0..text.size { loose.is_sum_at(text, moved, second.words, place) }
-
-  loose.places_add_up(text, moved, second.words, text.size)
-  words.all_are_below(moved, text.size)
-  words.all_are_below(second.words, text.size)
-}
-
-proof fn join_is_exact(first: Number, second: Number, moved: [u64]) {
-  require words.is_raised(moved, first.words, second.digit_count())
-  claim if second.value() > 0 {
-    loose.value(first.digits().bytes + second.digits().bytes) == words.value(moved) + second.value()
-  }
-
-  if second.value() > 0 {
-    row_is_exact(first, second, first.digits(), second.digits(), moved)
-  }
-}
-
-proof fn zero_moves_nothing(first: Number, second: Number, moved: [u64]) {
-  require words.is_raised(moved, first.words, second.digit_count())
-  claim if first.value() == 0 or second.value() == 0 { words.value(moved) == first.value() }
-
-  is_well_formed(first)
-  if first.words.is_empty() or second.words.is_empty() {
-    limit = 64 * max(moved.size, first.words.size)
-    words.value_is_unmoved(moved, first.words, second.digit_count(), limit)
-    words.all_are_below(moved, limit)
-    words.all_are_below(first.words, limit)
-  }
 }

@@ -46,7 +46,7 @@ proof fn plane_is_next(digits: [Digit], bit: Int) {
 }
 
 // The same for the lowest `size` digits of a text.
-spec fn text_from(text: [u8], bit: Int, size: Int) -> Int {
+pub spec fn text_from(text: [u8], bit: Int, size: Int) -> Int {
   require bit >= 0
 
   range_list(0, size)
@@ -65,36 +65,4 @@ proof fn text_plane_is_next(text: [u8], plane: [u64], bit: Int, size: Int) {
     == 2 * text_from(text, bit + 1, size) + words.value_below(plane, size)
 
   if size > 0 { text_plane_is_next(text, plane, bit, size - 1) }
-}
-
-// A text and its opposite add up to a row of ones.
-pub proof fn value_of_flipped(text: [u8], digits: [u64]) {
-  require symbols.is_binary(text)
-  require every place in 0..text.size {
-    symbols.has_digit(text, place) != words.has_digit(digits, place)
-  }
-
-  claim value(text) + words.value_below(digits, text.size)
-    == strings.nth_fibonacci(text.size + 3) - 2
-
-  prove every size in 0..=text.size {
-    text_from(text, 0, size) + words.value_below(digits, size)
-      == strings.nth_fibonacci(size + 3) - 2
-  }
-}
-
-// The text's digit in this place is the sum of the two lists' digits there.
-pub spec fn is_sum_at(text: [u8], high: [u64], low: [u64], place: Int) -> Bool {
-  digit_at(text, place)
-    == (if words.has_digit(high, place) { 1 } else { 0 })
-      + if words.has_digit(low, place) { 1 } else { 0 }
-}
-
-// If that's so in each of the lowest `size` places, then the values of those places add up too.
-pub proof fn places_add_up(text: [u8], high: [u64], low: [u64], size: Int) {
-  require size >= 0, every place in 0..size { is_sum_at(text, high, low, place) }
-  decreases size
-  claim text_from(text, 0, size) == words.value_below(high, size) + words.value_below(low, size)
-
-  if size > 0 { places_add_up(text, high, low, size - 1) }
 }
