@@ -1,19 +1,29 @@
 // Turns digits into numbers that can be multiplied, and back, a chunk of 16 or 32 digits at a time.
 //
 // A chunk's *value* is what its digits would be worth at the end of a number, and its *lowered*
-// value is what they'd be worth one place lower. Those two fix its worth in any place. Its *skew*
-// is value / phi - lowered. Moving digits up by a place multiplies their value by about phi, and
-// their skew by just -1 / phi. In Zeckendorf form, a chunk's skew is between -0.618 and 0.382.
+// value is what they'd be worth one place lower. Those two fix its worth in any place, since
+// n places higher it's worth
+//
+//     F(n + 1) value + F(n) lowered
+//
+// Its *skew* is value / phi - lowered. Moving digits up by a place multiplies their value by about
+// phi, and their skew by just -1 / phi. In Zeckendorf form, a chunk's skew is between -1 / phi and
+// 1 / phi^2, or -0.618 and 0.382.
 //
 // Chunks can be scaled and added as they are. Then one whose value is too large has to carry to the
 // left, and one whose skew is too large has to carry to the right.
 import ./block { Block, Lanes }
 import ./carry
 import ./lanes
-import ./word
+import ./word { fibonacci }
 
 const phi = (1.0 + F64(5.0).sqrt()) / 2.0
 pub const root_5 = F64(5.0).sqrt()
+
+// The Lucas number L(n) is phi^n + phi^-n for an even n. So moving digits up by 8 or 16 places
+// multiplies their value by about these, which are 47 and 2,207.
+const lucas_8 = fibonacci[7] + fibonacci[9]
+pub const lucas_16 = fibonacci[15] + fibonacci[17]
 
 // What each 16 digits of a block are worth, the lowest first.
 pub data Weights { values: [u16; 32], lowered: [u16; 32] }
@@ -26,11 +36,12 @@ pub inline fn weigh(digits: Block) -> Weights {
     lowered[k] = nibbles[1][bytes[k] & 15] +% nibbles[5][bytes[k] >> 4]
   }
 
+  // Each high byte is 8 places above its low one.
   var weights = Weights { values: [0; 32], lowered: [0; 32] }
   for k in 0..32 {
     (value, lower) = (u16(values[2 * k + 1]), u16(lowered[2 * k + 1]))
-    weights.values[k] = u16(values[2 * k]) + 34 * value + 21 * lower
-    weights.lowered[k] = u16(lowered[2 * k]) + 21 * value + 13 * lower
+    weights.values[k] = u16(values[2 * k]) + u16(fibonacci[9]) * value + u16(fibonacci[8]) * lower
+    weights.lowered[k] = u16(lowered[2 * k]) + u16(fibonacci[8]) * value + u16(fibonacci[7]) * lower
   }
 
   weights
@@ -52,6 +63,8 @@ fn weigh_nibbles() -> [[u8; 16]; 7] {
 // 2^32, its rough value in units of phi^32, and its rough skew. Those two have to be below 2^16.
 pub data Chunks { values: [u32; 16], sizes: [F32; 16], skews: [F32; 16] }
 
+pub const no_chunks = Chunks { values: [0; 16], sizes: [0.0; 16], skews: [0.0; 16] }
+
 pub const size_of_one = F32(phi.powi(-32))
 
 // The largest factor whose chunks `settle` can take.
@@ -64,12 +77,12 @@ pub simd fn times(digits: [u64], digit_count: Size, factor: u16) -> List<u64> {
   // A bit of the factor adds less than one and a half digits.
   settle(digit_count + factor.bit_width() * 3 / 2 + 2, start => {
     weights = weigh(block.load_padded(digits, start))
-    var chunks = Chunks { values: [0; 16], sizes: [0.0; 16], skews: [0.0; 16] }
+    var chunks = no_chunks
     (values, lowered) = (paired(weights.values), paired(weights.lowered))
     for k in 0..16 {
       (low, high) = (values[k] & 0xffff, values[k] >> 16)
       (low_lowered, high_lowered) = (lowered[k] & 0xffff, lowered[k] >> 16)
-      value = low + 1_597 * high + 987 * high_lowered
+      value = low + u32(fibonacci[17]) * high + u32(fibonacci[16]) * high_lowered
       skew = skew_of(high, high_lowered).mul_add(F32(phi.powi(-16)), skew_of(low, low_lowered))
       chunks.values[k] = value *% u32(factor)
       chunks.sizes[k] = F32(value) * (F32(factor) * size_of_one)
@@ -115,10 +128,13 @@ pub inline fn settle(max_digits: Size, chunks_at: fn(Size) -> Chunks) -> List<u6
       }
     }
 
+    // A chunk gives up what its carry out is worth 32 places higher.
     for k in 0..16 {
       out_value = if k == 15 { above.values[0] } else { carries.values[k + 1] }
       out_lowered = if k == 15 { above.lowered[0] } else { carries.lowered[k + 1] }
-      values[k] +%= chunks.values[k] -% (out_value *% 3_524_578) -% (out_lowered *% 2_178_309)
+      values[k] +%= chunks.values[k]
+        -% (out_value *% u32(fibonacci[33]))
+        -% (out_lowered *% u32(fibonacci[32]))
 
       // A last digit of 1 means a skew below -0.236, and 0 one above, unless there's the one more.
       values[k] |= if carries.skews[k] < -0.427 { extra_if_even } else { 0 }
@@ -172,8 +188,6 @@ simd fn sum_of_digits(edit words: [u64], edit extras: [u64], size: Size) -> List
   total
 }
 
-const no_chunks = Chunks { values: [0; 16], sizes: [0.0; 16], skews: [0.0; 16] }
-
 // The value and lowered value that each chunk gets from the one below, and its skew after that.
 type Carries { values: [u32; 16], lowered: [u32; 16], skews: [F32; 16] }
 
@@ -202,14 +216,14 @@ inline fn Carries.into(chunks: Chunks, below: Chunks) -> Carries {
 inline fn digits_of(values: [F32; 16]) -> [u32; 16] {
   var both = [u32(0); 16], halves = [u16(0); 32]
   for k in 0..16 {
-    guess = values[k].mul_add(1.0 / 2207.0, -0.15).round_half_even()
+    guess = values[k].mul_add(1.0 / F32(lucas_16), -0.15).round_half_even()
     high = if worth_16_up(guess) > values[k] { guess - 1.0 } else { guess }
     both[k] = wrapped(values[k] - worth_16_up(high)) | (wrapped(high) <<% 16)
   }
 
   for k in 0..32 { halves[k] = u16.wrap(both[k / 2] >> (16 * (k % 2))) }
   for k in 0..32 {
-    guess = u16((u32(halves[k] +% 16) * (65_536 / 47)) >> 16)
+    guess = u16((u32(halves[k] +% 16) * u32((1 << 16) / lucas_8)) >> 16)
     high = if worth_8_up(guess) > halves[k] { guess -% 1 } else { guess }
     halves[k] = (halves[k] -% worth_8_up(high)) | (high <<% 8)
   }
@@ -229,18 +243,24 @@ inline fn digits_of(values: [F32; 16]) -> [u32; 16] {
 // What the digits of a value are worth 16 places higher. Their lowered value is (value + 1) / phi,
 // rounded down.
 inline fn worth_16_up(value: F32) -> F32 {
-  value.mul_add(1597.0, value.mul_add(inverse_phi, inverse_phi).floor() * 987.0)
+  lowered = value.mul_add(inverse_phi, inverse_phi).floor()
+  value.mul_add(F32(fibonacci[17]), lowered * F32(fibonacci[16]))
 }
 
 inline fn worth_8_up(value: u16) -> u16 {
-  (34 *% value) +% (21 *% u16((u32(value +% 1) * 40_503) >> 16))
+  lowered = u16((u32(value +% 1) * inverse_phi_16) >> 16)
+  (u16(fibonacci[9]) *% value) +% (u16(fibonacci[8]) *% lowered)
 }
 
+// 2^16 / phi, rounded down, which is close enough for the value of a byte.
+const inverse_phi_16 = u32((F64(1 << 16) / phi).to_int() else never)
+
+// The digits of each value that has at most eight of them.
 const byte_digits: Lanes = list_byte_digits()
 
 fn list_byte_digits() -> Lanes {
   var digits: Lanes = [0; 64]
-  for value in 0..55 { digits[value] = u8(word.digits_of(u64(value)).1) }
+  for value in 0..Int(fibonacci[10]) { digits[value] = u8(word.digits_of(u64(value)).1) }
   digits
 }
 

@@ -1,14 +1,15 @@
 // Converts between Fibonacci digits and numerals in the Lucas base. Both are sums of powers of phi,
 // so 16 digits of one make about one digit of the other, and the time is in step with the length.
 import ../digits/block
-import ../digits/chunks { Chunks }
+import ../digits/chunks { lucas_16, no_chunks }
+import ../digits/word { fibonacci }
 import ./numeral
 import ./row { Row }
 
 // Returns the numeral, carried.
 //
 // Write G(j) for F(16j) / F(16), which is t^(j - 1) + t^(j - 3) + ... + t^(1 - j). Chunk j of 16
-// digits is worth its value times G(j + 1), plus 987 lowered - 610 value times G(j). So the
+// digits is worth its value times G(j + 1), plus F(16) lowered - F(15) value times G(j). So the
 // numeral's digit i is the sum of the factors of G(i + 1), G(i + 3) and so on.
 pub simd fn to_numeral(words: [u64]) -> List<Row> {
   padded = words.size.round_up(8)
@@ -18,7 +19,8 @@ pub simd fn to_numeral(words: [u64]) -> List<Row> {
     weights = chunks.weigh(block.load_padded(words, start))
     var lows = [u16(0); 32], factors = [i32(0); 32]
     for k in 0..32 {
-      lows[k] = (987 *% weights.lowered[k]) -% (610 *% weights.values[k])
+      lows[k] =
+        (u16(fibonacci[16]) *% weights.lowered[k]) -% (u16(fibonacci[15]) *% weights.values[k])
     }
 
     for k in 0..32 {
@@ -62,7 +64,7 @@ pub simd fn to_words(take digits: List<Row>) -> List<u64> {
   // A chunk of 32 digits is worth L(0) = 2 times one Lucas digit, and L(16) times the next.
   chunks.settle(16 * size, start => {
     var floats = [F32(0); 32]
-    var pairs = Chunks { values: [0; 16], sizes: [0.0; 16], skews: [0.0; 16] }
+    var pairs = no_chunks
     for j in 0..4 {
       eight = row.at(digits, start / 2 + j)
       for k in 0..8 { floats[8 * j + k] = F32(eight[k]) }
@@ -77,10 +79,10 @@ pub simd fn to_words(take digits: List<Row>) -> List<u64> {
 
     for k in 0..16 {
       (low, high) = (floats[2 * k], floats[2 * k + 1])
-      value = high.mul_add(2_207.0, low + low)
+      value = high.mul_add(F32(lucas_16), low + low)
       pairs.values[k] = chunks.wrapped(value)
       pairs.sizes[k] = value * chunks.size_of_one
-      pairs.skews[k] = high.mul_add(1.0 / 2_207.0, low) * F32(chunks.root_5)
+      pairs.skews[k] = high.mul_add(1.0 / F32(lucas_16), low) * F32(chunks.root_5)
     }
 
     pairs
