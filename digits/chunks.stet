@@ -112,6 +112,7 @@ pub inline fn wrapped(whole: F32) -> u32 { (whole + F32(3 << 22)).bits() -% F32(
 // one that those digits have, or one more. The one more is worth a digit two places below the
 // chunk. So the number is the sum of two strings of digits, and an ordinary addition ends it.
 pub inline fn settle(max_digits: Size, chunks_at: fn(Size) -> Chunks) -> List<u64> {
+  // sum_of_digits needs four zeros above the number.
   size = (max_digits + 4).ceil_div(64)
   padded = size.round_up(8)
   var buffer = List.filled(2 * padded, u64(0))
@@ -136,9 +137,8 @@ pub inline fn settle(max_digits: Size, chunks_at: fn(Size) -> Chunks) -> List<u6
         -% (out_value *% u32(fibonacci[33]))
         -% (out_lowered *% u32(fibonacci[32]))
 
-      // A last digit of 1 means a skew below -0.236, and 0 one above, unless there's the one more.
-      values[k] |= if carries.skews[k] < -0.427 { extra_if_even } else { 0 }
-      values[k] |= if carries.skews[k] < -0.927 { extra_if_even << 1 } else { 0 }
+      values[k] |= if carries.skews[k] < even_threshold { extra_if_even } else { 0 }
+      values[k] |= if carries.skews[k] < odd_threshold { extra_if_even << 1 } else { 0 }
     }
 
     block.store(edit buffer, start, joined(values))
@@ -147,6 +147,18 @@ pub inline fn settle(max_digits: Size, chunks_at: fn(Size) -> Chunks) -> List<u6
 
   sum_of_digits(edit buffer[..padded], edit buffer[padded..], size)
 }
+
+// A chunk's skew tells whether it has the one more, once its last digit is known. In Zeckendorf
+// form, the skew is below -1 / phi^3 = -0.236 just if that digit is 1. The one more takes 1 from
+// it.
+//
+//     last digit    with the one more    without it          halfway between
+//         0         -1.236 to -0.618     -0.236 to  0.382        -0.427
+//         1         -1.618 to -1.236     -0.618 to -0.236        -0.927
+//
+// So a skew has to be off by 0.19 to give the wrong answer, and floats leave it within about 0.02.
+const even_threshold: F32 = -0.427
+const odd_threshold: F32 = -0.927
 
 // A chunk's value is marked with this if it has the one more should its last digit be 0, and with
 // the next bit up if it does should that be 1.
@@ -182,7 +194,11 @@ simd fn sum_of_digits(edit words: [u64], edit extras: [u64], size: Size) -> List
 
   var total = carry.sum_of_chunks(extras[..size], words[..size])
 
-  // Zeros borrow a top digit from above them, so that their values aren't negative.
+  // A carry leaves a chunk's value well above zero, so a chunk that's empty, or nearly, borrows.
+  // Its carry out is a value of -1 and a lowered value of 0, which gives it a one in its top place
+  // and leaves the chunk above to make that up. The chunks above these words were cut off, so the
+  // last such one is still here, over the four zeros that `settle` left room for. Any other top
+  // digits mean that the number was negative or too long.
   if total[size] != 0 or total[size - 1] >> 60 != 0b1000 { panic("the chunks were out of range") }
   total[size - 1] ^= 1 << 63
   total
@@ -195,7 +211,8 @@ inline fn Carries.into(chunks: Chunks, below: Chunks) -> Carries {
   var carries = Carries { values: [0; 16], lowered: [0; 16], skews: [0.0; 16] }
   for k in 0..16 {
     // A carry that needn't be whole could leave a size of 0.585 below, and a skew of -0.618 here.
-    // Those are the middles of the ranges that are allowed, which are 1.17 and 2 wide.
+    // Those are the middles of the ranges that are allowed. A size may be from 0 to F(34) / phi^32,
+    // which is 1.17, and a skew from -1.618 to 0.382.
     size = (if k == 0 { below.sizes[15] } else { chunks.sizes[k - 1] }) - 0.585
     skew = -0.618 - chunks.skews[k]
     ideal_value = skew.mul_add(F32(1.0 / root_5), size)
@@ -213,17 +230,18 @@ inline fn Carries.into(chunks: Chunks, below: Chunks) -> Carries {
 }
 
 // Does what word.digits_of does, for values of up to 32 digits, by splitting each in half twice.
+// Each split guesses the high half's value, either right or one too high, and then corrects that.
 inline fn digits_of(values: [F32; 16]) -> [u32; 16] {
   var both = [u32(0); 16], halves = [u16(0); 32]
   for k in 0..16 {
-    guess = values[k].mul_add(1.0 / F32(lucas_16), -0.15).round_half_even()
+    guess = values[k].mul_add(1.0 / F32(lucas_16), guess_offset_16).round_half_even()
     high = if worth_16_up(guess) > values[k] { guess - 1.0 } else { guess }
     both[k] = wrapped(values[k] - worth_16_up(high)) | (wrapped(high) <<% 16)
   }
 
   for k in 0..32 { halves[k] = u16.wrap(both[k / 2] >> (16 * (k % 2))) }
   for k in 0..32 {
-    guess = u16((u32(halves[k] +% 16) * u32((1 << 16) / lucas_8)) >> 16)
+    guess = u16((u32(halves[k] +% guess_offset_8) * u32((1 << 16) / lucas_8)) >> 16)
     high = if worth_8_up(guess) > halves[k] { guess -% 1 } else { guess }
     halves[k] = (halves[k] -% worth_8_up(high)) | (high <<% 8)
   }
@@ -239,6 +257,16 @@ inline fn digits_of(values: [F32; 16]) -> [u32; 16] {
 
   digits
 }
+
+// Moved up 16 places, digits of value h are worth phi^16 h - F(16) skew. That's L(16) times
+// something from h - 0.172 to h + 0.276. So a value whose high half is h, divided by L(16), is
+// between h - 0.172 and h + 1.276. With any offset from -0.32 to 0.22, that rounds to h or h + 1.
+// Nothing depends on which of those offsets is used.
+const guess_offset_16: F32 = -0.15
+
+// In the same way, 8 places higher they're worth from L(8) h - 9 to L(8) h + 12. That quotient is
+// rounded down, and any offset from 10 to 36 makes it h or h + 1.
+const guess_offset_8: u16 = 16
 
 // What the digits of a value are worth 16 places higher. Their lowered value is (value + 1) / phi,
 // rounded down.

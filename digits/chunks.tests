@@ -29,3 +29,27 @@ test "a carry leaves a size and a skew well inside their ranges" (seed: u64) {
     }
   }
 }
+
+test "the guess at a chunk's high half has room on both sides" {
+  for high in u64(0)..=word.fibonacci[18] {
+    error = F64(word.value(word.digits_of(high).1 << 16)) / F64(lucas_16) - F64(high)
+    expect -0.172 < error < 0.276
+    expect (error + F64(guess_offset_16)).abs() < 0.33
+  }
+}
+
+test "each threshold is 0.19 from the skews on both of its sides" {
+  for value in u64(0)..10_000 {
+    digits = word.digits_of(value).1
+    skew = F64(value) / phi - F64(word.weigh(digits, 1))
+    threshold = F64(if digits & 1 == 0 { even_threshold } else { odd_threshold })
+    expect skew - 1.0 + 0.19 < threshold < skew - 0.19
+  }
+}
+
+test "a chunk that begins with four zeros borrows a top digit from an empty chunk above it" {
+  var below = no_chunks
+  below.sizes[15] = F32(each(0, word.fibonacci[30] - 1)) * size_of_one
+  carries = Carries.into(no_chunks, below)
+  expect i32.wrap(carries.values[0]) == -1 and carries.lowered[0] == 0
+}
