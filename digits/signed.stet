@@ -2,8 +2,16 @@
 //
 // The most that such a form can be worth, if it begins with F(n), is F(n) + F(n - 4) + F(n - 8) and
 // so on, whose digits are 1000 1000 1000. So digits that begin with F(n) are *rounded up* to
-// F(n + 1) just if they're above that pattern. Then the form has overshot, and its next term takes
-// some away.
+// F(n + 1) just if they're above that pattern. Then the form has an *excess*, and its next terms
+// take that back.
+//
+// Here is how 106 = 89 + 13 + 3 + 1, or 1000100101, becomes 144 - 34 - 5 + 1.
+//
+//     still to write    the digits left       against the pattern    so the term is
+//     106               1000100101 = 106      above 1000100010       +144, and not +89
+//     -38 = 17 - 55         100101 = 17       above 100010           -34, and not -55
+//      -4 = 1 - 5                1 = 1        not above 1            -5
+//       1                        1 = 1        not above 1            +1
 import ../proofs/strings { nth_fibonacci }
 import ./terms { Term }
 import ./words
@@ -12,59 +20,104 @@ part proofs/signed
 
 // The highest term is first.
 pub fn form_of(digits: [u64]) -> List<Term> {
+  spec number = words.value(digits)
   proved require words.has_no_neighbors(digits)
-  claim is_far_apart(result), terms.total(result) == words.value(digits)
+  claim is_far_apart(result), terms.total(result) == number
   claim never panics
 
-  // What's left to write is the digits below `place`, less a one in that place if it has overshot.
-  var found = List<Term>(), place = 64 * digits.size, has_overshot = false
+  // What's left to write is the digits below `place`.
+  var found = List<Term>(), place = 64 * digits.size
   var run = Run { end: place + 1, is_above: false }
-  spec number = words.value(digits)
   proof words.all_are_below(digits, place)
-  loop {
-    invariant -3 <= place <= 64 * digits.size, not has_overshot or place >= 1
-    invariant is_begun(found, left_at(digits, place, has_overshot), number)
-    invariant run.is_right(digits, place)
-    decreases (place + 3, if has_overshot { 0 } else { 1 })
+  while words.one_below(digits, place) is some(top) {
+    invariant lowest_place <= place <= 64 * digits.size, run.is_right(digits, place)
+    invariant is_begun(found, words.value_below(digits, place), number)
+    decreases place - lowest_place
 
-    spec left = left_at(digits, place, has_overshot)
-    if has_overshot {
-      // 100 less 10 is 1, so each 10 at the top only moves the debt down two places.
-      while words.is_one(digits, place - 1) {
-        invariant -1 <= place <= 64 * digits.size, left_at(digits, place, true) == left
+    is_up = run.rounds_up(digits, top + 1)
+    term = Term { count: 1, index: if is_up { top + 3 } else { top + 2 } }
 
-        proof pattern_is_compared(digits, place)
-        place -= 2
-      }
-
-      // What's owed is 100 less 00, or 1000 less 010. Either is 100 at the place after those
-      // digits. If the rest rounds up, just 10 is paid, and a one is still owed.
-      proof pattern_is_compared(digits, place - 1)
-      place -= if words.is_one(digits, place - 2) { 3 } else { 2 }
-      prove left == words.value_below(digits, place) - nth_fibonacci(place + 4)
-      has_overshot = run.rounds_up(digits, place)
-      index = if has_overshot { place + 3 } else { place + 4 }
-      proof next_is_taken(digits, place, has_overshot)
-      proof term_is_added(found, left, number, Term { count: -1, index: max(index, 2) })
-
-      // F(1) is written as F(2).
-      found.push(Term { count: -1, index: max(index, 2) })
-    } else {
-      top = words.one_below(digits, place) else {
-        proof words.zeros_add_nothing(digits, min(place, 0), place)
-        return found
-      }
-
-      proof words.zeros_add_nothing(digits, top + 1, place)
-      has_overshot = run.rounds_up(digits, top + 1)
-      place = if has_overshot { top + 1 } else { top }
-
-      // No other term could begin what's left, so this one is far from the last.
-      proof next_is_added(digits, top, has_overshot)
-      proof term_is_added(found, left, number, Term { count: 1, index: place + 2 })
-      found.push(Term { count: 1, index: place + 2 })
+    // No other term could begin what's left, so this one is far from the last.
+    proof {
+      words.zeros_add_nothing(digits, top + 1, place)
+      next_is_added(digits, top, is_up)
+      term_is_added(found, words.value_below(digits, place), number, term)
     }
+
+    found.push(term)
+    place = if is_up { take_back_excess(edit found, edit run, digits, top + 1) } else { top }
   }
+
+  proof words.zeros_add_nothing(digits, min(place, 0), place)
+  found
+}
+
+// Digits are read as if they went on with zeros below place 0, so that the last terms need no case
+// of their own. The furthest that goes is for an excess of 1, such as 4 = 5 - 1 has. That's F(1), a
+// one in place -1, and it's taken back after the two places below it have been read.
+const lowest_place = -3
+
+// The last term has put a one in place `start`, where only the digits below it were wanted. This
+// writes negative terms until no excess is left, and returns the place below which the digits are
+// still to be written.
+inline fn take_back_excess(
+  edit found: List<Term>,
+  edit run: Run,
+  digits: [u64],
+  start: Int,
+) -> Int {
+  spec number = words.value(digits)
+  proved require words.has_no_neighbors(digits), 1 <= start <= 64 * digits.size
+  proved require is_begun(found, -excess_at(digits, start), number), run.is_right(digits, start)
+  claim lowest_place <= result < start, run.is_right(digits, result)
+  claim is_begun(found, words.value_below(digits, result), number)
+  claim never panics
+
+  // The excess is a one in `place`, less the digits below it.
+  var place = start
+  loop {
+    invariant 1 <= place <= start, run.is_right(digits, place)
+    invariant is_begun(found, -excess_at(digits, place), number)
+    decreases place
+
+    spec excess = excess_at(digits, place)
+    place = place_of_rest(digits, place)
+
+    // Taking all of F(place + 4) leaves just the digits below. If those round up, F(place + 3) is
+    // taken instead, which leaves F(place + 2), or a one in this place, still in excess. The form
+    // has no F(1), so that's written as F(2), which is equal.
+    is_up = run.rounds_up(digits, place)
+    term = Term { count: -1, index: max(if is_up { place + 3 } else { place + 4 }, 2) }
+    proof {
+      next_is_taken(digits, place, is_up)
+      term_is_added(found, -excess, number, term)
+    }
+
+    found.push(term)
+    if not is_up { return place }
+  }
+}
+
+// Reads down from an excess at `start`, to the place where that same excess is F(place + 4) less
+// the digits below. So 38 is 144 - 106 at place 10, and 55 - 17 at place 6.
+inline fn place_of_rest(digits: [u64], start: Int) -> Int {
+  proved require words.has_no_neighbors(digits), 1 <= start <= 64 * digits.size
+  claim lowest_place <= result < start
+  claim nth_fibonacci(result + 4) - words.value_below(digits, result) == excess_at(digits, start)
+  claim never panics
+
+  // 100 less 10 is 1, so each 10 at the top only moves the excess's one down two places.
+  var place = start
+  while words.is_one(digits, place - 1) {
+    invariant -1 <= place <= start, excess_at(digits, place) == excess_at(digits, start)
+
+    proof pattern_is_compared(digits, place)
+    place -= 2
+  }
+
+  // What follows is 100 less 00, or 1000 less 010. Either leaves 100 above the digits after those.
+  proof pattern_is_compared(digits, place - 1)
+  if words.is_one(digits, place - 2) { place - 3 } else { place - 2 }
 }
 
 // The last stretch of 1000 1000 1000 that was compared. Each of its ones has the same answer, and
@@ -74,7 +127,7 @@ type Run { end: Int, is_above: Bool }
 // Whether the digits below this place are above 1000 1000 1000. The place never rises between
 // calls.
 fn Run.rounds_up(edit self, digits: [u64], place: Int) -> Bool {
-  proved require words.has_no_neighbors(digits), @is_right(digits, place), place >= -3
+  proved require words.has_no_neighbors(digits), @is_right(digits, place), place >= lowest_place
   claim result == is_above_pattern(digits, place), @is_right(digits, place)
   claim never panics
 

@@ -78,6 +78,7 @@ test "the least and the greatest lazy forms of each length are written as they w
 
 test "the signed form may overshoot, and take some away" {
   expect Number.from_u64(100).signed_terms() == [plus(11), plus(7), minus(3)]
+  expect Number.from_u64(106).signed_terms() == [plus(12), minus(9), minus(5), plus(2)]
   expect Number.from_u64(4).signed_terms() == [plus(5), minus(2)]
   expect Number.from_u64(8).signed_terms() == [plus(6)]
   expect Number.zero().signed_terms().is_empty()

@@ -57,8 +57,9 @@ proof fn term_is_added(form: [Term], left: Int, number: Int, term: Term) {
   if form.last() is some(last) { reach_grows(last.index - 3, term.index - 1) }
 }
 
-spec fn left_at(digits: [u64], place: Int, has_overshot: Bool) -> Int {
-  words.value_below(digits, place) - if has_overshot { nth_fibonacci(place + 2) } else { 0 }
+// How far a one in this place is above the digits below it.
+spec fn excess_at(digits: [u64], place: Int) -> Int {
+  nth_fibonacci(place + 2) - words.value_below(digits, place)
 }
 
 // Whether the digits below this place are worth more than 1000 1000 1000.
@@ -93,21 +94,23 @@ proof fn next_is_added(digits: [u64], top: Int, is_up: Bool) {
   require top < 1 << 62, is_up == is_above_pattern(digits, top + 1)
 
   spec index = if is_up { top + 3 } else { top + 2 }
-  claim begins_with(left_at(digits, top + 1, false), Term { count: 1, index })
+  claim begins_with(words.value_below(digits, top + 1), Term { count: 1, index })
 
   words.value_below_is_small(digits, top + 1)
   reaches_meet(top + 2)
 }
 
-// What's owed is F(place + 4), less the digits below `place`.
+// The excess is F(place + 4), less the digits below `place`.
 proof fn next_is_taken(digits: [u64], place: Int, is_up: Bool) {
-  require words.has_no_neighbors(digits), -3 <= place < 1 << 62
+  require words.has_no_neighbors(digits), lowest_place <= place < 1 << 62
   require is_up == is_above_pattern(digits, place)
 
   spec left = words.value_below(digits, place) - nth_fibonacci(place + 4)
   spec index = max(if is_up { place + 3 } else { place + 4 }, 2)
   claim begins_with(left, Term { count: -1, index })
-  claim left + nth_fibonacci(index) == left_at(digits, place, is_up), not is_up or place >= 1
+  claim left + nth_fibonacci(index)
+    == if is_up { -excess_at(digits, place) } else { words.value_below(digits, place) }
+  claim not is_up or place >= 1
 
   reaches_meet(place + 4)
   if is_up { words.value_below_is_small(digits, place) }
