@@ -85,13 +85,12 @@ inline fn add_whole_blocks(
   claim 8 * Descent.add.calls.size <= top_start
   claim never panics
 
-  for start in reverse 0..first.size / 8 * 8 by 8 {
-    spec done = (start + 7) / 8 * 8
+  for index in reverse 0..first.size / 8 {
+    invariant has_come_to(descent, first, added, 8 * index)
+    invariant 8 * Descent.add.calls.size <= top_start - 8 * index
+    invariant every i in 8 * index..top_start { total[i] == lanes.finished_word(first, added, i) }
 
-    invariant has_come_to(descent, first, added, done)
-    invariant 8 * Descent.add.calls.size <= top_start - done
-    invariant every i in done..top_start { total[i] == lanes.finished_word(first, added, i) }
-
+    start = 8 * index
     var flipped = block.load_padded(second, start)
     for k in 0..8 { flipped[k] ^= flip }
     eight = block.load(first, start)
