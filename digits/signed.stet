@@ -129,6 +129,7 @@ type Run { end: Int, is_above: Bool }
 fn Run.rounds_up(edit self, digits: [u64], place: Int) -> Bool {
   proved require words.has_no_neighbors(digits), @is_right(digits, place), place >= lowest_place
   claim result == is_above_pattern(digits, place), @is_right(digits, place)
+  claim not result or place >= 1
   claim never panics
 
   if not words.is_one(digits, place - 1) { return false }
