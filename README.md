@@ -1,13 +1,26 @@
 # zeckendorf
 
-A Stet package for arithmetic on numbers that are written as sums of Fibonacci numbers.
+This is a Stet package for arithmetic on numbers that are written as sums of Fibonacci numbers. It's
+for people who study games and sequences, and want to calculate in that form.
 
 Every positive integer is just one sum of Fibonacci numbers in which no two are neighbors. Its digits
-are worth 1, 2, 3, 5, 8 and so on from the right, so 100 = 89 + 8 + 3 is written `1000010100`. This
-package calculates with such numbers at any size, and finds winning moves in Wythoff's game.
+are worth 1, 2, 3, 5, 8 and so on from the right, so 100 = 89 + 8 + 3 is written `1000010100`. The
+package adds, subtracts, multiplies, compares and converts such numbers, at any size. It also
+multiplies them exactly by the golden ratio, φ, and so finds winning moves in Wythoff's game.
 
-## Using it
-Add it to your program with `stet add PATH/TO/THIS/FOLDER local/zeckendorf`.
+Most of its answers are proved right for numbers of any length. Large products, and long conversions
+to and from binary and decimal, are only tested. The last section says just what's covered.
+
+## A first program
+Start in an empty folder. These commands make a program there, and add the package to it. They take
+the package's folder to be `../zeckendorf`, so change that path if yours is somewhere else.
+
+```sh
+stet new . tool empty
+stet add ../zeckendorf local/zeckendorf
+```
+
+Replace src/main.stet with this program.
 
 ```stet
 import local/zeckendorf { Number }
@@ -16,18 +29,34 @@ import local/zeckendorf/wythoff { Position }
 fn main() {
   a = Number.from_u64(100)
   b = Number.from_u64(33)
-  Console.print(a.add(b).digits())  // 1010010010
-  Console.print("{a.mul(b)} {a.mul_phi()}")  // 3300 161
+  sum = a.add(b)
+  Console.print("{a.digits()} + {b.digits()} = {sum.digits()}, which is {sum}")
+  Console.print("{a} times {b} is {a.mul(b)}, and {a} times phi rounds down to {a.mul_phi()}")
 
   position = Position { first: a, second: b }
   if position.winning_move() is some(move) {
-    Console.print("take {move.count} from {move.from}")  // take 46 from first
+    Console.print("To win with piles of {a} and {b}, take {move.count} from the {move.from}")
   }
 }
 ```
 
-demo/main.stet is a longer example. Build it with `stet build demo/main.stet -o tmp/demo`.
+Then run it.
 
+```sh
+stet run
+```
+
+It prints these lines.
+
+```text
+1000010100 + 1010101 = 1010010010, which is 133
+100 times 33 is 3300, and 100 times phi rounds down to 161
+To win with piles of 100 and 33, take 46 from the first
+```
+
+demo/main.stet is a longer example. To see it, run `stet run demo/main.stet` in the package's folder.
+
+## The calls
 A `Number` is zero or more. It works with `==`, can be a key, and prints in decimal.
 
 | To | Call |
@@ -101,22 +130,28 @@ matter: `one.join(one).join(one)` is 6, and `one.join(one.join(one))` is 8.
 ## How it works
 Two rules repair a sum: `011 → 100` carries left, and `0200 → 1001` carries both ways.
 
+The public calls are in zeckendorf.stet and wythoff.stet, and these files do their work.
+
 | File | What it does |
 |-|-|
-| digits/window.stet | Has 10 KB of tables, which give the outcome of those rules for eight digits at once |
-| digits/lanes.stet | Has 64-byte tables for the same rules, which a long sum looks up for 64 pairs of digits at once |
-| digits/carry.stet | Adds or subtracts in one pass down, by the tables, and one pass up, by a binary addition for each 64 digits |
-| digits/short.stet, by_words.stet and by_blocks.stet | Are the three routes through those passes, from the shortest numbers to the longest |
-| digits/ascent.stet | Makes the pass up, a word or eight words at a time |
-| digits/multiples.stet | Rounds a golden-ratio multiple down, once its digits have been moved |
-| digits/loose.stet | Adds up the counts in each place, and repairs them by two sums for each bit of the largest |
-| digits/signed.stet | Writes the signed form in one pass down, looking ahead over each digit at most once |
-| digits/chunks.stet | Multiplies by a small factor, and turns any product back into Fibonacci digits |
-| numerals/lucas.stet | Rewrites a number as a series of Lucas numbers, and back, in linear time |
-| numerals/numeral.stet | Multiplies such series, or binary or decimal digits, by the Fourier transform in fft.stet |
-| numerals/rebase.stet | Converts between those series and binary or decimal, by halves |
+| digits/carry.stet | It adds or subtracts in one pass down the digits and one pass up, and picks a route by their length. |
+| digits/short.stet, by_words.stet and by_blocks.stet | These are the three routes, from the shortest numbers to the longest. |
+| digits/window.stet | Its 10 KB of tables make the pass down, by giving the outcome of those rules for eight digits at once. |
+| digits/lanes.stet | Its 64-byte tables do the same for a long sum, for 64 pairs of digits at once. |
+| digits/ascent.stet | It makes the pass up, by one binary addition for each 64 digits. |
+| digits/multiples.stet | It rounds a golden-ratio multiple down, once its digits have been moved. |
+| digits/loose.stet | It adds up the counts in each place, and repairs them by two sums for each bit of the largest. |
+| digits/signed.stet | It writes the signed form in one pass down, looking ahead over each digit at most once. |
+| digits/chunks.stet | It multiplies by a small factor, and turns any product back into Fibonacci digits. |
+| numerals/lucas.stet | It rewrites a number as a series of Lucas numbers, and back, in linear time. |
+| numerals/numeral.stet | It multiplies such series, or binary or decimal digits, by the Fourier transform in fft.stet. |
+| numerals/rebase.stet | It converts between those series and binary or decimal, by halves. |
 
-These times are from bench/main.stet, on one core of a 2.7 GHz Xeon with AVX-512, with random digits.
+## How fast it is
+All of these times are for a native build, made by `stet build`. `stet run` doesn't optimize, and Wasm
+and JavaScript are slower too: in JavaScript, a product of a million digits takes a few seconds.
+
+The times are from bench/main.stet, on one core of a 2.7 GHz Xeon with AVX-512, with random digits.
 A sum takes no longer if its carry runs down the whole number. With only AVX2, a sum of more than 128
 digits takes three to six times as long as it does here.
 
@@ -127,7 +162,7 @@ digits takes three to six times as long as it does here.
 | 1,000,000 | 32 µs | 1.3 ms | 2.2 ms | 3.8 ms | 7 µs | 44 µs |
 
 Printing in decimal takes about as long as `to_big`, and `parse_decimal` as long as `from_big`.
-bench/load.stet times a mixed batch of calls.
+bench/load.stet times a mixed batch of calls, and prints checksums of their answers.
 
 A million terms with indexes up to a million take about 25 ms if their counts are 1, and 0.2 s if
 they have 64 bits. Reading a million loose digits, or writing a form of that length, takes 2 to 6 ms.
@@ -137,19 +172,20 @@ they have 64 bits. They need 64 MB, which is five times what a number that long 
 Joining two numbers of a million digits takes about 0.2 ms.
 
 ## Working on it
-| Where | What's there | Run it with |
-|-|-|-|
-| tests/ | Tests of the public calls, which run in Stet's sandbox. A private module's tests are beside it. | `stet test` |
-| test/ | Scripts for what those tests can't do: run the full sizes, count work and memory, and try a real importer. Stet looks for scripts under this name. | `stet test --scripts` |
-| slow/ | A script that's too slow to run each time | The command at its top |
-| bench/ | Benchmarks | `stet build bench/main.stet -o tmp/bench && tmp/bench` |
-| support/ | The slow model, sample numbers and other helpers that all of those share | |
+| Folder | What's in it |
+|-|-|
+| tests/ | These are the tests of the public calls, which `stet test` runs in a sandbox. A private module's tests are beside it. |
+| test/ | These are scripts, which `stet test --scripts` looks for under this name. They do what those tests can't: run the full sizes, count work and memory, and try a real importer. |
+| slow/ | This script is too slow to run each time. Its first lines say when to run it, and how. |
+| bench/ | These are benchmarks. Run one as in `stet build bench/main.stet -o tmp/bench && tmp/bench`. |
+| support/ | These are the slow model, the sample numbers and the other helpers that all of those share. |
 
 A change has to pass `stet prove --thorough`, and then `stet test --thorough --scripts`.
 
 ## What's proved, and what isn't
-Products and long conversions use floats, and are tested. Every other answer is proved, for numbers
-of any length.
+Large products and long conversions use floats, and are only tested. Every other answer is proved, for
+numbers of any length. That means that `stet prove` has checked it for every possible input, where a
+test only tries some.
 
 **Proved**
 - Sums, differences and comparisons match ordinary integers. `checked_sub` refuses just when the other
@@ -212,7 +248,7 @@ and digits/proofs/ ties it to the tables and the vector code.
 - Products and long conversions use floats outside the transform too. The bounds on those errors were
   worked out by hand, and the errors aren't measured at run time.
 
-`stet add` counts 4 calls of `panic`, 70 unproved guards and 2 loops that may not end in this package,
+`stet add` counts 4 calls of `panic`, 66 unproved guards and 2 loops that may not end in this package,
 since it doesn't use the claims. `from_terms`, `terms`, `signed_terms` and `join` are proved to end,
 and the four panics are all in the code that uses floats. A module that says `must not panic`
 can make any of the calls that are proved not to, which test/must_not_panic.sh tries. It can't call
