@@ -54,10 +54,6 @@ inline fn add_top_block(edit descent: Descent, first: [u64], second: [u64], flip
 
   var flipped = block.load_padded(second, start)
   for k in 0..8 {
-    invariant every j in 0..8 {
-      flipped[j] == words.word_at(if j < k { added } else { second }, start + j)
-    }
-
     flipped[k] ^= if start + k < first.size { flip } else { 0 }
   }
 

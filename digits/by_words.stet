@@ -36,7 +36,6 @@ inline fn pass_down(edit total: [u64], first: [u64], second: [u64], flip: u64, e
 
   proof words.each_word_is_spaced(first)
   var pending: Pending = 0
-  proof passes.start_is_right(0)
   for i in reverse 0..first.size {
     invariant above(first, second, flip, i).is_added(total, i, pending)
     invariant total[first.size] < if i == first.size { 1 } else { 32 }

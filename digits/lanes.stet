@@ -107,9 +107,6 @@ inline fn Descent.try_both_starts(self, first: Block, second: Block) -> Trials {
   var low_steps = [low; 4], high_steps = [high; 4]
   for j in 0..4 {
     invariant has_tried_both(self, first, second, j, low, high)
-    invariant every i in 0..j {
-      has_tried_both(self, first, second, i + 1, low_steps[i], high_steps[i])
-    }
 
     (low, high) = (step(low, inputs[j]), step(high, inputs[j]))
     (low_steps[j], high_steps[j]) = (low, high)

@@ -30,8 +30,9 @@ pub fn form_of(digits: [u64]) -> List<Term> {
   var run = Run { end: place + 1, is_above: false }
   proof words.all_are_below(digits, place)
   while words.one_below(digits, place) is some(top) {
-    invariant lowest_place <= place <= 64 * digits.size, run.is_right(digits, place)
+    // The terms so far and the digits below `place` add up to the number.
     invariant is_begun(found, words.value_below(digits, place), number)
+    invariant lowest_place <= place <= 64 * digits.size, run.is_right(digits, place)
     decreases place - lowest_place
 
     is_up = run.rounds_up(digits, top + 1)
@@ -76,7 +77,7 @@ inline fn take_back_excess(
   // The excess is a one in `place`, less the digits below it.
   var place = start
   loop {
-    invariant 1 <= place <= start, run.is_right(digits, place)
+    // The terms so far, less the excess, are the number.
     invariant is_begun(found, -excess_at(digits, place), number)
     decreases place
 
@@ -111,7 +112,6 @@ inline fn place_of_rest(digits: [u64], start: Int) -> Int {
   while words.is_one(digits, place - 1) {
     invariant -1 <= place <= start, excess_at(digits, place) == excess_at(digits, start)
 
-    proof pattern_is_compared(digits, place)
     place -= 2
   }
 

@@ -45,7 +45,6 @@ pub proof fn complement_subtracts(larger: Int, smaller: Int, bonus: Int, places:
   strings.worth_of_flipped(smaller, places)
   strings.single_one(places)
   prove strings.is_spaced(2 * one) and strings.is_spaced(4 * one)
-  prove strings.value(4 * one) == strings.value(2 * one) + strings.value(one)
   strings.order_is_kept(larger, one)
   strings.order_is_kept(total, 2 * one)
   strings.order_is_kept(total, 4 * one)

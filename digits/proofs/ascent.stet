@@ -145,19 +145,6 @@ spec fn is_carried(word: u64, above: u64, filled: u64, carried: u64) -> Bool {
     and carried == filled +% (word & passes.below_a_one(word, above))
 }
 
-proof fn carry_crosses_word(
-  word: u64,
-  above: u64,
-  filled: u64,
-  carried: u64,
-  carries: u64,
-  k: Int,
-) {
-  require 0 <= k < 8, is_carried(word, above, filled, carried)
-  require has_carry_out(filled, carried, carries, k)
-  claim (carries >> (k + 1)) & 1 == passes.carry_out(word, above, (carries >> k) & 1) by bits
-}
-
 proof fn carries_cross_words(
   digits: Block,
   above: Block,
@@ -175,8 +162,6 @@ proof fn carries_cross_words(
   }
 
   if count > 0 {
-    last = count - 1
-    carries_cross_words(digits, above, filled, carried, carries, last)
-    carry_crosses_word(digits[last], above[last], filled[last], carried[last], carries, last)
+    carries_cross_words(digits, above, filled, carried, carries, count - 1)
   }
 }

@@ -126,6 +126,8 @@ proof fn next_byte_is_added(
   strings.byte_is_appended(first, 8 * byte)
   strings.byte_is_appended(second, 8 * byte)
   kept_digits_grow(digits, step.digits, places)
+
+  // Each number gains its next byte.
   byte_is_joined(done.first, first >> bits, 64 - bits, x)
   byte_is_joined(done.second, second >> bits, 64 - bits, y)
 }

@@ -177,11 +177,6 @@ pub spec fn is_run(state: u8, first: Block, second: Block, finished: Block, end:
 
 pub spec fn has_no_aligned_11(word: u64) -> Bool { word & (word >> 1) & 0x5555_5555_5555_5555 == 0 }
 
-proof fn lane_is_valid(first: Block, second: Block, k: Int) {
-  require 0 <= k < 64, has_no_aligned_11(first[(63 - k) / 8])
-  claim lane(first, second, k).is_valid()
-}
-
 proof fn byte_has_no_11(word: u64, index: Int) {
   require 0 <= index < 8, has_no_aligned_11(word)
   claim u8.wrap(word >> (8 * index)) & (u8.wrap(word >> (8 * index)) >> 1) & 0x55 == 0 by bits
@@ -304,12 +299,9 @@ proof fn starts_are_right(
   if count > 0 {
     starts_are_right(from, first, second, trials, starts_high, to, count - 1)
     (added, low) = (lane(first, second, count - 1), from.low(first, second, count - 1))
-    lane_is_valid(first, second, count - 1)
     lane_has_two_ends(added, low)
     lane_ignores_top_bits(added, low)
     prove has_tried_both(from, first, second, 4, trials.low[3], trials.high[3])
-    prove trials.ends_high(false, count - 1) == added.ends_high(low)
-    prove trials.ends_high(true, count - 1) == added.ends_high(successor(low))
     prove trials.passes_on(starts_high, to.is_next, count - 1)
   }
 }

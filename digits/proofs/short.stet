@@ -18,7 +18,6 @@ proof fn first_byte_is_next(first: u64, second: u64, bits: Int) {
 
   strings.spacing_of_part(first, bits)
   window.holding_is_right(first >> bits)
-  prove (first >> (bits + 4)) >> (59 - bits) == first >> 63 by bits
 }
 
 proof fn byte_is_added(first: u64, second: u64, digits: u64, pending: Pending, bits: Int) {
