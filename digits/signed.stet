@@ -86,7 +86,7 @@ inline fn take_back_excess(
 
     // Taking all of F(place + 4) leaves just the digits below. If those round up, F(place + 3) is
     // taken instead, which leaves F(place + 2), or a one in this place, still in excess. The form
-    // has no F(1), so that's written as F(2), which is equal.
+    // may not use F(1), so a last term of 1 is written as F(2), which is equal.
     is_up = run.rounds_up(digits, place)
     term = Term { count: -1, index: max(if is_up { place + 3 } else { place + 4 }, 2) }
     proof {

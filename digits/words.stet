@@ -35,7 +35,7 @@ pub fn one_below(words: [u64], limit: Int) -> Int? {
   none
 }
 
-// Whether no two ones are neighbors, within a word or across two. Short strings take no call.
+// Whether no two ones are neighbors, within a word or across two. A word or two take no call.
 pub inline fn is_spaced(words: [u64]) -> Bool {
   claim result == has_no_neighbors(words)
   claim neighbors.calls.size <= words.size

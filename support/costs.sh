@@ -4,7 +4,7 @@
 #     echo CALLS | check_costs MODULE COUNT RULE
 #
 # This makes the calls, one to a line, in MODULE. It fails unless there are COUNT of them and each
-# returns true. RULE is awk code that runs after each call, and fails it by refuse(why). It can read:
+# returns true. RULE is awk code that runs after each call, and may refuse(why). It can read:
 #
 #     argument[1], argument[2], ...   the call's arguments
 #     work                            the units of work that it did

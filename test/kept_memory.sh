@@ -1,6 +1,6 @@
 #!/bin/sh
-# A number may hold about twice the memory that its own digits need, however long the numbers that it
-# came from were.
+# A number may hold about twice the memory that its own digits need, however long the numbers that
+# it came from were.
 set -eu
 . support/costs.sh
 
