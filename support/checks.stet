@@ -10,6 +10,8 @@ pub fn check(holds: Bool, operation: Str) {
 
 // What a text of digits is worth, modulo the prime. Each digit may be from 0 to 9.
 pub fn remainder_of_digits(digits: Str) -> Int {
+  require digits.bytes.all(digit => digit.is_digit())
+
   var total = 0, weight = 1, next = 2
   for digit in reverse digits.bytes {
     total = (total + Int(digit - '0') * weight) % prime

@@ -4,6 +4,8 @@ import big { Integer, Nat }
 
 // Adds up the Fibonacci numbers that a text of digits uses, each as many times as its digit says.
 pub fn value_of(digits: Str) -> Nat {
+  require digits.bytes.all(digit => digit.is_digit())
+
   var total = Nat.zero(), weight = Nat.from_u64(1), next = Nat.from_u64(2)
   for digit in reverse digits.bytes {
     for _ in 0..Int(digit - '0') { total = total.add(weight) }
@@ -40,6 +42,8 @@ expect value_of("1000010100") == Nat.from_u64(100)
 
 // What two rows of digits are worth, one after the other. Each begins at its highest one.
 pub fn joined(first: Str, second: Str) -> Nat {
+  require (first + second).bytes.all(digit => digit.is_digit())
+
   value_of(first + second[second.find_or_end('1')..])
 }
 

@@ -16,6 +16,8 @@ pub const patterns: List<Text> = ["0", "10", "100", "1000", "10100", "100000"]
 // Returns the number that's written as just `size` digits of a pattern. The last repeat may be cut
 // short.
 pub fn repeating(pattern: Str, size: Size) -> Number {
+  require not pattern.is_empty()
+
   written("0" + pattern.repeat(size.ceil_div(pattern.size))[..size])
 }
 
